@@ -1,0 +1,115 @@
+// What the caller wants divided, and the rules for dividing it.
+
+import ./balance { Tolerance, WeightRange, allowed_weights, is_within_tolerance }
+
+// Places are numbered from 0, in the order of their weights.
+pub type Problem {
+  pub readonly weights: List<Int>,
+  pub readonly borders: List<(Int, Int)>,  // Each is listed once, with its lower place first.
+  pub readonly part_count: Size,
+  pub readonly tolerance: Tolerance,
+  pub readonly together: List<List<Int>>,
+  pub readonly allowed: WeightRange,  // The weights that the tolerance allows a part to have.
+}
+  claim 1 <= @part_count <= @weights.size
+  claim every weight in @weights { weight >= 0 }
+  claim @weights.sum() <= Int.max_value()
+  claim every border in @borders { 0 <= border.0 < border.1 < @weights.size }
+  claim every group in @together {
+    every place in group { 0 <= place < @weights.size }
+  }
+  claim every weight in 0..=@weights.sum() {
+    @allowed.has(weight) == is_within_tolerance(weight, @weights.sum(), @part_count, @tolerance)
+  }
+
+pub type InvalidProblem =
+  | bad_part_count(Int)
+  | negative_tolerance
+  | negative_weight(Int)
+  | total_too_large
+  | unknown_place(Int)
+
+InvalidProblem is Shown {
+  fn text(self) -> Text {
+    match self {
+      :bad_part_count(count) =>
+        "the number of parts is {count}, but must be from 1 to the number of places"
+      :negative_tolerance => "the tolerance is negative"
+      :negative_weight(place) => "place {place} has a negative weight"
+      :total_too_large => "the total weight doesn't fit in an Int"
+      :unknown_place(place) => "a border or a group names place {place}, which doesn't exist"
+    }
+  }
+}
+
+// A border joins two places in both directions. Each list in `together` is a group of places that
+// must share a part, whether or not they're neighbors.
+pub fn Problem.new(
+  take weights: List<Int>,
+  borders: [(Int, Int)],
+  part_count: Int,
+  tolerance: Tolerance,
+  take together: List<List<Int>> = [],
+) -> Problem fails InvalidProblem {
+  claim if succeeds {
+    result.weights == old weights and result.together == old together
+  }
+
+  claim if succeeds {
+    result.part_count == part_count and result.tolerance == tolerance
+  }
+
+  claim if succeeds { has_same_borders(result.borders, borders) }
+
+  if not 1 <= part_count <= weights.size { fail :bad_part_count(part_count) }
+  if tolerance < 0 { fail :negative_tolerance }
+  for (a, b) in borders { check_places([a, b], weights.size) }
+  for group in together { check_places(group, weights.size) }
+
+  allowed = allowed_weights(total_weight(weights), part_count, tolerance)
+  Problem { weights, borders: distinct_borders(borders), part_count, tolerance, together, allowed }
+}
+
+pub fn Problem.place_count(self) -> Size { @weights.size }
+
+fn check_places(places: [Int], place_count: Size) fails InvalidProblem {
+  claim succeeds == every place in places { 0 <= place < place_count }
+
+  for place in places {
+    if not 0 <= place < place_count { fail :unknown_place(place) }
+  }
+}
+
+fn total_weight(weights: [Int]) -> Int fails InvalidProblem {
+  claim if succeeds {
+    result == weights.sum() and every weight in weights { weight >= 0 }
+  }
+
+  var total = 0
+  for place, weight in weights {
+    if weight < 0 { fail :negative_weight(place) }
+    total = total.checked_add(weight) else fail :total_too_large
+  }
+
+  total
+}
+
+// A border that was listed twice would be drawn twice as often, and count twice in a score.
+fn distinct_borders(borders: [(Int, Int)]) -> List<(Int, Int)> {
+  claim has_same_borders(result, borders)
+
+  var distinct = Set<(Int, Int)>()
+  for at, (a, b) in borders {
+    invariant has_same_borders(distinct.keys(), borders[..at])
+
+    if a != b { distinct.add((min(a, b), max(a, b))) }
+  }
+
+  distinct.keys()
+}
+
+// Whether `kept` joins exactly the pairs of different places that `given` does, lower place first.
+spec fn has_same_borders(kept: [(Int, Int)], given: [(Int, Int)]) -> Bool {
+  (every (a, b) in kept { a < b and (given.has((a, b)) or given.has((b, a))) })
+    and every (a, b) in given { a == b or kept.has((min(a, b), max(a, b))) }
+}
