@@ -4,10 +4,16 @@
 pub module
 
 import ./src/balance
+import ./src/division
 import ./src/problem
+import ./src/rules
 
 // What is to be divided.
 pub type Problem = problem.Problem
 pub type InvalidProblem = problem.InvalidProblem
 pub type Tolerance = balance.Tolerance
 pub type WeightRange = balance.WeightRange
+
+// One way to divide it.
+pub type Division = division.Division
+pub type Flaw = rules.Flaw

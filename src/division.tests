@@ -1,0 +1,37 @@
+import ./helpers { all_assignments, grid, obeys_rules, small_problem }
+
+test "a division knows its members, its weights and the borders that it cuts" {
+  problem = Problem.new([5, 4, 1, 9], [(0, 1), (1, 2), (2, 3), (3, 0)], 2, 0.1)
+  division = Division.new(problem, [1, 1, 0, 0])
+  expect division.members() == [[2, 3], [0, 1]]
+  expect division.part_weights() == [10, 9]
+  expect division.cut_border_count() == 2
+  expect division.with_parts([0, 0, 0, 1]).part_weights() == [10, 9]
+}
+
+test "each flaw is named" {
+  row = grid(6, 1, 2, 0.4, together: [[], [3, 4]])
+  expect Division.new(row, [0, 0, 1]) fails :wrong_place_count(3)
+  expect Division.new(row, [0, 0, 0, 1, 1, each(-1, 2)]) fails :place_has_no_part(5)
+  expect Division.new(row, [0, 0, 0, 0, 0, 0]) fails :empty_part(1)
+  expect Division.new(row, [1, 1, 0, 0, 0, 1]) fails :disconnected_part(1)
+  expect Division.new(row, [0, 1, 1, 1, 1, 1]) fails :unbalanced_part(0)
+  expect Division.new(row, [0, 0, 0, 0, 1, 1]) fails :separated_group(1)
+}
+
+test "staying together doesn't count as a border" {
+  expect Division.new(grid(4, 1, 2, 0, together: [[0, 3]]), [0, 1, 1, 0]) fails :disconnected_part(
+    0
+  )
+}
+
+test "the check agrees with the model on every assignment of a small problem" {
+  problem = small_problem(each(0..150))
+  for parts in all_assignments(problem) {
+    if obeys_rules(problem, parts) {
+      expect Division.new(problem, parts).parts == parts
+    } else {
+      expect Division.new(problem, parts) fails _
+    }
+  }
+}

@@ -1,0 +1,87 @@
+// Small graphs for the tests, and a slow model of the rules that's written from the spec's words.
+
+import random
+import ./balance { Tolerance }
+import ./problem { Problem }
+
+// Places are numbered row by row.
+pub fn grid_borders(width: Int, height: Int) -> List<(Int, Int)> {
+  var borders = List<(Int, Int)>()
+  for place in 0..width * height {
+    if place % width > 0 { borders.push((place - 1, place)) }
+    if place >= width { borders.push((place - width, place)) }
+  }
+
+  borders
+}
+
+// A grid whose places each weigh 1.
+pub fn grid(
+  width: Int,
+  height: Int,
+  part_count: Int,
+  tolerance: Tolerance,
+  take together: List<List<Int>> = [],
+) -> Problem {
+  Problem.new(
+    List.filled(width * height, 1),
+    grid_borders(width, height),
+    part_count,
+    tolerance,
+    together,
+  )
+}
+
+// A problem that's small enough to solve by trying everything. It may have islands, weightless
+// places, and groups that overlap or are scattered, and it may have no division.
+pub fn small_problem(seed: Int) -> Problem {
+  var rng = random.new(seed)
+  size = rng.between(1, 7)
+  var weights = List<Int>(), borders = List<(Int, Int)>(), together = List<List<Int>>()
+  for _ in 0..size { weights.push(rng.below(4)) }
+  for _ in 0..rng.between(size / 2, 3 * size) { borders.push((rng.below(size), rng.below(size))) }
+  for _ in 0..rng.below(3) { together.push([rng.below(size), rng.below(size)]) }
+
+  tolerances: List<Tolerance> = [0, 0.2, 0.5, 1, 3]
+  part_count = rng.between(min(size, 2), min(size, 3))
+  Problem.new(weights, borders, part_count, tolerances[rng.below(tolerances.size)], together)
+}
+
+// Every way to give each place a part, whether or not it obeys the rules.
+pub fn all_assignments(problem: Problem) -> List<List<Int>> {
+  base = problem.part_count
+  size = problem.weights.size
+  List.filled_by(
+    base.pow(size),
+    code => List.filled_by(size, place => code / base.pow(place) % base),
+  )
+}
+
+pub fn obeys_rules(problem: Problem, parts: [Int]) -> Bool {
+  if parts.size != problem.weights.size { return false }
+  if parts.any(part => part < 0 or part >= problem.part_count) { return false }
+
+  total = problem.weights.sum()
+  for part in 0..problem.part_count {
+    places = List.filled_by(parts.size, place => Int(place)).filter(place => parts[place] == part)
+    if not is_one_piece(problem.borders, places) { return false }
+
+    gap = (places.sum(place => problem.weights[place]) * problem.part_count - total).abs()
+    if Tolerance(gap) > problem.tolerance * total { return false }
+  }
+
+  problem.together.all(group => Set.of(group.map(place => parts[place])).size <= 1)
+}
+
+pub fn is_one_piece(borders: [(Int, Int)], places: [Int]) -> Bool {
+  first = places.first() else return false
+  var reached = Set.of([first])
+  for _ in places {
+    for (a, b) in borders {
+      if reached.has(a) and places.has(b) { reached.add(b) }
+      if reached.has(b) and places.has(a) { reached.add(a) }
+    }
+  }
+
+  reached.size == places.size
+}
