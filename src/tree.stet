@@ -1,0 +1,110 @@
+// Random spanning trees, and totals over their subtrees.
+
+import graph { UnionFind }
+import random { Rng }
+
+pub type Edge = (u32, u32)
+
+// A rooted tree on the nodes from 0 up. A node's subtree is the node and all that's below it.
+pub type Tree {
+  pub readonly bottom_up: List<u32>,  // Every node but the root, each before its parent.
+  parents: List<u32>,
+  sizes: List<u32>,     // How many nodes each subtree has.
+  preorder: List<u32>,  // Numbers for the nodes, which run without a gap through each subtree.
+}
+
+// Draws a spanning tree by Kruskal's algorithm. It tries the tiers in turn, and each tier's edges
+// in a random order. Between them, the tiers must connect all the nodes.
+pub fn Tree.draw(node_count: Size, tiers: [[Edge]], edit rng: Rng) -> Tree {
+  var joined = UnionFind.new(), kept = List<Edge>()
+  for tier in tiers {
+    var edges = copy tier
+    rng.shuffle(edit edges)
+    for (a, b) in edges {
+      if joined.union(a, b) { kept.push((a, b)) }
+    }
+  }
+
+  Tree.of_edges(node_count, kept)
+}
+
+fn Tree.of_edges(node_count: Size, edges: [Edge]) -> Tree {
+  require edges.size == node_count - 1
+
+  (bottom_up, parents) = peel_leaves(node_count, edges)
+  var sizes = List.filled(node_count, u32(1)), preorder = List.filled(node_count, u32(0))
+
+  // The first pass numbers each node relative to its parent, and the second adds the parent's
+  // number.
+  for node in bottom_up {
+    preorder[node] = sizes[parents[node]]
+    sizes[parents[node]] += sizes[node]
+  }
+
+  for node in reverse bottom_up { preorder[node] += preorder[parents[node]] }
+  Tree { bottom_up, parents, sizes, preorder }
+}
+
+// Removes leaves until only a root is left, and returns them in that order, with each node's
+// parent. A node keeps the XOR of its remaining neighbors in place of a list of them. Once it's a
+// leaf, that number is its parent.
+fn peel_leaves(node_count: Size, edges: [Edge]) -> (List<u32>, List<u32>) {
+  var degrees = List.filled(node_count, u32(0)), neighbors = List.filled(node_count, u32(0))
+  for (a, b) in edges {
+    degrees[a] += 1
+    degrees[b] += 1
+    neighbors[a] ^= b
+    neighbors[b] ^= a
+  }
+
+  var removed = List<u32>()
+  for start in 0..node_count {
+    var node = u32(start)
+    while degrees[node] == 1 {
+      parent = neighbors[node]
+      removed.push(node)
+      degrees[node] = 0
+      degrees[parent] -= 1
+      neighbors[parent] ^= node
+      node = parent
+    }
+  }
+
+  (removed, neighbors)
+}
+
+pub fn Tree.subtree_size(self, top: Int) -> Int { @sizes[top] }
+
+pub fn Tree.subtree_has(self, top: Int, node: Int) -> Bool {
+  @preorder[top] <= @preorder[node] < @preorder[top] + @sizes[top]
+}
+
+pub fn Tree.subtree_sums(self, values: [Int]) -> List<Int> {
+  var sums = copy values
+  for node in @bottom_up { sums[@parents[node]] += sums[node] }
+  sums
+}
+
+// For each node, whether its subtree holds just one end of some pair.
+pub fn Tree.separates(self, pairs: [Edge]) -> List<Bool> {
+  // The lowest and highest numbers among a subtree's nodes and their partners.
+  var lowest = copy @preorder, highest = copy @preorder
+  for (a, b) in pairs {
+    for (node, partner) in [(a, b), (b, a)] {
+      lowest[node] = min(lowest[node], @preorder[partner])
+      highest[node] = max(highest[node], @preorder[partner])
+    }
+  }
+
+  var is_separating = List.filled(@sizes.size, false)
+  for node in @bottom_up {
+    first = @preorder[node]
+    is_separating[node] = lowest[node] < first or highest[node] >= first + @sizes[node]
+
+    parent = @parents[node]
+    lowest[parent] = min(lowest[parent], lowest[node])
+    highest[parent] = max(highest[parent], highest[node])
+  }
+
+  is_separating
+}
