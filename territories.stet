@@ -7,6 +7,7 @@ import ./src/balance
 import ./src/division
 import ./src/problem
 import ./src/rules
+import ./src/sampler
 
 // What is to be divided.
 pub type Problem = problem.Problem
@@ -17,3 +18,7 @@ pub type WeightRange = balance.WeightRange
 // One way to divide it.
 pub type Division = division.Division
 pub type Flaw = rules.Flaw
+
+// The walk from one division to the next, a step at a time.
+pub type Sampler = sampler.Sampler
+pub type Step = sampler.Step

@@ -85,3 +85,16 @@ pub fn is_one_piece(borders: [(Int, Int)], places: [Int]) -> Bool {
 
   reached.size == places.size
 }
+
+// Names each part by its lowest place, so that two numberings of one division compare as equal.
+pub fn shape_of(parts: [Int]) -> List<Int> {
+  parts.map(part => Int(parts.find(part) else panic("the part came from this list")))
+}
+
+pub fn all_shapes(problem: Problem) -> Set<List<Int>> {
+  Set.of(
+    all_assignments(problem)
+      .filter(parts => obeys_rules(problem, parts))
+      .map(parts => shape_of(parts))
+  )
+}

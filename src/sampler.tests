@@ -1,0 +1,104 @@
+import ./helpers { all_assignments, all_shapes, grid, obeys_rules, shape_of, small_problem }
+import ./problem { Problem }
+
+fn stripes(problem: Problem) -> Division {
+  size = problem.place_count()
+  Division.new(problem, List.filled_by(size, place => place * problem.part_count / size))
+}
+
+fn shapes_reached(start: Division, steps: Int) -> Set<List<Int>> {
+  var sampler = Sampler.new(start, 1), shapes = Set<List<Int>>()
+  for _ in 0..steps {
+    _ = sampler.step()
+    shapes.add(shape_of(sampler.division().parts))
+  }
+
+  shapes
+}
+
+test "every step obeys the rules, touches at most two parts, and says whether it changed anything" {
+  seed = each(0..300)
+  problem = small_problem(seed)
+  var before =
+    all_assignments(problem).first_where(parts => obeys_rules(problem, parts)) else return
+  var sampler = Sampler.new(Division.new(problem, before), seed)
+  for _ in 0..30 {
+    step = sampler.step()
+    after = sampler.division().parts
+    expect obeys_rules(problem, after)
+    expect if step is :changed { shape_of(after) != shape_of(before) } else { after == before }
+
+    var touched = Set<Int>()
+    for place, part in after {
+      if part != before[place] { touched.extend([part, before[place]]) }
+    }
+
+    expect touched.size <= 2
+    before = after
+  }
+}
+
+test "a step with no balanced cut leaves the division unchanged, and isn't tried again" {
+  var sampler = Sampler.new(stripes(grid(4, 4, 2, 0)), 1), refusals = 0
+  for _ in 0..200 {
+    before = sampler.division().parts
+    if sampler.step() is :no_balanced_cut {
+      expect sampler.division().parts == before
+      refusals += 1
+    }
+  }
+
+  expect 50 < refusals < 150
+}
+
+// The rarest tilings come up about once in 3,400 steps, so a short walk would miss some.
+test "the walk reaches all 117 ways to tile a 4 by 4 square with tetrominoes" {
+  expect shapes_reached(stripes(grid(4, 4, 4, 0)), 40_000).size == 117
+}
+
+// These chances were worked out apart from this package, from the exact chance of each move between
+// two tilings.
+test "the walk visits compact and ragged tilings as often as it should" {
+  var sampler = Sampler.new(stripes(grid(4, 4, 4, 0)), 2), cuts = List<Int>()
+  for _ in 0..40_000 {
+    _ = sampler.step()
+    cuts.push(sampler.division().cut_border_count())
+  }
+
+  for (cut, chance) in [(8, 0.383), (10, 0.346), (11, 0.151), (12, 0.120)] {
+    expect (F64(cuts.count(seen => seen == cut)) / F64(cuts.size) - chance).abs() < 0.025
+  }
+}
+
+test "groups rule out only the divisions that separate them" {
+  choices: List<List<List<Int>>> = [[[0, 1]], [[0, 5]], [[0, 3], [3, 5], [6, 11]]]
+  problem = grid(3, 4, 2, 0.2, together: choices[each(0..3)])
+  expect shapes_reached(stripes(problem), 4000) == all_shapes(problem)
+}
+
+test "each balanced edge of a tree is as likely to be cut" {
+  var sampler = Sampler.new(stripes(grid(6, 1, 2, 0.4)), 1), counts = Map<List<Int>, Int>()
+  for _ in 0..3000 {
+    _ = sampler.step()
+    counts.increment(shape_of(sampler.division().parts))
+  }
+
+  expect counts.size == 3 and counts.all((_, count) => 900 < count < 1100)
+}
+
+test "parts that have no neighbors stay as they are" {
+  islands = Problem.new([1, 1, 1, 1], [(0, 1), (2, 3)], 2, 1)
+  var sampler = Sampler.new(stripes(each(islands, grid(2, 2, 1, 0), grid(1, 1, 1, 0))), 1)
+  expect sampler.step() == :no_neighboring_parts
+  expect sampler.advance(10) == 0
+}
+
+test "a seed repeats its walk, and another seed doesn't" {
+  ends = [7, 7, 8].map(seed => {
+    var sampler = Sampler.new(stripes(grid(6, 6, 3, 0.1)), seed)
+    _ = sampler.advance(50)
+    sampler.division().parts
+  })
+
+  expect ends[0] == ends[1] and ends[0] != ends[2]
+}
