@@ -8,6 +8,7 @@ import ./src/division
 import ./src/problem
 import ./src/rules
 import ./src/sampler
+import ./src/start
 
 // What is to be divided.
 pub type Problem = problem.Problem
@@ -22,3 +23,14 @@ pub type Flaw = rules.Flaw
 // The walk from one division to the next, a step at a time.
 pub type Sampler = sampler.Sampler
 pub type Step = sampler.Step
+
+pub type StartNotFound = start.StartNotFound
+
+// Searches for a division to start from. A failure means only that the search gave up, and never
+// that there's no division.
+pub fn find_start(problem: Problem, seed: Int, attempts: Size = 10) -> Division
+    fails StartNotFound {
+  claim if succeeds { identical(result.problem.value, problem) }
+
+  start.find(problem, seed, attempts)
+}

@@ -72,3 +72,23 @@ pub fn Draft.assign(edit self, part: Int, take places: List<Int>) {
   for place in places { @parts[place] = part }
   @members[part] = places
 }
+
+// The part across each border that leaves this one.
+pub fn Draft.parts_beside(self, part: Int) -> List<Int> {
+  var beside = List<Int>()
+  for place in @members[part] {
+    for neighbor in @neighbors.successors(place) {
+      if @parts[neighbor] != part { beside.push(@parts[neighbor]) }
+    }
+  }
+
+  beside
+}
+
+pub fn Draft.separates_a_group(self) -> Bool {
+  for place, leader in @leaders {
+    if @parts[place] != @parts[leader] { return true }
+  }
+
+  false
+}

@@ -1,0 +1,66 @@
+// A quota is the number of parts that a connected piece of the map is to become.
+
+import random { Rng }
+import ./balance { WeightRange }
+
+pub data Piece { weight: Int, place_count: Int }
+
+// Both limits are allowed, and the range may be empty.
+pub data QuotaRange { fewest: Int, most: Int }
+
+// Goes by the piece's totals alone. Its shape may rule out more.
+pub fn Piece.possible_quotas(self, allowed: WeightRange) -> QuotaRange {
+  require @weight >= 0, allowed.lightest >= 0, allowed.heaviest >= 0
+
+  claim every quota: Int {
+    (result.fewest <= quota <= result.most)
+      == (1 <= quota <= @place_count
+        and quota * allowed.lightest <= @weight <= quota * allowed.heaviest)
+  }
+
+  if @weight > 0 and allowed.heaviest == 0 { return QuotaRange { fewest: 1, most: 0 } }
+  QuotaRange {
+    fewest: if @weight == 0 { 1 } else { @weight.ceil_div(allowed.heaviest) },
+    most: if allowed.lightest == 0 {
+      @place_count
+    } else {
+      min(@place_count, @weight / allowed.lightest)
+    },
+  }
+}
+
+// The mean weight of the piece's parts.
+pub fn Piece.load(self, quota: Int) -> F64 { F64(@weight) / F64(quota) }
+
+// How to choose among options that all fit the tolerance. The most even one leaves the most slack
+// for later cuts, and a random one gets the search out of a dead end.
+pub type Choice = most_even | at_random
+
+// Returns a quota for each island, or none if their weights can't make up that many parts.
+pub fn share_among(
+  islands: [Piece],
+  part_count: Int,
+  allowed: WeightRange,
+  choice: Choice,
+  edit rng: Rng,
+) -> List<Int>? {
+  // Each island starts with its fewest parts. It bids for each further one with the load that it
+  // would have without it.
+  var quotas = List<Int>(), bids = List<(Int, F64)>()
+  for at, island in islands {
+    range = island.possible_quotas(allowed)
+    if range.fewest > range.most { return none }
+    quotas.push(range.fewest)
+    for quota in range.fewest..range.most { bids.push((at, island.load(quota))) }
+  }
+
+  spare = part_count - quotas.sum()
+  if not 0 <= spare <= bids.size { return none }
+  match choice {
+    :most_even => bids.sort_by(((_, load)) => -load)
+    :at_random => rng.shuffle(edit bids)
+  }
+
+  for (at, _) in bids[..spare] { quotas[at] += 1 }
+  quotas
+}

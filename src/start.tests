@@ -1,0 +1,48 @@
+import ./helpers { all_assignments, grid, grid_borders, obeys_rules, small_problem }
+
+test "on small problems, a start is found whenever trying everything finds one" {
+  seed = each(0..600)
+  problem = small_problem(seed)
+  if all_assignments(problem).any(parts => obeys_rules(problem, parts)) {
+    expect obeys_rules(problem, find(problem, seed, 10).parts)
+  } else {
+    expect find(problem, seed, 3) fails StartNotFound { attempts: 3 }
+  }
+}
+
+test "giving up reads the same whether or not a division exists" {
+  star = Problem.new([1, 1, 1, 1], [(0, 1), (0, 2), (0, 3)], 2, 0)
+  expect find(each(star, grid(2, 2, 2, 0)), 1, 0) fails StartNotFound { attempts: 0 }
+  expect "{StartNotFound { attempts: 10 }}".contains(
+    "gave up after 10 attempts, which doesn't rule one out"
+  )
+}
+
+test "hundreds of parts are found with no tolerance at all" {
+  problem = grid(30, 30, each(100, 225, 450, 900), 0)
+  expect find(problem, 1, 10).part_weights().all(weight => weight * problem.part_count == 900)
+}
+
+test "uneven weights are balanced within a narrow tolerance" {
+  var rng = random.new(each(0..5))
+  problem = Problem.new(
+    List.filled_by(400, _ => rng.between(1, 30).pow(2)),
+    grid_borders(20, 20),
+    20,
+    0.005,
+  )
+  expect obeys_rules(problem, find(problem, 1, 10).parts)
+}
+
+test "an island that can't take its fair number of parts is given another" {
+  // The star weighs more, but any cut of it leaves a side that's too light.
+  problem = Problem.new([6, 1, 1, 3, 3], [(0, 1), (0, 2), (3, 4)], 3, 0.75)
+  expect find(problem, 1, 1) fails StartNotFound { .. }
+  expect find(problem, 1, 10).part_weights().sorted() == [3, 3, 8]
+}
+
+test "weights of nothing, and the largest weights, can be divided" {
+  weight = each(0, Int.max_value() / 4)
+  problem = Problem.new(List.filled(4, weight), grid_borders(2, 2), each(1, 2, 4), 0)
+  expect find(problem, 1, 10).part_weights().all(total => total == 4 / problem.part_count * weight)
+}
