@@ -1,6 +1,7 @@
 // A connected set of places, and the ways that a spanning tree can cut it in two.
 
 import random { Rng }
+import ./corridors
 import ./tree { Edge, Tree }
 
 // A region numbers its own nodes from 0, so that work on it costs nothing for the rest of the map.
@@ -17,7 +18,14 @@ pub data Cut { top: Int, weight: Int, place_count: Int }
 
 // A group's own borders go in first, so that few of the tree's other edges would separate it.
 pub fn Region.draw_tree(self, edit rng: Rng) -> Tree {
-  Tree.draw(@places.size, [@group_borders, @borders], edit rng)
+  // Half of the trees have no corridors, since those rule out parts that join a group the long way.
+  links = if rng.chance(0.5) {
+    corridors.draw(@places.size, @borders, @group_borders, @ties, edit rng)
+  } else {
+    []
+  }
+
+  Tree.draw(@places.size, [@group_borders, links, @borders], edit rng)
 }
 
 // The tree's cuts that keep every group together, balanced or not.

@@ -46,3 +46,15 @@ test "weights of nothing, and the largest weights, can be divided" {
   problem = Problem.new(List.filled(4, weight), grid_borders(2, 2), each(1, 2, 4), 0)
   expect find(problem, 1, 10).part_weights().all(total => total == 4 / problem.part_count * weight)
 }
+
+test "a start is found when every part has many scattered places that must stay together" {
+  // Each group is drawn from its own 10 by 10 square.
+  var rng = random.new(each(0..3))
+  together = List.filled_by(9, square => {
+    corner = square / 3 * 300 + square % 3 * 10
+    List.filled_by(20, _ => corner + rng.below(10) * 30 + rng.below(10))
+  })
+
+  start = find(grid(30, 30, 9, 0.1, together), 1, 3)
+  expect together.all(group => group.all(place => start.parts[place] == start.parts[group[0]]))
+}

@@ -1,0 +1,85 @@
+// Short paths that link the scattered places of each group.
+//
+// A random tree joins two distant places by a long, winding path, and none of that path's edges can
+// be cut. With many such places, hardly any edge can. A tree that's built around corridors keeps
+// most of its edges free.
+
+import graph { Graph, UnionFind }
+import random { Rng }
+import ./tree { Edge }
+
+// An edge costs from 1 up to this at random, so that corridors vary.
+const max_edge_cost = 4
+
+// Two groups whose corridors cross can't be cut apart, so that's worth a long detour.
+const crossing_cost = 100
+
+// Returns borders that, along with `group_borders`, join each tie's nodes. A tie's first node names
+// its group.
+pub fn draw(
+  node_count: Size,
+  borders: [Edge],
+  group_borders: [Edge],
+  ties: [Edge],
+  edit rng: Rng,
+) -> List<Edge> {
+  var joined = UnionFind.new()
+  for (a, b) in group_borders { _ = joined.union(a, b) }
+  var loose = ties.filter(((group, node)) => joined.find(group) != joined.find(node))
+  if loose.is_empty() { return [] }
+
+  rng.shuffle(edit loose)
+  var router = Router.new(node_count, borders, ties, joined)
+  for (group, node) in loose {
+    while router.joined.find(group) != router.joined.find(node) {
+      router.lay(group, router.path_to_rest(group, node, edit rng))
+    }
+  }
+
+  router.laid
+}
+
+type Router {
+  neighbors: Graph,
+  search: graph.Search,
+  owners: List<u32?>,  // The group that each node is in, or whose corridor reached it first.
+  joined: UnionFind,
+  laid: List<Edge> = [],
+}
+
+fn Router.new(node_count: Size, borders: [Edge], ties: [Edge], take joined: UnionFind) -> Router {
+  var owners = List<u32?>.filled(node_count, none)
+  for (group, node) in ties {
+    owners[group] = group
+    owners[node] = group
+  }
+
+  both_ways = borders.map(((a, b)) => (Int(a), Int(b))) + borders.map(((a, b)) => (Int(b), Int(a)))
+  neighbors = Graph.from_edges(node_count, both_ways) else panic("a border joins two of the nodes")
+  Router { neighbors, search: graph.Search.new(node_count), owners, joined }
+}
+
+// The cheapest path from `start` to a node of its group that it isn't yet joined to.
+fn Router.path_to_rest(edit self, group: u32, start: u32, edit rng: Rng) -> List<u32> {
+  @search.start([graph.Step { to: start, cost: 0 }])
+  while @search.next() is some((node, _)) {
+    if @owners[node] == group and @joined.find(node) != @joined.find(start) {
+      return @search.paths.path(node)?.nodes else panic("the search has reached this node")
+    }
+
+    for next in @neighbors.successors(node) {
+      toll = if @owners[next] is some(owner) and owner != group { crossing_cost } else { 0 }
+      _ = @search.relax(graph.Step { to: next, cost: u32(rng.between(1, max_edge_cost) + toll) })
+    }
+  }
+
+  panic("the borders connect all the nodes")
+}
+
+fn Router.lay(edit self, group: u32, path: [u32]) {
+  for at in 1..path.size {
+    (a, b) = (path[at - 1], path[at])
+    if @joined.union(a, b) { @laid.push((a, b)) }
+    if @owners[b] is none { @owners[b] = group }
+  }
+}
