@@ -6,6 +6,7 @@ pub module
 import ./src/balance
 import ./src/division
 import ./src/problem
+import ./src/rank
 import ./src/rules
 import ./src/sampler
 import ./src/start
@@ -23,6 +24,10 @@ pub type Flaw = rules.Flaw
 // The walk from one division to the next, a step at a time.
 pub type Sampler = sampler.Sampler
 pub type Step = sampler.Step
+
+// Where a score stands among others.
+pub type Rank = rank.Rank
+pub type Unrankable = rank.Unrankable
 
 pub type StartNotFound = start.StartNotFound
 
