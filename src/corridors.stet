@@ -61,6 +61,7 @@ fn Router.new(node_count: Size, borders: [Edge], ties: [Edge], take joined: Unio
 
 // The cheapest path from `start` to a node of its group that it isn't yet joined to.
 fn Router.path_to_rest(edit self, group: u32, start: u32, edit rng: Rng) -> List<u32> {
+  // allow(slow-guard): the list that it checks has one item.
   @search.start([graph.Step { to: start, cost: 0 }])
   while @search.next() is some((node, _)) {
     if @owners[node] == group and @joined.find(node) != @joined.find(start) {
