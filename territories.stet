@@ -5,6 +5,7 @@ pub module
 
 import ./src/balance
 import ./src/division
+import ./src/ensemble
 import ./src/problem
 import ./src/rank
 import ./src/rules
@@ -25,7 +26,8 @@ pub type Flaw = rules.Flaw
 pub type Sampler = sampler.Sampler
 pub type Step = sampler.Step
 
-// Where a score stands among others.
+// Many divisions, and where a score stands among theirs.
+pub type Ensemble = ensemble.Ensemble
 pub type Rank = rank.Rank
 pub type Unrankable = rank.Unrankable
 

@@ -1,0 +1,72 @@
+// Many divisions from one walk, and what they show.
+
+import ./division { Division }
+import ./rank { Rank, Unrankable }
+import ./sampler { Sampler }
+
+// A division that was drawn twice is listed twice, since the rates and ranks depend on that.
+pub type Ensemble {
+  pub readonly divisions: List<Division>,
+  pub readonly step_count: Int,
+  pub readonly change_count: Int,  // How many of the steps changed the division.
+}
+  claim @divisions.size >= 1
+
+// Walks from `start`, and keeps `count` of the divisions along the way. The walk is measured in
+// rounds of one step for each part, so that a map with more parts is stirred as much.
+pub fn Ensemble.draw(
+  start: Division,
+  count: Size,
+  seed: Int,
+  warm_up_rounds: Size = 100,
+  rounds_between: Size = 3,
+) -> Ensemble {
+  require count >= 1, rounds_between >= 1
+
+  claim result.divisions.size == count
+  claim every division in result.divisions { identical(division.problem, start.problem) }
+
+  warm_up = warm_up_rounds * start.problem.part_count
+  spacing = rounds_between * start.problem.part_count
+  var sampler = Sampler.new(start, seed), divisions = List<Division>()
+  var change_count = sampler.advance(warm_up)
+  for _ in 0..count {
+    change_count += sampler.advance(spacing)
+    divisions.push(sampler.division())
+  }
+
+  Ensemble { divisions, step_count: warm_up + count * spacing, change_count }
+}
+
+// The divisions without repeats. Two that differ only in how their parts are numbered count as one.
+pub fn Ensemble.distinct(self) -> List<Division> {
+  var seen = Set<List<List<Int>>>()
+  @divisions.filter(division => seen.add(division.members().sorted()))
+}
+
+// How many of the divisions put these two places in the same part.
+pub fn Ensemble.sharing_count(self, a: Int, b: Int) -> Int {
+  require 0 <= a < @place_count(), 0 <= b < @place_count()
+
+  @divisions.count(division => division.parts[a] == division.parts[b])
+}
+
+// The same, as a fraction from 0 to 1.
+pub fn Ensemble.sharing_rate(self, a: Int, b: Int) -> F64 {
+  F64(@sharing_count(a, b)) / F64(@divisions.size)
+}
+
+// The sharing rate of one place with each place in turn.
+pub fn Ensemble.sharing_rates(self, place: Int) -> List<F64> {
+  List.filled_by(@place_count(), other => @sharing_rate(place, other))
+}
+
+// Ranks the score of `given` among those of the drawn divisions. The walk numbers parts
+// arbitrarily, so a score shouldn't depend on which part has which number.
+pub fn Ensemble.rank(self, given: Division, score: fn(Division) -> F64) -> Rank fails Unrankable {
+  claim if succeeds { result.below + result.tied + result.above == @divisions.size }
+
+  Rank.among(score(given), @divisions.map(division => score(division)))
+}
+
+fn Ensemble.place_count(self) -> Size { @divisions[0].parts.size }

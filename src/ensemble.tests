@@ -1,0 +1,56 @@
+import ./helpers { grid }
+
+// The three ways to cut a row of four, with the middle one drawn twice under different numbers.
+fn by_hand() -> Ensemble {
+  drawn: List<List<Int>> = [[0, 1, 1, 1], [0, 0, 1, 1], [1, 1, 0, 0], [0, 0, 0, 1]]
+  divisions = drawn.map(parts => Division.new(grid(4, 1, 2, 0.5), parts))
+  Ensemble { divisions, step_count: 4, change_count: 2 }
+}
+
+fn rows() -> Division { Division.new(grid(3, 3, 3, 0), [0, 0, 0, 1, 1, 1, 2, 2, 2]) }
+
+test "sharing rates count every division, including repeats" {
+  ensemble = by_hand()
+  expect ensemble.sharing_count(1, 2) == 2
+  expect ensemble.sharing_rate(2, 3) == 0.75 and ensemble.sharing_rate(3, 2) == 0.75
+  expect ensemble.sharing_rates(0) == [1.0, 0.75, 0.25, 0.0]
+}
+
+test "a rank counts every division, including repeats" {
+  ensemble = by_hand()
+  rank = ensemble.rank(
+    ensemble.divisions[0],
+    division => F64(division.part_weights().sum(weight => weight * weight)),
+  )
+  expect (rank.score, rank.below, rank.tied, rank.above) == (10.0, 2, 2, 0)
+}
+
+test "a division with its parts renumbered is a repeat" {
+  expect by_hand().distinct().map(division => division.parts)
+    == [[0, 1, 1, 1], [0, 0, 1, 1], [0, 0, 0, 1]]
+}
+
+test "an ensemble is the sampler's walk, sampled at even intervals after the warm-up" (seed: Int) {
+  ensemble = Ensemble.draw(rows(), 4, seed, warm_up_rounds: 5, rounds_between: 2)
+  var sampler = Sampler.new(rows(), seed)
+  var changes = sampler.advance(15)
+  for division in ensemble.divisions {
+    changes += sampler.advance(6)
+    expect division.parts == sampler.division().parts
+  }
+
+  expect (ensemble.divisions.size, ensemble.step_count, ensemble.change_count) == (4, 39, changes)
+}
+
+test "the draws include all 10 ways to tile a 3 by 3 square with trominoes" {
+  expect Ensemble.draw(rows(), 200, 1).distinct().size == 10
+}
+
+test "a walk that can't move says so, and doesn't make its start look unusual" {
+  only = Division.new(grid(4, 1, 2, 0), [0, 0, 1, 1])
+  ensemble = Ensemble.draw(only, 20, 1)
+  expect ensemble.change_count == 0 and ensemble.distinct().size == 1
+
+  rank = ensemble.rank(only, division => F64(division.cut_border_count()))
+  expect rank.fraction_as_low() == 1.0 and rank.fraction_as_high() == 1.0
+}
