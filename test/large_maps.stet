@@ -1,0 +1,40 @@
+// Runs maps of real size and awkward shape through the whole package, and prints how long each
+// took.
+
+import random
+import territories { Ensemble, Problem, find_start }
+
+fn grid(width: Int, height: Int, part_count: Int) -> Problem {
+  var rng = random.new(1), weights = List<Int>(), borders = List<(Int, Int)>()
+  for place in 0..width * height {
+    weights.push(rng.between(1, 30).pow(2))
+    if place % width > 0 { borders.push((place - 1, place)) }
+    if place >= width { borders.push((place - width, place)) }
+  }
+
+  Problem.new(weights, borders, part_count, 0.02)
+}
+
+// Each island is a ring of four places, and has to become two parts.
+fn islands(count: Int) -> Problem {
+  borders = List.filled_by(4 * count, place => (Int(place), place / 4 * 4 + (place + 1) % 4))
+  Problem.new(List.filled(4 * count, 1), borders, 2 * count, 0)
+}
+
+fn run(name: Str, problem: Problem) {
+  began = Clock.monotonic()
+  start = find_start(problem, 1)
+  ensemble = Ensemble.draw(start, 3, 1, warm_up_rounds: 0, rounds_between: 1)
+  rank = ensemble.rank(start, division => F64(division.cut_border_count()))
+
+  if ensemble.distinct().size != 3 { panic("{name}: the walk repeated a division") }
+  if ensemble.sharing_rates(0)[0] != 1.0 { panic("{name}: a place was apart from itself") }
+  if rank.total() != 3 { panic("{name}: the rank missed a division") }
+  Console.print("{name}: {Clock.monotonic() - began}")
+}
+
+fn main() {
+  run("a square of 90,000 places", grid(300, 300, 100))
+  run("a road of 100,000 places", grid(100_000, 1, 100))
+  run("10,000 islands", islands(10_000))
+}
