@@ -30,10 +30,15 @@ pub fn draw(
 
   rng.shuffle(edit loose)
   var router = Router.new(node_count, borders, ties, joined)
-  for (group, node) in loose {
-    while router.joined.find(group) != router.joined.find(node) {
-      router.lay(group, router.path_to_rest(group, node, edit rng))
-    }
+
+  // The nodes take turns to lay one corridor each, which keeps most searches short. If one node
+  // went on until it was joined, it would search the same ground again for each of the others.
+  var queue = Deque<Edge>()
+  for tie in loose { queue.push_back(tie) }
+  while queue.pop_front() is some((group, node)) {
+    if router.joined.find(group) == router.joined.find(node) { continue }
+    router.lay(group, router.path_to_rest(group, node, edit rng))
+    queue.push_back((group, node))
   }
 
   router.laid

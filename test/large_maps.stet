@@ -21,6 +21,13 @@ fn islands(count: Int) -> Problem {
   Problem.new(List.filled(4 * count, 1), borders, 2 * count, 0)
 }
 
+// Every ninth place in the top third of a square has to stay in one part.
+fn scattered_group() -> Problem {
+  square = grid(300, 300, 2)
+  group = List.filled_by(3300, at => at / 100 * 900 + at % 100 * 3)
+  Problem.new(square.weights, square.borders, 2, 1, together: [group])
+}
+
 fn run(name: Str, problem: Problem) {
   began = Clock.monotonic()
   start = find_start(problem, 1)
@@ -37,4 +44,5 @@ fn main() {
   run("a square of 90,000 places", grid(300, 300, 100))
   run("a road of 100,000 places", grid(100_000, 1, 100))
   run("10,000 islands", islands(10_000))
+  run("a group of 3,300 scattered places", scattered_group())
 }
