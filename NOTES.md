@@ -13,3 +13,18 @@
 5. A step with no balanced cut leaves the division unchanged.
 6. When no starting division is found, I'm never told that none exists.
 7. The sharing rates and the rank count every drawn division once, and a tie never makes my division look unusual.
+
+## Other rules
+- Weights are whole numbers from 0 up, and their total has to fit in an Int. A tolerance has up to six decimal places.
+- There are from 1 to as many parts as places. A part is never empty, even if the tolerance would allow a weight of 0.
+- A border that's repeated or reversed counts once, and one from a place to itself is ignored.
+- Groups that share a place act as one group.
+- A step picks its two parts by a random cut border, so parts with a longer boundary are merged more often.
+- A step draws one tree, and doesn't try again. Each balanced edge that separates no group is equally likely to be cut.
+- Half of the trees link a group's scattered places by short paths, so the draws favor parts that join those places directly.
+- The walk never changes how many parts an island has. The start decides that.
+- A division keeps the part numbers that it was given, and a step renumbers nothing outside its two parts.
+- An ensemble keeps repeated divisions, and doesn't add its start or the ranked division to them.
+- Scores are compared exactly, and one that isn't a number is refused.
+- The same input and seed give the same results.
+- It's the caller's mistake, and panics, to draw no divisions, to leave no rounds between them, or to ask about the sharing of a place that doesn't exist.
