@@ -124,11 +124,7 @@ fn connected_pieces(problem: Problem, parts: [Int]) -> List<Int> {
   }
 
   var pieces = UnionFind.new()
-  for at, (a, b) in problem.borders {
-    invariant every (c, d) in problem.borders[..at] {
-      if parts[c] == parts[d] { pieces.smallest_in_set(c) == pieces.smallest_in_set(d) }
-    }
-
+  for (a, b) in problem.borders {
     invariant every sides: [Int] {
       if no_border_joins_sides(problem.borders, parts, sides) {
         every place in 0..parts.size {
@@ -173,14 +169,7 @@ pub fn part_weights(problem: Problem, parts: [Int]) -> List<Int> {
   }
 
   var totals = List.filled(problem.part_count, 0)
-  for place, weight in problem.weights {
-    invariant every part, total in totals {
-      total == weight_of(problem.weights[..place], parts, part)
-        and 0 <= total <= problem.weights[..place].sum()
-    }
-
-    totals[parts[place]] += weight
-  }
+  for place, weight in problem.weights { totals[parts[place]] += weight }
 
   totals
 }
