@@ -79,7 +79,7 @@ test "groups rule out only the divisions that separate them" {
 test "each balanced edge of a tree is as likely to be cut" {
   var sampler = Sampler.new(stripes(grid(6, 1, 2, 0.4)), 1), counts = Map<List<Int>, Int>()
   for _ in 0..3000 {
-    _ = sampler.step()
+    expect sampler.step() is not :no_balanced_cut
     counts.increment(shape_of(sampler.division().parts))
   }
 
