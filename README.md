@@ -69,4 +69,4 @@ A search that finds nothing can take 5 to 15 s for every 10,000 places. With `at
 - The sampler and the search pass that check, and nothing else panics. Both are compared with a slow model on hundreds of small problems.
 - The walk takes a balanced cut when its tree has one, reaches every division of some small grids, and visits a 4 by 4 grid's at the rates that an exact calculation gives.
 - The search finds a start for each of those small problems that has one. Its only failure is `StartNotFound`, which never says that none exists.
-- Sharing rates, `distinct()`, a rank's fractions, `members()`, `cut_border_count()` and the reasons that failures give.
+- Which inputs `Problem.new` accepts, sharing rates, `distinct()`, a rank's fractions, `members()`, `cut_border_count()` and the reasons that failures give.
