@@ -15,6 +15,7 @@ pub type Problem {
   claim every weight in @weights { weight >= 0 }
   claim @weights.sum() <= Int.max_value()
   claim every border in @borders { 0 <= border.0 < border.1 < @weights.size }
+  claim @borders.all_distinct(border => border)
   claim every group in @together {
     every place in group { 0 <= place < @weights.size }
   }
@@ -51,6 +52,8 @@ pub fn Problem.new(
   tolerance: Tolerance,
   take together: List<List<Int>> = [],
 ) -> Problem fails InvalidProblem {
+  claim succeeds == is_sound(old weights, borders, part_count, tolerance, old together)
+
   claim if succeeds {
     result.weights == old weights and result.together == old together
   }
@@ -72,6 +75,27 @@ pub fn Problem.new(
 
 pub fn Problem.place_count(self) -> Size { @weights.size }
 
+// All that's asked of a problem. It doesn't have to have a division.
+spec fn is_sound(
+  weights: [Int],
+  borders: [(Int, Int)],
+  part_count: Int,
+  tolerance: Tolerance,
+  together: [List<Int>],
+) -> Bool {
+  1 <= part_count <= weights.size
+    and tolerance >= 0
+    and are_sound_weights(weights)
+    and (every (a, b) in borders { 0 <= a < weights.size and 0 <= b < weights.size })
+    and every group in together {
+      every place in group { 0 <= place < weights.size }
+    }
+}
+
+spec fn are_sound_weights(weights: [Int]) -> Bool {
+  weights.sum() <= Int.max_value() and every weight in weights { weight >= 0 }
+}
+
 fn check_places(places: [Int], place_count: Size) fails InvalidProblem {
   claim succeeds == every place in places { 0 <= place < place_count }
 
@@ -81,9 +105,8 @@ fn check_places(places: [Int], place_count: Size) fails InvalidProblem {
 }
 
 fn total_weight(weights: [Int]) -> Int fails InvalidProblem {
-  claim if succeeds {
-    result == weights.sum() and every weight in weights { weight >= 0 }
-  }
+  claim succeeds == are_sound_weights(weights)
+  claim if succeeds { result == weights.sum() }
 
   var total = 0
   for place, weight in weights {
@@ -96,7 +119,7 @@ fn total_weight(weights: [Int]) -> Int fails InvalidProblem {
 
 // A border that was listed twice would be drawn twice as often, and count twice in a score.
 fn distinct_borders(borders: [(Int, Int)]) -> List<(Int, Int)> {
-  claim has_same_borders(result, borders)
+  claim has_same_borders(result, borders) and result.all_distinct(border => border)
 
   var distinct = Set<(Int, Int)>()
   for at, (a, b) in borders {

@@ -23,3 +23,12 @@ test "a place that doesn't exist is refused" {
   expect Problem.new([1, 1], [(-1, 0)], 1, 0) fails :unknown_place(-1)
   expect Problem.new([1, 1], [], 1, 0, together: [[0], [1, 7]]) fails :unknown_place(7)
 }
+
+test "a sound problem is accepted, however large its numbers are" {
+  size = 100_000
+  places = List.filled_by(size, place => Int(place))
+  borders = places[1..].map(place => (0, place))
+  weights = List.filled(size, Int.max_value() / size)
+  problem = Problem.new(weights, borders, size, Tolerance.units(Int.max_value()), [places])
+  expect problem.part_count == size and problem.borders == borders
+}
