@@ -1,7 +1,7 @@
 // One way to divide a problem's places. Only this module can make one, and it checks each.
 
 import ./problem { Problem }
-import ./rules { Flaw, is_division }
+import ./rules { Flaw, is_division, weight_of }
 
 // `parts[place]` is the part that a place belongs to. Parts are numbered from 0.
 pub type Division { pub readonly problem: Frozen<Problem>, pub readonly parts: List<Int> }
@@ -30,15 +30,35 @@ pub fn Division.with_parts(self, take parts: List<Int>) -> Division fails Flaw {
 
 // The places of each part, in ascending order.
 pub fn Division.members(self) -> List<List<Int>> {
+  claim result.size == @problem.part_count
+  claim every part, places in result {
+    places == range_list(0, @parts.size).filter(place => @parts[place] == part)
+  }
+
   var members = List.filled(@problem.part_count, List<Int>())
-  for place, part in @parts { members[part].push(place) }
+  for place, part in @parts {
+    invariant every each_part, places in members {
+      places == range_list(0, place).filter(earlier => @parts[earlier] == each_part)
+    }
+
+    members[part].push(place)
+  }
+
   members
 }
 
-pub fn Division.part_weights(self) -> List<Int> { rules.part_weights(@problem.value, @parts) }
+pub fn Division.part_weights(self) -> List<Int> {
+  claim result.size == @problem.part_count
+  claim every part, weight in result { weight == weight_of(@problem.weights, @parts, part) }
+
+  rules.part_weights(@problem.value, @parts)
+}
 
 // How many borders lie between two parts. This is the usual score for shape, since compact parts
 // cut few borders.
 pub fn Division.cut_border_count(self) -> Int {
+  claim result == @problem.borders.size - @problem.borders.count(((a, b)) => @parts[a] == @parts[b])
+  claim if @problem.part_count == 1 { result == 0 }
+
   @problem.borders.count(((a, b)) => @parts[a] != @parts[b])
 }
