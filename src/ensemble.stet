@@ -1,7 +1,7 @@
 // Many divisions from one walk, and what they show.
 
 import ./division { Division }
-import ./rank { Rank, Unrankable }
+import ./rank { Rank, Unrankable, is_fraction }
 import ./sampler { Sampler }
 
 // A division that was drawn twice is listed twice, since the rates and ranks depend on that.
@@ -11,6 +11,7 @@ pub type Ensemble {
   pub readonly change_count: Int,  // How many of the steps changed the division.
 }
   claim @divisions.size >= 1
+  claim every division in @divisions { division.parts.size == @divisions[0].parts.size }
 
 // Walks from `start`, and keeps `count` of the divisions along the way. The walk is measured in
 // rounds of one step for each part, so that a map with more parts is stirred as much.
@@ -48,25 +49,53 @@ pub fn Ensemble.distinct(self) -> List<Division> {
 pub fn Ensemble.sharing_count(self, a: Int, b: Int) -> Int {
   require 0 <= a < @place_count(), 0 <= b < @place_count()
 
+  claim result == @times_together(a, b)
+
   @divisions.count(division => division.parts[a] == division.parts[b])
 }
 
 // The same, as a fraction from 0 to 1.
 pub fn Ensemble.sharing_rate(self, a: Int, b: Int) -> F64 {
+  require 0 <= a < @place_count(), 0 <= b < @place_count()
+
+  claim is_fraction(result, @times_together(a, b), @divisions.size)
+
+  // A single division is enough to keep the rate from reading as "never".
+  claim (result > 0.0) == any division in @divisions { division.parts[a] == division.parts[b] }
+
   F64(@sharing_count(a, b)) / F64(@divisions.size)
 }
 
 // The sharing rate of one place with each place in turn.
 pub fn Ensemble.sharing_rates(self, place: Int) -> List<F64> {
+  require 0 <= place < @place_count()
+
+  claim result.size == @place_count()
+  claim every other, rate in result {
+    is_fraction(rate, @times_together(place, other), @divisions.size)
+  }
+
   List.filled_by(@place_count(), other => @sharing_rate(place, other))
 }
 
 // Ranks the score of `given` among those of the drawn divisions. The walk numbers parts
 // arbitrarily, so a score shouldn't depend on which part has which number.
 pub fn Ensemble.rank(self, given: Division, score: fn(Division) -> F64) -> Rank fails Unrankable {
+  claim fails == (score(given).is_nan() or @divisions.any(division => score(division).is_nan()))
+  claim if succeeds {
+    result.score == score(given)
+      and result.below == @divisions.count(division => score(division) < score(given))
+      and result.tied == @divisions.count(division => score(division) == score(given))
+      and result.above == @divisions.count(division => score(division) > score(given))
+  }
+
   claim if succeeds { result.below + result.tied + result.above == @divisions.size }
 
   Rank.among(score(given), @divisions.map(division => score(division)))
 }
 
 fn Ensemble.place_count(self) -> Size { @divisions[0].parts.size }
+
+spec fn Ensemble.times_together(self, a: Int, b: Int) -> Int {
+  @divisions.count(division => division.parts.get(a) == division.parts.get(b))
+}

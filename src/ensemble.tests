@@ -25,6 +25,16 @@ test "a rank counts every division, including repeats" {
   expect (rank.score, rank.below, rank.tied, rank.above) == (10.0, 2, 2, 0)
 }
 
+test "a rank is of the given division's score, even if that division wasn't drawn" {
+  drawn = by_hand().divisions
+  ensemble = Ensemble { divisions: drawn[1..], step_count: 3, change_count: 1 }
+  rank = ensemble.rank(
+    drawn[0],
+    division => F64(division.parts.count(part => part == division.parts[0])),
+  )
+  expect (rank.score, rank.below, rank.tied, rank.above) == (1.0, 0, 0, 3)
+}
+
 test "a division with its parts renumbered is a repeat" {
   expect by_hand().distinct().map(division => division.parts)
     == [[0, 1, 1, 1], [0, 0, 1, 1], [0, 0, 0, 1]]

@@ -48,8 +48,27 @@ pub fn Rank.among(score: F64, others: [F64]) -> Rank fails Unrankable {
 pub fn Rank.total(self) -> Int { @below + @tied + @above }
 
 // The fraction of the others that scored this low or lower. Near 0, the score is unusually low.
-pub fn Rank.fraction_as_low(self) -> F64 { F64(@below + @tied) / F64(@total()) }
+pub fn Rank.fraction_as_low(self) -> F64 {
+  claim is_fraction(result, @below + @tied, @below + @tied + @above)
+
+  // Only a higher score can make this one look low, and a tie never puts it below them all.
+  claim if @above == 0 { result == 1.0 }
+  claim if @tied > 0 { result > 0.0 }
+
+  F64(@below + @tied) / F64(@total())
+}
 
 // The fraction that scored this high or higher. A tie counts in both fractions, so that ties never
 // make a score look unusual.
-pub fn Rank.fraction_as_high(self) -> F64 { F64(@above + @tied) / F64(@total()) }
+pub fn Rank.fraction_as_high(self) -> F64 {
+  claim is_fraction(result, @above + @tied, @below + @tied + @above)
+  claim if @below == 0 { result == 1.0 }
+  claim if @tied > 0 { result > 0.0 }
+
+  F64(@above + @tied) / F64(@total())
+}
+
+// Whether `fraction` is `count` out of `total`, apart from rounding.
+pub spec fn is_fraction(fraction: F64, count: Int, total: Int) -> Bool {
+  0.0 <= fraction <= 1.0 and (fraction * F64(total) - F64(count)).abs() <= 1e-14 * F64(total)
+}
