@@ -62,3 +62,12 @@ pub fn Division.cut_border_count(self) -> Int {
 
   @problem.borders.count(((a, b)) => @parts[a] != @parts[b])
 }
+
+// Whether the same places share a part in both, however the parts are numbered.
+pub spec fn Division.is_same_as(self, other: Division) -> Bool {
+  @parts.size == other.parts.size and every a in 0..@parts.size {
+    every b in 0..@parts.size {
+      (@parts[a] == @parts[b]) == (other.parts[a] == other.parts[b])
+    }
+  }
+}

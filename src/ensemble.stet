@@ -41,8 +41,65 @@ pub fn Ensemble.draw(
 
 // The divisions without repeats. Two that differ only in how their parts are numbered count as one.
 pub fn Ensemble.distinct(self) -> List<Division> {
-  var seen = Set<List<List<Int>>>()
-  @divisions.filter(division => seen.add(division.members().sorted()))
+  claim every division in @divisions {
+    any kept in result { kept.is_same_as(division) }
+  }
+
+  claim every kept in result {
+    any division in @divisions { identical(kept, division) }
+  }
+
+  claim every at, kept in result {
+    every earlier in 0..at { not kept.is_same_as(result[earlier]) }
+  }
+
+  var seen = Set<List<Int>>(), distinct = List<Division>()
+  for at, division in @divisions {
+    invariant seen.size == distinct.size
+    invariant every k, kept in distinct { is_shape(seen.keys()[k], kept.parts) }
+    invariant every k, kept in distinct {
+      every earlier in 0..k { not kept.is_same_as(distinct[earlier]) }
+    }
+
+    invariant every kept in distinct {
+      any drawn in @divisions { identical(kept, drawn) }
+    }
+
+    invariant every earlier in 0..at {
+      any kept in distinct { kept.is_same_as(@divisions[earlier]) }
+    }
+
+    shape = shape_of(division)
+    prove every k, kept in distinct { (seen.keys()[k] == shape) == kept.is_same_as(division) } by {
+      shapes_tell_apart(seen.keys()[k], kept, shape, division)
+    }
+
+    if seen.add(shape) { distinct.push(division) }
+  }
+
+  distinct
+}
+
+// Names each place's part by the lowest place in it, which doesn't depend on how parts are
+// numbered.
+fn shape_of(division: Division) -> List<Int> {
+  claim is_shape(result, division.parts)
+
+  members = division.members()
+  division.parts.map(part => members[part][0])
+}
+
+spec fn is_shape(shape: [Int], parts: [Int]) -> Bool {
+  shape.size == parts.size and every place, lowest in shape {
+    0 <= lowest < parts.size
+      and parts[lowest] == parts[place]
+      and every earlier in 0..lowest { parts[earlier] != parts[place] }
+  }
+}
+
+proof fn shapes_tell_apart(shape: [Int], division: Division, other_shape: [Int], other: Division) {
+  require is_shape(shape, division.parts), is_shape(other_shape, other.parts)
+  claim (shape == other_shape) == division.is_same_as(other)
 }
 
 // How many of the divisions put these two places in the same part.
