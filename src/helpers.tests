@@ -47,6 +47,35 @@ pub fn small_problem(seed: Int) -> Problem {
   Problem.new(weights, borders, part_count, tolerances[rng.below(tolerances.size)], together)
 }
 
+// A problem of up to 20 parts and 160 places, along with a division that it was built around. Each
+// part is a random tree of about the same weight. More borders are added at random, so there may be
+// islands, and each group is drawn from one part.
+pub fn planted_problem(seed: Int) -> (Problem, List<Int>) {
+  var rng = random.new(seed), parts = List<Int>()
+  part_count = rng.between(4, 20)
+  for part in 0..part_count { parts.grow_by(rng.between(1, 8), part) }
+  rng.shuffle(edit parts)
+
+  var members = List.filled(part_count, List<Int>()), borders = List<(Int, Int)>()
+  for place, part in parts {
+    if rng.choice(members[part]) is some(earlier) { borders.push((place, earlier)) }
+    members[part].push(place)
+  }
+
+  size = parts.size
+  for _ in 0..rng.below(2 * size) { borders.push((rng.below(size), rng.below(size))) }
+
+  var weights = List.filled(size, 0), together = List<List<Int>>()
+  for places in members {
+    for _ in 0..rng.between(20, 21) { weights[places[rng.below(places.size)]] += 1 }
+    for _ in 0..rng.between(-2, 2) { together.push(rng.sample(places, rng.between(2, 3))) }
+  }
+
+  tolerances: List<Tolerance> = [0.05, 0.2, 0.5, 2]
+  tolerance = tolerances[rng.below(tolerances.size)]
+  (Problem.new(weights, borders, part_count, tolerance, together), parts)
+}
+
 // Every way to give each place a part, whether or not it obeys the rules.
 pub fn all_assignments(problem: Problem) -> List<List<Int>> {
   base = problem.part_count

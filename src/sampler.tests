@@ -1,4 +1,6 @@
-import ./helpers { all_assignments, all_shapes, grid, obeys_rules, shape_of, small_problem }
+import ./helpers {
+  all_assignments, all_shapes, grid, obeys_rules, planted_problem, shape_of, small_problem,
+}
 import ./problem { Problem }
 
 fn stripes(problem: Problem) -> Division {
@@ -16,16 +18,14 @@ fn shapes_reached(start: Division, steps: Int) -> Set<List<Int>> {
   shapes
 }
 
-test "every step obeys the rules, touches at most two parts, and says whether it changed anything" {
-  seed = each(0..300)
-  problem = small_problem(seed)
-  var before =
-    all_assignments(problem).first_where(parts => obeys_rules(problem, parts)) else return
-  var sampler = Sampler.new(Division.new(problem, before), seed)
+// Expects each step to obey the rules, touch at most two parts, and say whether it changed
+// anything.
+fn check_walk(start: Division, seed: Int) {
+  var sampler = Sampler.new(start, seed), before = start.parts
   for _ in 0..30 {
     step = sampler.step()
     after = sampler.division().parts
-    expect obeys_rules(problem, after)
+    expect obeys_rules(start.problem.value, after)
     expect if step is :changed { shape_of(after) != shape_of(before) } else { after == before }
 
     var touched = Set<Int>()
@@ -36,6 +36,18 @@ test "every step obeys the rules, touches at most two parts, and says whether it
     expect touched.size <= 2
     before = after
   }
+}
+
+test "every step obeys the rules, touches at most two parts, and says whether it changed anything" {
+  seed = each(0..300)
+  problem = small_problem(seed)
+  parts = all_assignments(problem).first_where(parts => obeys_rules(problem, parts)) else return
+  check_walk(Division.new(problem, parts), seed)
+}
+
+test "so does every step on a larger problem" (seed: Int) {
+  (problem, parts) = planted_problem(seed)
+  check_walk(Division.new(problem, parts), seed)
 }
 
 test "a step with no balanced cut leaves the division unchanged, and isn't tried again" {

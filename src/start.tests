@@ -1,4 +1,6 @@
-import ./helpers { all_assignments, grid, grid_borders, obeys_rules, small_problem }
+import ./helpers {
+  all_assignments, grid, grid_borders, obeys_rules, planted_problem, small_problem,
+}
 
 test "on small problems, a start is found whenever trying everything finds one" {
   seed = each(0..600)
@@ -8,6 +10,12 @@ test "on small problems, a start is found whenever trying everything finds one" 
   } else {
     expect find(problem, seed, 3) fails StartNotFound { attempts: 3 }
   }
+}
+
+test "on larger problems that have a division, a start is found" {
+  seed = each(0..200)
+  (problem, _) = planted_problem(seed)
+  expect obeys_rules(problem, find(problem, seed, 10).parts)
 }
 
 test "giving up reads the same whether or not a division exists" {
