@@ -1,9 +1,26 @@
 // Random spanning trees, and totals over their subtrees.
 
+part proofs/peeling, proofs/subtrees
+
 import graph { UnionFind }
 import random { Rng }
 
 pub type Edge = (u32, u32)
+
+pub spec fn joins(edges: [Edge], a: u32, b: u32) -> Bool { edges.has((a, b)) or edges.has((b, a)) }
+
+// The nodes can't be split into two sides without some edge joining them.
+pub spec fn connects(edges: [Edge], node_count: Int) -> Bool {
+  every sides: [Int] {
+    if no_edge_joins_sides(edges, sides) {
+      every node in 0..node_count { sides.get(node) == sides.get(0) }
+    }
+  }
+}
+
+pub spec fn no_edge_joins_sides(edges: [Edge], sides: [Int]) -> Bool {
+  every (a, b) in edges { sides.get(a) == sides.get(b) }
+}
 
 // A rooted tree on the nodes from 0 up. A node's subtree is the node and all that's below it.
 pub type Tree {
@@ -49,8 +66,19 @@ fn Tree.of_edges(node_count: Size, edges: [Edge]) -> Tree {
 // parent. A node keeps the XOR of its remaining neighbors in place of a list of them. Once it's a
 // leaf, that number is its parent.
 fn peel_leaves(node_count: Size, edges: [Edge]) -> (List<u32>, List<u32>) {
+  spec is_tree = edges.size == node_count - 1 and connects(edges, node_count)
+
+  claim result.1.size == node_count and is_bottom_up(result.0, result.1)
+  claim every node in result.0 { joins(edges, node, result.1[node]) }
+  claim if is_tree { result.0.size == edges.size }
+
   var degrees = List.filled(node_count, u32(0)), neighbors = List.filled(node_count, u32(0))
-  for (a, b) in edges {
+  for at, (a, b) in edges {
+    invariant degrees.sum() == 2 * at
+    invariant every edge in edges[..at] { edge.0 < node_count and edge.1 < node_count }
+    invariant every node in 0..node_count { degrees[node] == degree(edges[..at], node) }
+    invariant every node in 0..node_count { neighbors[node] == xor_of_neighbors(edges[..at], node) }
+
     degrees[a] += 1
     degrees[b] += 1
     neighbors[a] ^= b
@@ -58,9 +86,22 @@ fn peel_leaves(node_count: Size, edges: [Edge]) -> (List<u32>, List<u32>) {
   }
 
   var removed = List<u32>()
+  spec var remaining = edges
   for start in 0..node_count {
+    invariant start <= 1 << 32
+    invariant is_peeled(edges, removed, neighbors, remaining)
+    invariant has_totals(degrees, neighbors, removed, remaining)
+    invariant every earlier in 0..start { degrees[earlier] != 1 }
+
     var node = u32(start)
     while degrees[node] == 1 {
+      invariant is_peeled(edges, removed, neighbors, remaining)
+      invariant has_totals(degrees, neighbors, removed, remaining)
+      invariant every earlier in 0..start + 1 { earlier == node or degrees[earlier] != 1 }
+
+      proof peel_one(edges, removed, neighbors, remaining, degrees, node)
+      spec remaining = remaining.without(edge_at(remaining, node))
+
       parent = neighbors[node]
       removed.push(node)
       degrees[node] = 0
@@ -68,6 +109,10 @@ fn peel_leaves(node_count: Size, edges: [Edge]) -> (List<u32>, List<u32>) {
       neighbors[parent] ^= node
       node = parent
     }
+  }
+
+  proof if is_tree {
+    peeling_ends_at_root(edges, removed, neighbors, remaining, degrees)
   }
 
   (removed, neighbors)
