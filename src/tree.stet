@@ -29,6 +29,26 @@ pub type Tree {
   sizes: List<u32>,     // How many nodes each subtree has.
   preorder: List<u32>,  // Numbers for the nodes, which run without a gap through each subtree.
 }
+  claim @parents.size == @bottom_up.size + 1 and is_bottom_up(@bottom_up, @parents)
+  claim @sizes.size == @parents.size and @preorder.size == @parents.size
+  claim every top in 0..@parents.size {
+    every node in 0..@parents.size {
+      (@preorder[top] <= @preorder[node] < @preorder[top] + @sizes[top])
+        == is_under(@bottom_up, @parents, @bottom_up.size, top, node)
+    }
+  }
+
+pub spec fn Tree.node_count(self) -> Int { @parents.size }
+
+// Whether `node` is in the subtree of `top`.
+pub spec fn Tree.is_below(self, top: Int, node: Int) -> Bool {
+  is_under(@bottom_up, @parents, @bottom_up.size, top, node)
+}
+
+// Whether each of the tree's edges is one of these.
+pub spec fn Tree.is_made_of(self, edges: [Edge]) -> Bool {
+  every node in @bottom_up { joins(edges, node, @parents[node]) }
+}
 
 // Draws a spanning tree by Kruskal's algorithm. It tries the tiers in turn, and each tier's edges
 // in a random order. Between them, the tiers must connect all the nodes.
@@ -47,18 +67,42 @@ pub fn Tree.draw(node_count: Size, tiers: [[Edge]], edit rng: Rng) -> Tree {
 
 fn Tree.of_edges(node_count: Size, edges: [Edge]) -> Tree {
   require edges.size == node_count - 1
+  proved require edges.size == node_count - 1 and connects(edges, node_count)
+  claim result.node_count() == node_count and result.is_made_of(edges)
 
   (bottom_up, parents) = peel_leaves(node_count, edges)
   var sizes = List.filled(node_count, u32(1)), preorder = List.filled(node_count, u32(0))
 
   // The first pass numbers each node relative to its parent, and the second adds the parent's
   // number.
-  for node in bottom_up {
+  for at, node in bottom_up {
+    invariant every top, size in sizes { size == size_after(bottom_up, parents, at, top) }
+    invariant every k in 0..at {
+      preorder[bottom_up[k]] == size_after(bottom_up, parents, k, parents[bottom_up[k]])
+    }
+
     preorder[node] = sizes[parents[node]]
     sizes[parents[node]] += sizes[node]
   }
 
-  for node in reverse bottom_up { preorder[node] += preorder[parents[node]] }
+  for at, node in reverse bottom_up {
+    invariant is_numbered(bottom_up, parents, preorder, at)
+    invariant every k in 0..at {
+      preorder[bottom_up[k]] == size_after(bottom_up, parents, k, parents[bottom_up[k]])
+    }
+
+    preorder[node] += preorder[parents[node]]
+  }
+
+  prove every top in 0..node_count {
+    every node in 0..node_count {
+      (preorder[top] <= preorder[node] < preorder[top] + sizes[top])
+        == is_under(bottom_up, parents, bottom_up.size, top, node)
+    }
+  } by {
+    run_is_subtree(bottom_up, parents, preorder, bottom_up.size, top, node)
+  }
+
   Tree { bottom_up, parents, sizes, preorder }
 }
 
@@ -121,20 +165,56 @@ fn peel_leaves(node_count: Size, edges: [Edge]) -> (List<u32>, List<u32>) {
 pub fn Tree.subtree_size(self, top: Int) -> Int { @sizes[top] }
 
 pub fn Tree.subtree_has(self, top: Int, node: Int) -> Bool {
+  claim result == @is_below(top, node)
+
   @preorder[top] <= @preorder[node] < @preorder[top] + @sizes[top]
 }
 
 pub fn Tree.subtree_sums(self, values: [Int]) -> List<Int> {
+  claim result.size == values.size
+  claim every top, sum in result {
+    sum
+      == range_list(0, values.size).sum(node => if @is_below(top, node) { values[node] } else { 0 })
+  }
+
   var sums = copy values
-  for node in @bottom_up { sums[@parents[node]] += sums[node] }
+  prove every top, sum in sums {
+    sum == sum_after(@bottom_up, @parents, 0, top, values, values.size)
+  } by {
+    sum_at_first(@bottom_up, @parents, top, values, values.size)
+  }
+
+  for at, node in @bottom_up {
+    invariant every top, sum in sums {
+      sum == sum_after(@bottom_up, @parents, at, top, values, values.size)
+    }
+
+    sums[@parents[node]] += sums[node]
+    prove every top, sum in sums {
+      sum == sum_after(@bottom_up, @parents, at + 1, top, values, values.size)
+    } by {
+      sum_gathers_child(@bottom_up, @parents, at, top, values, values.size)
+    }
+  }
+
   sums
 }
 
 // For each node, whether its subtree holds just one end of some pair.
 pub fn Tree.separates(self, pairs: [Edge]) -> List<Bool> {
+  proved require every (a, b) in pairs { a < @node_count() and b < @node_count() }
+  claim result.size == @node_count()
+  claim every top in @bottom_up {
+    result[top] == any (a, b) in pairs { @is_below(top, a) != @is_below(top, b) }
+  }
+
   // The lowest and highest numbers among a subtree's nodes and their partners.
   var lowest = copy @preorder, highest = copy @preorder
-  for (a, b) in pairs {
+  for at, (a, b) in pairs {
+    invariant every top in 0..@node_count() {
+      is_span(@bottom_up, @parents, @preorder, pairs[..at], 0, top, lowest[top], highest[top])
+    }
+
     for (node, partner) in [(a, b), (b, a)] {
       lowest[node] = min(lowest[node], @preorder[partner])
       highest[node] = max(highest[node], @preorder[partner])
@@ -142,13 +222,34 @@ pub fn Tree.separates(self, pairs: [Edge]) -> List<Bool> {
   }
 
   var is_separating = List.filled(@sizes.size, false)
-  for node in @bottom_up {
+  for at, node in @bottom_up {
+    invariant every top in 0..@node_count() {
+      is_span(@bottom_up, @parents, @preorder, pairs, at, top, lowest[top], highest[top])
+    }
+
+    invariant every top in @bottom_up[..at] {
+      is_separating[top] == any (a, b) in pairs { @is_below(top, a) != @is_below(top, b) }
+    }
+
+    prove every other in 0..@node_count() {
+      is_under(@bottom_up, @parents, at, node, other) == @is_below(node, other)
+    } by {
+      subtree_is_complete(@bottom_up, @parents, @bottom_up.size, at, other)
+    }
+
     first = @preorder[node]
     is_separating[node] = lowest[node] < first or highest[node] >= first + @sizes[node]
+    prove is_separating[node] == any (a, b) in pairs { @is_below(node, a) != @is_below(node, b) }
 
+    spec before = (lowest, highest)
     parent = @parents[node]
     lowest[parent] = min(lowest[parent], lowest[node])
     highest[parent] = max(highest[parent], highest[node])
+    prove every top in 0..@node_count() {
+      is_span(@bottom_up, @parents, @preorder, pairs, at + 1, top, lowest[top], highest[top])
+    } by {
+      span_gathers_child(@bottom_up, @parents, @preorder, pairs, at, top, before.0, before.1)
+    }
   }
 
   is_separating
