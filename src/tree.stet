@@ -1,6 +1,6 @@
 // Random spanning trees, and totals over their subtrees.
 
-part proofs/peeling, proofs/subtrees
+part proofs/peeling, proofs/spanning, proofs/subtrees
 
 import graph { UnionFind }
 import random { Rng }
@@ -8,6 +8,10 @@ import random { Rng }
 pub type Edge = (u32, u32)
 
 pub spec fn joins(edges: [Edge], a: u32, b: u32) -> Bool { edges.has((a, b)) or edges.has((b, a)) }
+
+pub spec fn are_within(edges: [Edge], node_count: Int) -> Bool {
+  every (a, b) in edges { a < node_count and b < node_count }
+}
 
 // The nodes can't be split into two sides without some edge joining them.
 pub spec fn connects(edges: [Edge], node_count: Int) -> Bool {
@@ -40,35 +44,56 @@ pub type Tree {
 
 pub spec fn Tree.node_count(self) -> Int { @parents.size }
 
+pub spec fn Tree.parent(self, node: Int) -> u32 { @parents.get(node) else 0 }
+
 // Whether `node` is in the subtree of `top`.
 pub spec fn Tree.is_below(self, top: Int, node: Int) -> Bool {
   is_under(@bottom_up, @parents, @bottom_up.size, top, node)
 }
 
-// Whether each of the tree's edges is one of these.
-pub spec fn Tree.is_made_of(self, edges: [Edge]) -> Bool {
-  every node in @bottom_up { joins(edges, node, @parents[node]) }
-}
-
 // Draws a spanning tree by Kruskal's algorithm. It tries the tiers in turn, and each tier's edges
-// in a random order. Between them, the tiers must connect all the nodes.
+// in a random order. The last tier must connect all the nodes.
 pub fn Tree.draw(node_count: Size, tiers: [[Edge]], edit rng: Rng) -> Tree {
+  proved require 1 <= node_count <= 1 << 32
+    and tiers.size > 0
+    and connects(tiers[tiers.size - 1], node_count)
+  proved require every tier in tiers { are_within(tier, node_count) }
+  claim result.node_count() == node_count
+  claim every node in result.bottom_up {
+    any tier in tiers { joins(tier, node, result.parent(node)) }
+  }
+
   var joined = UnionFind.new(), kept = List<Edge>()
-  for tier in tiers {
+  for done, tier in tiers {
+    invariant is_forest(joined, kept, node_count)
+    invariant done == 0 or are_joined(joined, tiers[done - 1])
+    invariant every edge in kept {
+      any each_tier in tiers { each_tier.has(edge) }
+    }
+
     var edges = copy tier
     rng.shuffle(edit edges)
-    for (a, b) in edges {
+    for at, (a, b) in edges {
+      invariant is_forest(joined, kept, node_count) and are_joined(joined, edges[..at])
+      invariant every edge in kept {
+        any each_tier in tiers { each_tier.has(edge) }
+      }
+
+      spec before = (joined, kept)
       if joined.union(a, b) { kept.push((a, b)) }
+      proof union_keeps_forest(before.0, joined, before.1, node_count, a, b)
     }
   }
 
+  proof forest_is_tree(joined, kept, node_count, tiers[tiers.size - 1])
   Tree.of_edges(node_count, kept)
 }
 
 fn Tree.of_edges(node_count: Size, edges: [Edge]) -> Tree {
   require edges.size == node_count - 1
   proved require edges.size == node_count - 1 and connects(edges, node_count)
-  claim result.node_count() == node_count and result.is_made_of(edges)
+  claim result.node_count() == node_count
+  claim every node in result.bottom_up { joins(edges, node, result.parent(node)) }
 
   (bottom_up, parents) = peel_leaves(node_count, edges)
   var sizes = List.filled(node_count, u32(1)), preorder = List.filled(node_count, u32(0))
@@ -202,7 +227,7 @@ pub fn Tree.subtree_sums(self, values: [Int]) -> List<Int> {
 
 // For each node, whether its subtree holds just one end of some pair.
 pub fn Tree.separates(self, pairs: [Edge]) -> List<Bool> {
-  proved require every (a, b) in pairs { a < @node_count() and b < @node_count() }
+  proved require are_within(pairs, @node_count())
   claim result.size == @node_count()
   claim every top in @bottom_up {
     result[top] == any (a, b) in pairs { @is_below(top, a) != @is_below(top, b) }
