@@ -6,7 +6,7 @@
 
 import graph { Graph, UnionFind }
 import random { Rng }
-import ./tree { Edge }
+import ./tree { Edge, joins }
 
 // An edge costs from 1 up to this at random, so that corridors vary.
 const max_edge_cost = 4
@@ -23,6 +23,8 @@ pub fn draw(
   ties: [Edge],
   edit rng: Rng,
 ) -> List<Edge> {
+  claim every (a, b) in result { joins(borders, a, b) }
+
   var joined = UnionFind.new()
   for (a, b) in group_borders { _ = joined.union(a, b) }
   var loose = ties.filter(((group, node)) => joined.find(group) != joined.find(node))
@@ -36,6 +38,8 @@ pub fn draw(
   var queue = Deque<Edge>()
   for tie in loose { queue.push_back(tie) }
   while queue.pop_front() is some((group, node)) {
+    invariant router.follows(borders)
+
     if router.joined.find(group) == router.joined.find(node) { continue }
     router.lay(group, router.path_to_rest(group, node, edit rng))
     queue.push_back((group, node))
@@ -48,11 +52,33 @@ type Router {
   neighbors: Graph,
   search: graph.Search,
   owners: List<u32?>,  // The group that each node is in, or whose corridor reached it first.
+  // The node that a search last reached each one from. The search keeps paths of its own, but
+  // doesn't claim that they follow the steps that it was given.
+  came_from: List<u32?>,
   joined: UnionFind,
   laid: List<Edge> = [],
 }
+  claim every node, from in @came_from {
+    if from is some(previous) { node < 1 << 32 and @neighbors.has_edge(previous, u32(node)) }
+  }
+  claim every (a, b) in @laid { @neighbors.has_edge(a, b) }
+  claim every method { identical(@neighbors, old @neighbors) }
+
+spec fn Router.follows(self, borders: [Edge]) -> Bool {
+  every a: u32 {
+    every b: u32 {
+      if @neighbors.has_edge(a, b) { joins(borders, a, b) }
+    }
+  }
+}
+
+spec fn is_path(neighbors: Graph, path: [u32]) -> Bool {
+  every at in 1..path.size { neighbors.has_edge(path[at - 1], path[at]) }
+}
 
 fn Router.new(node_count: Size, borders: [Edge], ties: [Edge], take joined: UnionFind) -> Router {
+  claim result.follows(borders)
+
   var owners = List<u32?>.filled(node_count, none)
   for (group, node) in ties {
     owners[group] = group
@@ -61,28 +87,49 @@ fn Router.new(node_count: Size, borders: [Edge], ties: [Edge], take joined: Unio
 
   both_ways = borders.map(((a, b)) => (Int(a), Int(b))) + borders.map(((a, b)) => (Int(b), Int(a)))
   neighbors = Graph.from_edges(node_count, both_ways) else panic("a border joins two of the nodes")
-  Router { neighbors, search: graph.Search.new(node_count), owners, joined }
+  came_from = List<u32?>.filled(node_count, none)
+  Router { neighbors, search: graph.Search.new(node_count), owners, came_from, joined }
 }
 
 // The cheapest path from `start` to a node of its group that it isn't yet joined to.
 fn Router.path_to_rest(edit self, group: u32, start: u32, edit rng: Rng) -> List<u32> {
+  claim is_path(@neighbors, result)
+
   // allow(slow-guard): the list that it checks has one item.
   @search.start([graph.Step { to: start, cost: 0 }])
   while @search.next() is some((node, _)) {
     if @owners[node] == group and @joined.find(node) != @joined.find(start) {
-      return @search.paths.path(node)?.nodes else panic("the search has reached this node")
+      return @path_between(start, u32(node))
     }
 
     for next in @neighbors.successors(node) {
       toll = if @owners[next] is some(owner) and owner != group { crossing_cost } else { 0 }
-      _ = @search.relax(graph.Step { to: next, cost: u32(rng.between(1, max_edge_cost) + toll) })
+      cost = u32(rng.between(1, max_edge_cost) + toll)
+      if @search.relax(graph.Step { to: next, cost }) { @came_from[next] = u32(node) }
     }
   }
 
   panic("the borders connect all the nodes")
 }
 
+fn Router.path_between(self, start: u32, end: u32) -> List<u32> {
+  claim is_path(@neighbors, result)
+
+  var backward: List<u32> = [end], node = end
+  while node != start {
+    invariant backward.last() == node
+    invariant every at in 1..backward.size { @neighbors.has_edge(backward[at], backward[at - 1]) }
+
+    node = @came_from[node] else panic("the search has reached this node")
+    backward.push(node)
+  }
+
+  backward.reversed()
+}
+
 fn Router.lay(edit self, group: u32, path: [u32]) {
+  proved require is_path(@neighbors, path)
+
   for at in 1..path.size {
     (a, b) = (path[at - 1], path[at])
     if @joined.union(a, b) { @laid.push((a, b)) }

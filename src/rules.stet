@@ -48,7 +48,7 @@ pub fn check(problem: Problem, parts: [Int]) fails Flaw {
   check_groups(problem, parts)
 }
 
-spec fn covers_places(problem: Problem, parts: [Int]) -> Bool {
+pub spec fn covers_places(problem: Problem, parts: [Int]) -> Bool {
   parts.size == problem.weights.size and every part in parts { 0 <= part < problem.part_count }
 }
 
@@ -61,7 +61,7 @@ fn check_cover(problem: Problem, parts: [Int]) fails Flaw {
   }
 }
 
-spec fn uses_every_part(problem: Problem, parts: [Int]) -> Bool {
+pub spec fn uses_every_part(problem: Problem, parts: [Int]) -> Bool {
   every part in 0..problem.part_count { parts.has(part) }
 }
 
@@ -75,19 +75,19 @@ fn check_every_part_used(problem: Problem, parts: [Int]) fails Flaw {
 }
 
 // No part can be split into two sides without some border of the part joining them.
-spec fn is_connected(problem: Problem, parts: [Int]) -> Bool {
+pub spec fn is_connected(problem: Problem, parts: [Int]) -> Bool {
   every sides: [Int] {
     if no_border_joins_sides(problem.borders, parts, sides) { no_part_is_split(parts, sides) }
   }
 }
 
-spec fn no_border_joins_sides(borders: [(Int, Int)], parts: [Int], sides: [Int]) -> Bool {
+pub spec fn no_border_joins_sides(borders: [(Int, Int)], parts: [Int], sides: [Int]) -> Bool {
   every (a, b) in borders {
     if parts.get(a) == parts.get(b) { sides.get(a) == sides.get(b) }
   }
 }
 
-spec fn no_part_is_split(parts: [Int], sides: [Int]) -> Bool {
+pub spec fn no_part_is_split(parts: [Int], sides: [Int]) -> Bool {
   every a in 0..parts.size {
     every b in 0..parts.size {
       if parts[a] == parts[b] { sides.get(a) == sides.get(b) }
@@ -139,7 +139,7 @@ fn connected_pieces(problem: Problem, parts: [Int]) -> List<Int> {
   pieces.labels(parts.size).map(lowest => Int(lowest))
 }
 
-spec fn is_balanced(problem: Problem, parts: [Int]) -> Bool {
+pub spec fn is_balanced(problem: Problem, parts: [Int]) -> Bool {
   every part in 0..problem.part_count {
     weight = weight_of(problem.weights, parts, part)
     is_within_tolerance(weight, problem.weights.sum(), problem.part_count, problem.tolerance)
@@ -174,7 +174,7 @@ pub fn part_weights(problem: Problem, parts: [Int]) -> List<Int> {
   totals
 }
 
-spec fn keeps_groups(problem: Problem, parts: [Int]) -> Bool {
+pub spec fn keeps_groups(problem: Problem, parts: [Int]) -> Bool {
   every group in problem.together {
     every a in group {
       every b in group { parts.get(a) == parts.get(b) }

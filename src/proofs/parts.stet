@@ -1,0 +1,99 @@
+// Why each rule of a division can be judged one part at a time.
+
+part of pieces
+
+proof fn groups_go_by_parts(problem: Problem, parts: [Int], members: [List<Int>]) {
+  require parts.size == problem.weights.size, are_members(parts, members)
+  claim keeps_groups(problem, parts)
+    == every places in members { holds_groups_whole(problem, places) }
+
+  if every places in members { holds_groups_whole(problem, places) } {
+    prove every group in problem.together {
+      every a in group {
+        every b in group { members[parts[a]].has(b) }
+      }
+    }
+  }
+}
+
+proof fn balance_goes_by_parts(problem: Problem, parts: [Int], members: [List<Int>]) {
+  require parts.size == problem.weights.size,
+    members.size == problem.part_count,
+    are_members(parts, members)
+  claim is_balanced(problem, parts)
+    == every places in members { is_allowed(problem, weight_in(problem, places)) }
+
+  prove every part, places in members {
+    weight_of(problem.weights, parts, part) == weight_in(problem, places)
+      and 0 <= weight_in(problem, places) <= problem.weights.sum()
+  } by {
+    weight_of_members(problem, parts, part, places, parts.size)
+  }
+}
+
+// The same holds of any first places, which gives an induction.
+proof fn weight_of_members(problem: Problem, parts: [Int], part: Int, places: [Int], count: Int) {
+  require 0 <= count <= parts.size,
+    parts.size == problem.weights.size,
+    places.all_distinct(place => place)
+  require every place in places { 0 <= place < count and parts[place] == part }
+  require every place in 0..count { parts[place] != part or places.has(place) }
+  decreases count
+  claim weight_of(problem.weights[..count], parts, part) == weight_in(problem, places)
+  claim 0 <= weight_in(problem, places) <= problem.weights[..count].sum()
+
+  if count == 0 {
+    prove places.size == 0 or places[0] < 0
+    return
+  }
+
+  prove problem.weights[..count][..count - 1] == problem.weights[..count - 1]
+  if places.find(count - 1) is some(at) {
+    distinct_without(places, at, place => place)
+    weight_of_members(problem, parts, part, places.without(at), count - 1)
+  } else {
+    weight_of_members(problem, parts, part, places, count - 1)
+  }
+}
+
+proof fn parts_hang_together(problem: Problem, parts: [Int], members: [List<Int>]) {
+  require parts.size == problem.weights.size, are_members(parts, members)
+  claim if every places in members { hangs_together(problem, places) } {
+    is_connected(problem, parts)
+  }
+
+  if every places in members { hangs_together(problem, places) } {
+    prove every sides: [Int] {
+      if no_border_joins_sides(problem.borders, parts, sides) { no_part_is_split(parts, sides) }
+    } by {
+      prove every places in members { no_inner_border_joins_sides(problem, places, sides) }
+      prove every places in members { are_on_one_side(places, sides) }
+    }
+  }
+}
+
+proof fn connected_part_hangs_together(
+  problem: Problem,
+  parts: [Int],
+  members: [List<Int>],
+  part: Int,
+) {
+  require parts.size == problem.weights.size, are_members(parts, members), 0 <= part < members.size
+  require is_connected(problem, parts)
+  claim hangs_together(problem, members[part])
+
+  places = members[part]
+  prove every sides: [Int] {
+    if no_inner_border_joins_sides(problem, places, sides) and places.size > 0 {
+      are_on_one_side(places, sides)
+    }
+  } by {
+    // Every other part is put wholly on one side.
+    strays = range_list(0, parts.size)
+      .map(place => Int(parts.get(place) == part and sides.get(place) != sides.get(places[0])))
+    prove no_border_joins_sides(problem.borders, parts, strays)
+    prove no_part_is_split(parts, strays)
+    prove every place in places { strays.get(place) == strays.get(places[0]) }
+    prove every place in places { sides.get(place) == sides.get(places[0]) }
+  }
+}
