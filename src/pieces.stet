@@ -74,6 +74,15 @@ pub spec fn touch(problem: Problem, these: [Int], those: [Int]) -> Bool {
   }
 }
 
+// Whether each of the places is in exactly one of the two lists, and nothing else is.
+pub spec fn is_shared_out(places: [Int], these: [Int], those: [Int]) -> Bool {
+  these.all_distinct(place => place)
+    and those.all_distinct(place => place)
+    and (every place in places { these.has(place) or those.has(place) })
+    and (every place in these { places.has(place) and not those.has(place) })
+    and every place in those { places.has(place) }
+}
+
 pub proof fn division_is_its_parts(problem: Problem, parts: [Int], members: [List<Int>]) {
   require parts.size == problem.weights.size,
     members.size == problem.part_count,

@@ -1,8 +1,17 @@
 // A connected set of places, and the ways that a spanning tree can cut it in two.
 
+part proofs/cutting
+
 import random { Rng }
 import ./corridors
-import ./tree { Edge, Tree }
+import ./pieces {
+  are_on_one_side, hangs_together, holds_groups_whole, is_shared_out, no_inner_border_joins_sides,
+  touch, weight_in,
+}
+import ./problem { Problem }
+import ./tree {
+  Edge, Tree, are_within, connects, joins, only_cut_edge_crosses, passes_on, side_is_connected,
+}
 
 // A region numbers its own nodes from 0, so that work on it costs nothing for the rest of the map.
 pub data Region {
@@ -13,11 +22,72 @@ pub data Region {
   ties: List<Edge> = [],           // Pairs of nodes that no cut may separate.
 }
 
+pub spec fn Region.is_sound(self) -> Bool {
+  1 <= @places.size <= 1 << 32
+    and @weights.size == @places.size
+    and are_within(@borders, @places.size)
+    and are_within(@ties, @places.size)
+    and (every border in @group_borders { @borders.has(border) })
+    and connects(@borders, @places.size)
+}
+
+// Whether the region's weights, borders and ties are true to the problem.
+pub spec fn Region.lies_in(self, problem: Problem) -> Bool {
+  @is_sound()
+    and @places.all_distinct(place => place)
+    and @has_weights_of(problem)
+    and (every (a, b) in @borders { problem.borders.has((@places[a], @places[b])) })
+    and every side: [Int] {
+      if every place in side { @places.has(place) } {
+        holds_groups_whole(problem, side) == @has_ties_within(side)
+      }
+    }
+}
+
+pub spec fn Region.has_weights_of(self, problem: Problem) -> Bool {
+  @weights.size == @places.size
+    and every node, place in @places { problem.weights.get(place) == @weights[node] }
+}
+
+pub spec fn Region.has_ties_within(self, side: [Int]) -> Bool {
+  every (a, b) in @ties {
+    a < @places.size and b < @places.size and side.has(@places[a]) == side.has(@places[b])
+  }
+}
+
+pub spec fn Region.is_spanned_by(self, tree: Tree) -> Bool {
+  tree.node_count() == @places.size
+    and every node in tree.bottom_up { joins(@borders, node, tree.parent(node)) }
+}
+
+// The places that cutting the edge above `top` would take away, or those that it would leave.
+pub spec fn Region.side(self, tree: Tree, top: Int, is_taken: Bool) -> [Int] {
+  first_of_side(self, tree, top, is_taken, @places.size)
+}
+
+pub spec fn Region.weight_below(self, tree: Tree, top: Int) -> Int {
+  range_list(0, @weights.size)
+    .sum(node => if tree.is_below(top, node) { @weights[node] } else { 0 })
+}
+
+pub spec fn Region.keeps_ties(self, tree: Tree, top: Int) -> Bool {
+  every (a, b) in @ties { tree.is_below(top, a) == tree.is_below(top, b) }
+}
+
 // The subtree that comes away when the edge above `top` is cut.
 pub data Cut { top: Int, weight: Int, place_count: Int }
 
+pub spec fn Region.is_cut(self, tree: Tree, cut: Cut) -> Bool {
+  (any top in tree.bottom_up { top == cut.top })
+    and @keeps_ties(tree, cut.top)
+    and cut.weight == @weight_below(tree, cut.top)
+}
+
 // A group's own borders go in first, so that few of the tree's other edges would separate it.
 pub fn Region.draw_tree(self, edit rng: Rng) -> Tree {
+  proved require @is_sound()
+  claim @is_spanned_by(result)
+
   // Half of the trees have no corridors, since those rule out parts that join a group the long way.
   links = if rng.chance(0.5) {
     corridors.draw(@places.size, @borders, @group_borders, @ties, edit rng)
@@ -30,10 +100,25 @@ pub fn Region.draw_tree(self, edit rng: Rng) -> Tree {
 
 // The tree's cuts that keep every group together, balanced or not.
 pub fn Region.cuts(self, tree: Tree) -> List<Cut> {
+  proved require @is_sound() and @is_spanned_by(tree)
+  claim every cut in result { @is_cut(tree, cut) }
+  claim every top in tree.bottom_up {
+    if @keeps_ties(tree, top) {
+      any cut in result { cut.top == top }
+    }
+  }
+
   weights = tree.subtree_sums(@weights)
   separates = tree.separates(@ties)
   var cuts = List<Cut>()
-  for top in tree.bottom_up {
+  for at, top in tree.bottom_up {
+    invariant every cut in cuts { @is_cut(tree, cut) }
+    invariant every earlier in tree.bottom_up[..at] {
+      if @keeps_ties(tree, earlier) {
+        any cut in cuts { cut.top == earlier }
+      }
+    }
+
     if separates[top] { continue }
     cuts.push(Cut { top, weight: weights[top], place_count: tree.subtree_size(top) })
   }
@@ -43,8 +128,13 @@ pub fn Region.cuts(self, tree: Tree) -> List<Cut> {
 
 // Returns the places that a cut takes away, and those that it leaves, both in the region's order.
 pub fn Region.sides(self, tree: Tree, cut: Cut) -> (List<Int>, List<Int>) {
+  claim result.0 == @side(tree, cut.top, true) and result.1 == @side(tree, cut.top, false)
+
   var taken = List<Int>(), left = List<Int>()
   for node, place in @places {
+    invariant taken == first_of_side(self, tree, cut.top, true, node)
+    invariant left == first_of_side(self, tree, cut.top, false, node)
+
     if tree.subtree_has(cut.top, node) { taken.push(place) } else { left.push(place) }
   }
 
