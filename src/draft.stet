@@ -1,22 +1,35 @@
-// An assignment of places to parts that's being worked on. Unlike a Division, it isn't checked.
+// An assignment of places to parts that's being worked on. Unlike a Division, it needn't obey the
+// rules.
+
+part proofs/drafting
 
 import graph { Graph, UnionFind }
+import ./pieces {
+  are_members, are_on_one_side, hangs_together, holds_groups_whole, is_piece, is_shared_out,
+  no_inner_border_joins_sides, touch,
+}
 import ./problem { Problem }
 import ./region { Region }
+import ./tree { Edge, connects, no_edge_joins_sides }
 
 pub type Draft {
-  problem: Frozen<Problem>,
+  pub readonly problem: Frozen<Problem>,
   neighbors: Graph,
   leaders: List<Size>,  // The lowest place that each place must stay with, which may be itself.
   pub readonly parts: List<Int>,
   pub readonly members: List<List<Int>>,
   nodes: List<u32>,  // Scratch space, for each place's number in the latest region.
 }
+  claim @parts.size == @problem.weights.size and @members.size == @problem.part_count
+  claim are_members(@parts, @members) and @nodes.size == @parts.size
+  claim are_neighbors(@problem.value, @neighbors) and are_leaders(@problem.value, @leaders)
+  claim every method { identical(@problem, old @problem) }
 
 pub fn Draft.new(problem: Frozen<Problem>, take parts: List<Int>) -> Draft {
-  var members = List.filled(problem.part_count, List<Int>())
-  for place, part in parts { members[part].push(place) }
+  proved require parts.size == problem.weights.size
+  claim result.parts == old parts and identical(result.problem, problem)
 
+  members = members_of(parts, problem.part_count)
   Draft {
     problem,
     neighbors: neighbor_graph(problem.value),
@@ -27,57 +40,213 @@ pub fn Draft.new(problem: Frozen<Problem>, take parts: List<Int>) -> Draft {
   }
 }
 
+pub fn members_of(parts: [Int], part_count: Size) -> List<List<Int>> {
+  claim result.size == part_count and are_members(parts, result)
+
+  var members = List.filled(part_count, List<Int>())
+  for place, part in parts {
+    invariant are_members(parts[..place], members)
+
+    members[part].push(place)
+  }
+
+  members
+}
+
 pub fn neighbor_graph(problem: Problem) -> Graph {
+  claim are_neighbors(problem, result)
+
   both_ways = problem.borders + problem.borders.map(((a, b)) => (b, a))
   Graph.from_edges(problem.place_count(), both_ways)
     else panic("a Graph holds at most 2^30 nodes and edges")
 }
 
+spec fn are_neighbors(problem: Problem, neighbors: Graph) -> Bool {
+  neighbors.node_count == problem.weights.size
+    and (every (a, b) in problem.borders { neighbors.has_edge(a, u32(b)) })
+    and every a in 0..neighbors.node_count {
+      every b: u32 {
+        if neighbors.has_edge(a, b) {
+          problem.borders.has((a, Int(b))) or problem.borders.has((Int(b), a))
+        }
+      }
+    }
+}
+
 // Groups that share a place become one.
-pub fn group_leaders(problem: Problem) -> List<Size> {
+fn group_leaders(problem: Problem) -> List<Size> {
+  claim are_leaders(problem, result)
+
   var groups = UnionFind.new()
-  for group in problem.together {
-    for place in group { _ = groups.union(group[0], place) }
+  for done, group in problem.together {
+    invariant joins_only_groups(problem, groups)
+    invariant every earlier in problem.together[..done] {
+      every place in earlier {
+        groups.smallest_in_set(place) == groups.smallest_in_set(earlier[0])
+      }
+    }
+
+    for at, place in group {
+      invariant joins_only_groups(problem, groups)
+      invariant every earlier in problem.together[..done] {
+        every other in earlier {
+          groups.smallest_in_set(other) == groups.smallest_in_set(earlier[0])
+        }
+      }
+
+      invariant every other in group[..at] {
+        groups.smallest_in_set(other) == groups.smallest_in_set(group[0])
+      }
+
+      _ = groups.union(group[0], place)
+    }
   }
 
   groups.labels(problem.place_count())
 }
 
-// Merges the chosen parts into a region, whose places are their members in turn. It relies on each
-// group being within one part.
+spec fn joins_only_groups(problem: Problem, groups: UnionFind) -> Bool {
+  (every place in 0..problem.weights.size { 0 <= groups.smallest_in_set(place) <= place })
+    and every places: [Int] {
+      if holds_groups_whole(problem, places) {
+        every place in 0..problem.weights.size {
+          places.has(place) == places.has(groups.smallest_in_set(place))
+        }
+      }
+    }
+}
+
+// A group's places have one leader, and no place has to follow one that no group ties it to.
+spec fn are_leaders(problem: Problem, leaders: [Size]) -> Bool {
+  leaders.size == problem.weights.size
+    and (every place, leader in leaders { leader <= place })
+    and (every group in problem.together {
+      every place in group { leaders[place] == leaders[group[0]] }
+    })
+    and every places: [Int] {
+      holds_groups_whole(problem, places) == follows_leaders(leaders, places)
+    }
+}
+
+spec fn follows_leaders(leaders: [Size], places: [Int]) -> Bool {
+  every place, leader in leaders { places.has(place) == places.has(leader) }
+}
+
+pub spec fn Draft.places_of(self, chosen: [Int]) -> [Int] {
+  require every part in chosen { 0 <= part < @members.size }
+
+  chosen.flat_map(part => @members[part])
+}
+
+// Merges the chosen parts into a region, whose places are their members in turn.
 pub fn Draft.region(edit self, chosen: [Int]) -> Region {
+  proved require chosen.all_distinct(part => part)
+    and every part in chosen { 0 <= part < @members.size }
+  proved require @places_of(chosen).size > 0 and is_piece(@problem.value, @places_of(chosen))
   claim @parts == old @parts and @members == old @members
+  claim result.places == @places_of(chosen) and result.lies_in(@problem.value)
+  claim result.group_borders == result.borders.filter(
+    ((a, b)) => @leaders.get(result.places[a]) == @leaders.get(result.places[b])
+  )
 
   places = chosen.flat_map(part => @members[part])
-  for node, place in places { @nodes[place] = u32(node) }
+  proof lists_chosen_places(self, chosen)
+  for node, place in places {
+    invariant is_numbering(@nodes, places[..node])
 
+    @nodes[place] = u32(node)
+  }
+
+  prove follows_leaders(@leaders, places)
   var region = Region { places, weights: places.map(place => @problem.weights[place]) }
-  for place in places {
+  for done, place in places {
+    invariant are_ties(@leaders, places, done, region.ties)
+    invariant are_borders(@problem.value, places, region.borders)
+    invariant has_borders(@problem.value, places, done, region.borders)
+    invariant region.group_borders
+      == region.borders.filter(((a, b)) => @leaders.get(places[a]) == @leaders.get(places[b]))
+
     leader = @leaders[place]
+    prove places.has(leader)
     if leader != place { region.ties.push((@nodes[leader], @nodes[place])) }
 
-    for neighbor in @neighbors.successors(place) {
+    neighbors = @neighbors.successors(place)
+    for at, neighbor in neighbors {
+      invariant are_borders(@problem.value, places, region.borders)
+      invariant has_borders(@problem.value, places, done, region.borders)
+      invariant every earlier in neighbors[..at] {
+        if earlier > place and places.has(earlier) {
+          region.borders.has((@nodes[place], @nodes[earlier]))
+        }
+      }
+
+      invariant region.group_borders
+        == region.borders.filter(((a, b)) => @leaders.get(places[a]) == @leaders.get(places[b]))
+
+      prove @neighbors.has_edge(place, neighbor)
       if neighbor < place or not chosen.has(@parts[neighbor]) { continue }
+      prove places.has(neighbor) and @problem.borders.has((place, Int(neighbor)))
       border = (@nodes[place], @nodes[neighbor])
       region.borders.push(border)
       if @leaders[neighbor] == leader { region.group_borders.push(border) }
     }
+
+    prove every high in places {
+      if @problem.borders.has((place, high)) { neighbors.has(u32(high)) }
+    }
+  }
+
+  proof borders_connect(@problem.value, places, @nodes, region.borders)
+  prove every side: [Int] {
+    if every place in side { places.has(place) } {
+      holds_groups_whole(@problem.value, side) == region.has_ties_within(side)
+    }
+  } by {
+    ties_hold_groups(@problem.value, @leaders, region, side)
   }
 
   region
 }
 
-// Makes these the part's only places. The caller has to assign any that it loses to another part.
-pub fn Draft.assign(edit self, part: Int, take places: List<Int>) {
-  for place in places { @parts[place] = part }
-  @members[part] = places
+// Shares out the places of two parts between them in another way.
+pub fn Draft.reassign(
+  edit self,
+  first: Int,
+  take these: List<Int>,
+  second: Int,
+  take those: List<Int>,
+) {
+  proved require 0 <= first < @members.size and 0 <= second < @members.size and first != second
+  proved require is_shared_out(@members[first] + @members[second], these, those)
+  claim @members == (old @members).with_item_at(first, old these).with_item_at(second, old those)
+
+  assign(edit @parts, these, first)
+  assign(edit @parts, those, second)
+  @members[first] = these
+  @members[second] = those
+}
+
+fn assign(edit parts: List<Int>, places: [Int], part: Int) {
+  claim parts.size == old parts.size
+  claim every place, now in parts {
+    now == if places.has(place) { part } else { (old parts)[place] }
+  }
+
+  for place in places { parts[place] = part }
 }
 
 // The part across each border that leaves this one.
 pub fn Draft.parts_beside(self, part: Int) -> List<Int> {
+  claim every other in result { @are_beside(part, other) }
+
   var beside = List<Int>()
   for place in @members[part] {
+    invariant every other in beside { @are_beside(part, other) }
+
     for neighbor in @neighbors.successors(place) {
+      invariant every other in beside { @are_beside(part, other) }
+
+      prove @neighbors.has_edge(place, neighbor)
       if @parts[neighbor] != part { beside.push(@parts[neighbor]) }
     }
   }
@@ -85,7 +254,18 @@ pub fn Draft.parts_beside(self, part: Int) -> List<Int> {
   beside
 }
 
+pub spec fn Draft.are_beside(self, first: Int, second: Int) -> Bool {
+  0 <= first < @members.size
+    and 0 <= second < @members.size
+    and first != second
+    and touch(@problem.value, @members[first], @members[second])
+}
+
 pub fn Draft.separates_a_group(self) -> Bool {
+  claim if not result {
+    every places in @members { holds_groups_whole(@problem.value, places) }
+  }
+
   for place, leader in @leaders {
     if @parts[place] != @parts[leader] { return true }
   }

@@ -62,12 +62,6 @@ pub spec fn is_allowed(problem: Problem, weight: Int) -> Bool {
   problem.allowed.lightest <= weight <= problem.allowed.heaviest
 }
 
-pub spec fn are_neighbors(problem: Problem, a: Int, b: Int) -> Bool {
-  any border in problem.borders {
-    (border.0 == a and border.1 == b) or (border.0 == b and border.1 == a)
-  }
-}
-
 pub spec fn touch(problem: Problem, these: [Int], those: [Int]) -> Bool {
   any (a, b) in problem.borders {
     (these.has(a) and those.has(b)) or (these.has(b) and those.has(a))

@@ -58,8 +58,7 @@ pub fn Sampler.step(edit self) -> Step {
   (kept, rest) = if taken[0] == region.places[0] { (taken, left) } else { (left, taken) }
   if kept == @draft.members[first] { return :same_split }
 
-  @draft.assign(first, kept)
-  @draft.assign(second, rest)
+  @draft.reassign(first, kept, second, rest)
   :changed
 }
 

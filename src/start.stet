@@ -73,8 +73,12 @@ fn Search.new(
   var shares = try share_among(pieces, problem.part_count, problem.allowed, choice, edit rng)
   shares.grow_to(problem.part_count, 0)
 
-  var draft = Draft.new(Frozen.of(problem), List.filled(problem.place_count(), 0))
-  for piece, places in islands { draft.assign(piece, places) }
+  var parts = List.filled(problem.place_count(), 0)
+  for piece, places in islands {
+    for place in places { parts[place] = piece }
+  }
+
+  draft = Draft.new(Frozen.of(problem), parts)
   if draft.separates_a_group() { return none }
 
   Search {
@@ -117,8 +121,10 @@ fn Search.cut(edit self, piece: Int, choice: Choice, edit rng: Rng) -> Bool {
     split = chosen else continue
     (taken, left) = region.sides(tree, split.cut)
     other = @unused.pop() else panic("the quotas add up to the number of parts")
-    @add_piece(other, taken, split.quota, :most_even)
-    @add_piece(piece, left, @quotas[piece] - split.quota, :most_even)
+    @draft.reassign(other, taken, piece, left)
+    @quotas[other] = split.quota
+    @quotas[piece] -= split.quota
+    @pending.extend([(other, Choice.most_even), (piece, Choice.most_even)])
     return true
   }
 
@@ -133,21 +139,11 @@ fn Search.merge_with_neighbor(edit self, piece: Int, edit rng: Rng) {
     return
   }
 
-  @add_piece(
-    piece,
-    @draft.members[piece] + @draft.members[other],
-    @quotas[piece] + @quotas[other],
-    :at_random,
-  )
-  @draft.assign(other, [])
+  @draft.reassign(piece, @draft.members[piece] + @draft.members[other], other, [])
+  @quotas[piece] += @quotas[other]
   @quotas[other] = 0
   @unused.push(other)
-}
-
-fn Search.add_piece(edit self, piece: Int, take places: List<Int>, quota: Int, choice: Choice) {
-  @draft.assign(piece, places)
-  @quotas[piece] = quota
-  @pending.push((piece, choice))
+  @pending.push((piece, :at_random))
 }
 
 // A cut, the quota of the side that it takes away, and the gap between the two sides' loads.
