@@ -261,6 +261,13 @@ pub spec fn Draft.are_beside(self, first: Int, second: Int) -> Bool {
     and touch(@problem.value, @members[first], @members[second])
 }
 
+// Whether these are the places of one part, and then of one that's beside it.
+pub spec fn Draft.are_two_neighbors(self, places: [Int]) -> Bool {
+  any first, these in @members {
+    any second, those in @members { @are_beside(first, second) and places == these + those }
+  }
+}
+
 pub fn Draft.separates_a_group(self) -> Bool {
   claim if not result {
     every places in @members { holds_groups_whole(@problem.value, places) }

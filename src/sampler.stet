@@ -3,6 +3,11 @@
 import random { Rng }
 import ./division { Division }
 import ./draft { Draft }
+import ./pieces { division_is_its_parts, is_allowed, is_part, touching_pieces_merge }
+import ./problem { Problem }
+import ./region { Cut, Region, cut_leaves_two_sides, side_is_first_part }
+import ./rules { is_division }
+import ./tree { Tree }
 
 // What a step did. Only `changed` gives a different division.
 pub type Step =
@@ -12,10 +17,14 @@ pub type Step =
   | no_neighboring_parts
 
 pub type Sampler { start: Division, draft: Draft, has_neighboring_parts: Bool, rng: Rng }
+  // No step breaks a rule.
+  claim is_division(@start.problem.value, @draft.parts)
+  claim identical(@draft.problem, @start.problem)
+  claim @has_neighboring_parts == has_cut_border(@start.problem.borders, @draft.parts)
 
 // The same start and seed always give the same walk.
 pub fn Sampler.new(start: Division, seed: Int) -> Sampler {
-  claim result.parts() == start.parts
+  claim result.parts() == start.parts and identical(result.start, start)
 
   Sampler {
     start,
@@ -28,10 +37,20 @@ pub fn Sampler.new(start: Division, seed: Int) -> Sampler {
 
 spec fn Sampler.parts(self) -> [Int] { @draft.parts }
 
-// Returns the division that the walk has reached. This checks every rule, so it takes time in
-// proportion to the whole map.
+spec fn has_cut_border(borders: [(Int, Int)], parts: [Int]) -> Bool {
+  any (a, b) in borders { parts.get(a) != parts.get(b) }
+}
+
+// Whether cutting the edge above `top` would leave two parts that obey every rule.
+spec fn is_balanced_cut(problem: Problem, region: Region, tree: Tree, top: Int) -> Bool {
+  is_part(problem, region.side(tree, top, true)) and is_part(problem, region.side(tree, top, false))
+}
+
+// Returns the division that the walk has reached. Like any other, it's checked as it's made, which
+// takes time in proportion to the whole map.
 pub fn Sampler.division(self) -> Division {
   claim result.parts == @parts() and identical(result.problem, @start.problem)
+  claim Division.with_parts never failed _
 
   @start.with_parts(@draft.parts) catch flaw { panic("a step broke a rule: {flaw}") }
 }
@@ -39,31 +58,102 @@ pub fn Sampler.division(self) -> Division {
 // Merges two neighboring parts, draws one spanning tree over them, and cuts it at an edge that's
 // picked at random from the balanced ones. It takes time in proportion to those two parts.
 pub fn Sampler.step(edit self) -> Step {
-  claim if result is not :changed { @parts() == (old self).parts() }
+  claim (result is :changed) == (@parts() != (old self).parts())
   claim identical(@start, old @start)
+  claim (result is :no_neighboring_parts)
+    == not has_cut_border(@start.problem.borders, (old self).parts())
+
+  // It draws one spanning tree, over two neighboring parts, and moves no other place.
+  claim Region.draw_tree.calls.size == if result is :no_neighboring_parts { 0 } else { 1 }
+  claim every Region.draw_tree(region) returned tree {
+    region.lies_in(@start.problem.value)
+      and region.is_spanned_by(tree)
+      and (old @draft).are_two_neighbors(region.places)
+      and every place in 0..@parts().size {
+        region.places.has(place) or @parts()[place] == (old self).parts()[place]
+      }
+  }
+
+  // If that tree has a balanced cut, it takes one.
+  claim every Region.draw_tree(region) returned tree {
+    if result is :no_balanced_cut {
+      every top in tree.bottom_up { not is_balanced_cut(@start.problem.value, region, tree, top) }
+    } else {
+      any top in tree.bottom_up {
+        @draft.members.has(region.side(tree, top, true))
+          and @draft.members.has(region.side(tree, top, false))
+      }
+    }
+  }
 
   if not @has_neighboring_parts { return :no_neighboring_parts }
+  spec problem = @start.problem.value
+  spec before = @draft
+  proof division_is_its_parts(problem, @draft.parts, @draft.members)
+
   (first, second) = pick_neighboring_parts(@start.problem.borders, @draft.parts, edit @rng)
+  prove @draft.are_beside(first, second)
+  prove @draft.places_of([first, second]) == @draft.members[first] + @draft.members[second]
+  proof touching_pieces_merge(problem, @draft.members[first], @draft.members[second])
   region = @draft.region([first, second])
+  prove before.are_two_neighbors(region.places)
   tree = region.draw_tree(edit @rng)
 
-  total = region.weights.sum()
-  allowed = @start.problem.allowed
-  balanced =
-    region.cuts(tree).filter(cut => allowed.has(cut.weight) and allowed.has(total - cut.weight))
-  cut = @rng.choice(balanced) else return :no_balanced_cut
+  cut = @rng.choice(balanced_cuts(@start.problem.value, region, tree)) else return :no_balanced_cut
+  proof cut_leaves_two_sides(problem, region, tree, u32(cut.top))
 
   // The first part keeps its first place, so that a split that hasn't moved keeps its numbers too.
   (taken, left) = region.sides(tree, cut)
+  spec is_kept_taken = taken[0] == region.places[0]
   (kept, rest) = if taken[0] == region.places[0] { (taken, left) } else { (left, taken) }
+  proof side_is_first_part(
+    region,
+    tree,
+    cut.top,
+    is_kept_taken,
+    @draft.members[first],
+    @draft.members[second],
+  )
   if kept == @draft.members[first] { return :same_split }
 
   @draft.reassign(first, kept, second, rest)
+  prove every places in @draft.members { is_part(problem, places) }
+  proof division_is_its_parts(problem, @draft.parts, @draft.members)
+  prove has_cut_border(problem.borders, @draft.parts)
+  prove @draft.parts != before.parts
   :changed
+}
+
+fn balanced_cuts(problem: Problem, region: Region, tree: Tree) -> List<Cut> {
+  proved require region.lies_in(problem) and region.is_spanned_by(tree)
+  claim every cut in result {
+    region.is_cut(tree, cut) and is_balanced_cut(problem, region, tree, cut.top)
+  }
+
+  claim every top in tree.bottom_up {
+    if is_balanced_cut(problem, region, tree, top) {
+      any cut in result { cut.top == top }
+    }
+  }
+
+  prove every top in tree.bottom_up {
+    is_balanced_cut(problem, region, tree, top)
+      == (region.keeps_ties(tree, top)
+        and is_allowed(problem, region.weight_below(tree, top))
+        and is_allowed(problem, region.weights.sum() - region.weight_below(tree, top)))
+  } by {
+    cut_leaves_two_sides(problem, region, tree, top)
+  }
+
+  total = region.weights.sum()
+  allowed = problem.allowed
+  region.cuts(tree).filter(cut => allowed.has(cut.weight) and allowed.has(total - cut.weight))
 }
 
 // Takes some steps, and returns how many of them changed the division.
 pub fn Sampler.advance(edit self, steps: Size) -> Int {
+  claim Sampler.step.calls.size == steps
+  claim result == Sampler.step.calls.count(call => call.result is :changed)
   claim if result == 0 { @parts() == (old self).parts() }
   claim identical(@start, old @start)
 
@@ -77,6 +167,9 @@ pub fn Sampler.advance(edit self, steps: Size) -> Int {
 
 // Returns the parts on either side of a random cut border, of which there must be at least one.
 fn pick_neighboring_parts(borders: [(Int, Int)], parts: [Int], edit rng: Rng) -> (Int, Int) {
+  claim result.0 != result.1
+  claim any (a, b) in borders { parts.get(a) == result.0 and parts.get(b) == result.1 }
+
   loop {
     (a, b) = borders[rng.below(borders.size)]
     if parts[a] != parts[b] { return (parts[a], parts[b]) }

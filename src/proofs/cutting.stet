@@ -105,3 +105,53 @@ proof fn sides_share_weight(problem: Problem, region: Region, tree: Tree, top: u
 
   if count > 0 { sides_share_weight(problem, region, tree, top, count - 1) }
 }
+
+// A side keeps the region's order, so if it has the same places as the first of two merged parts,
+// it's the same list, and the other side is the second part's.
+pub proof fn side_is_first_part(
+  region: Region,
+  tree: Tree,
+  top: Int,
+  is_taken: Bool,
+  these: [Int],
+  those: [Int],
+) {
+  require region.places == these + those, region.places.all_distinct(place => place)
+
+  spec side = region.side(tree, top, is_taken)
+  claim if (every place in these { side.has(place) })
+      and (every place in side { these.has(place) }) {
+    side == these and region.side(tree, top, not is_taken) == those
+  }
+
+  side_has_its_nodes(region, tree, top, is_taken)
+  if (every place in these { side.has(place) }) and (every place in side { these.has(place) }) {
+    prove every node, place in region.places {
+      (tree.is_below(top, node) == is_taken) == (node < these.size)
+    }
+
+    sides_are_runs(region, tree, top, is_taken, these.size, region.places.size)
+  }
+}
+
+proof fn sides_are_runs(
+  region: Region,
+  tree: Tree,
+  top: Int,
+  is_taken: Bool,
+  middle: Int,
+  count: Int,
+) {
+  require 0 <= middle <= region.places.size, 0 <= count <= region.places.size
+  require every node in 0..region.places.size {
+    (tree.is_below(top, node) == is_taken) == (node < middle)
+  }
+
+  claim first_of_side(region, tree, top, is_taken, count) == region.places[..min(middle, count)]
+  claim first_of_side(region, tree, top, not is_taken, count)
+    == region.places[min(middle, count)..count]
+
+  if count > 0 {
+    sides_are_runs(region, tree, top, is_taken, middle, count - 1)
+  }
+}
