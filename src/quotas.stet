@@ -8,6 +8,11 @@ pub data Piece { weight: Int, place_count: Int }
 // Both limits are allowed, and the range may be empty.
 pub data QuotaRange { fewest: Int, most: Int }
 
+// Whether this weight could be shared among that many parts.
+pub spec fn fits(weight: Int, quota: Int, allowed: WeightRange) -> Bool {
+  quota >= 1 and quota * allowed.lightest <= weight <= quota * allowed.heaviest
+}
+
 // Goes by the piece's totals alone. Its shape may rule out more.
 pub fn Piece.possible_quotas(self, allowed: WeightRange) -> QuotaRange {
   require @weight >= 0, allowed.lightest >= 0, allowed.heaviest >= 0
@@ -44,14 +49,39 @@ pub fn share_among(
   choice: Choice,
   edit rng: Rng,
 ) -> List<Int>? {
+  claim if result is some(shares) {
+    shares.size == islands.size
+      and shares.sum() == part_count
+      and islands.size <= part_count
+      and every at, island in islands {
+        fits(island.weight, shares[at], allowed) and shares[at] <= island.place_count
+      }
+  }
+
   // Each island starts with its fewest parts. It bids for each further one with the load that it
   // would have without it.
   var quotas = List<Int>(), bids = List<(Int, F64)>()
+  spec var most = List<Int>()
   for at, island in islands {
+    invariant quotas.size == at and most.size == at
+    invariant every bid in bids { 0 <= bid.0 < at }
+    invariant every k in 0..at { quotas[k] + bids.count(bid => bid.0 == k) == most[k] }
+    invariant every k in 0..at {
+      suits(islands[k], quotas[k], allowed) and suits(islands[k], most[k], allowed)
+    }
+
     range = island.possible_quotas(allowed)
     if range.fewest > range.most { return none }
     quotas.push(range.fewest)
-    for quota in range.fewest..range.most { bids.push((at, island.load(quota))) }
+    for quota in range.fewest..range.most {
+      invariant every bid in bids { 0 <= bid.0 <= at }
+      invariant every k in 0..at { quotas[k] + bids.count(bid => bid.0 == k) == most[k] }
+      invariant range.fewest + bids.count(bid => bid.0 == at) == quota
+
+      bids.push((at, island.load(quota)))
+    }
+
+    spec most = most + [range.most]
   }
 
   spare = part_count - quotas.sum()
@@ -61,6 +91,33 @@ pub fn share_among(
     :at_random => rng.shuffle(edit bids)
   }
 
-  for (at, _) in bids[..spare] { quotas[at] += 1 }
+  spec fewest = quotas
+  prove every k in 0..islands.size { fewest[k] + bids.count(bid => bid.0 == k) == most[k] }
+  for done, (at, _) in bids[..spare] {
+    invariant quotas.sum() == fewest.sum() + done
+    invariant every k in 0..islands.size {
+      quotas[k] == fewest[k] + bids[..done].count(bid => bid.0 == k)
+    }
+
+    quotas[at] += 1
+  }
+
+  prove every k in 0..islands.size { fewest[k] <= quotas[k] <= most[k] }
+  prove every k in 0..islands.size { suits(islands[k], quotas[k], allowed) } by {
+    suits_between(islands[k], fewest[k], quotas[k], most[k], allowed)
+  }
+
   quotas
+}
+
+spec fn suits(piece: Piece, quota: Int, allowed: WeightRange) -> Bool {
+  allowed.lightest >= 0
+    and allowed.heaviest >= 0
+    and fits(piece.weight, quota, allowed)
+    and quota <= piece.place_count
+}
+
+proof fn suits_between(piece: Piece, fewest: Int, quota: Int, most: Int, allowed: WeightRange) {
+  require suits(piece, fewest, allowed), suits(piece, most, allowed), fewest <= quota <= most
+  claim suits(piece, quota, allowed)
 }
