@@ -28,6 +28,9 @@ pub type Draft {
 pub fn Draft.new(problem: Frozen<Problem>, take parts: List<Int>) -> Draft {
   proved require parts.size == problem.weights.size
   claim result.parts == old parts and identical(result.problem, problem)
+  claim every part, places in result.members {
+    places == places_in(result.parts, part, result.parts.size)
+  }
 
   members = members_of(parts, problem.part_count)
   Draft {
@@ -42,10 +45,12 @@ pub fn Draft.new(problem: Frozen<Problem>, take parts: List<Int>) -> Draft {
 
 pub fn members_of(parts: [Int], part_count: Size) -> List<List<Int>> {
   claim result.size == part_count and are_members(parts, result)
+  claim every part, places in result { places == places_in(parts, part, parts.size) }
 
   var members = List.filled(part_count, List<Int>())
   for place, part in parts {
     invariant are_members(parts[..place], members)
+    invariant every each_part, places in members { places == places_in(parts, each_part, place) }
 
     members[part].push(place)
   }
@@ -53,7 +58,12 @@ pub fn members_of(parts: [Int], part_count: Size) -> List<List<Int>> {
   members
 }
 
-pub fn neighbor_graph(problem: Problem) -> Graph {
+// Those of the first `count` places that are in this part.
+pub spec fn places_in(parts: [Int], part: Int, count: Int) -> [Int] {
+  range_list(0, count).filter(place => parts.get(place) == part)
+}
+
+fn neighbor_graph(problem: Problem) -> Graph {
   claim are_neighbors(problem, result)
 
   both_ways = problem.borders + problem.borders.map(((a, b)) => (b, a))

@@ -6,7 +6,8 @@
 import random { Rng }
 import ./balance { WeightRange }
 import ./division { Division }
-import ./draft { Draft, neighbor_graph }
+import ./draft { Draft, members_of }
+import ./islands { Islands }
 import ./problem { Problem }
 import ./quotas { Choice, Piece, share_among }
 import ./region { Cut }
@@ -32,7 +33,7 @@ pub fn find(problem: Problem, seed: Int, attempts: Size) -> Division fails Start
 
   // A stream of its own keeps the start independent of a walk that's given the same seed.
   var rng = random.stream(seed, 1)
-  islands = neighbor_graph(problem).connected_components().to_lists()
+  islands = Islands.of(problem)
   for attempt in 1..=attempts {
     choice: Choice = if attempt == 1 { :most_even } else { :at_random }
     var search = Search.new(problem, islands, attempt * attempt, choice, edit rng) else continue
@@ -60,12 +61,12 @@ type Search {
 // Makes each island a piece. Returns none if that breaks a group, or no quotas fit.
 fn Search.new(
   problem: Problem,
-  islands: [List<Int>],
+  islands: Islands,
   effort: Int,
   choice: Choice,
   edit rng: Rng,
 ) -> Search? {
-  pieces = islands.map(places => Piece {
+  pieces = members_of(islands.numbers, islands.count).map(places => Piece {
     weight: places.sum(place => problem.weights[place]),
     place_count: places.size,
   })
@@ -73,12 +74,7 @@ fn Search.new(
   var shares = try share_among(pieces, problem.part_count, problem.allowed, choice, edit rng)
   shares.grow_to(problem.part_count, 0)
 
-  var parts = List.filled(problem.place_count(), 0)
-  for piece, places in islands {
-    for place in places { parts[place] = piece }
-  }
-
-  draft = Draft.new(Frozen.of(problem), parts)
+  draft = Draft.new(Frozen.of(problem), islands.numbers)
   if draft.separates_a_group() { return none }
 
   Search {
@@ -87,8 +83,8 @@ fn Search.new(
     effort,
     budget: effort * trees_per_place * problem.place_count(),
     quotas: shares,
-    unused: List.filled_by(problem.part_count - islands.size, at => islands.size + at),
-    pending: List.filled_by(islands.size, piece => (Int(piece), Choice.most_even)),
+    unused: List.filled_by(problem.part_count - islands.count, at => islands.count + at),
+    pending: List.filled_by(islands.count, piece => (Int(piece), Choice.most_even)),
   }
 }
 

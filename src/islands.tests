@@ -1,0 +1,4 @@
+test "islands are numbered by their lowest places" {
+  problem = Problem.new([1, 1, 1, 1, 1, 1], [(5, 1), (4, 3), (0, 3)], 1, 0)
+  expect Islands.of(problem) == Islands { count: 3, numbers: [0, 1, 2, 0, 0, 1] }
+}
