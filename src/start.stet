@@ -8,9 +8,14 @@ import ./balance { WeightRange }
 import ./division { Division }
 import ./draft { Draft, members_of }
 import ./islands { Islands }
+import ./pieces {
+  connected_part_hangs_together, division_is_its_parts, is_part, is_piece, touching_pieces_merge,
+  weight_in,
+}
 import ./problem { Problem }
-import ./quotas { Choice, Piece, share_among }
-import ./region { Cut }
+import ./quotas { Choice, Piece, fits, share_among }
+import ./region { Cut, cut_leaves_two_sides }
+import ./rules { is_division }
 
 // An attempt's effort multiplies both of these.
 const trees_per_piece = 4   // The most trees to try on a piece, before merging it with a neighbor.
@@ -30,6 +35,7 @@ StartNotFound is Shown {
 // as long.
 pub fn find(problem: Problem, seed: Int, attempts: Size) -> Division fails StartNotFound {
   claim if succeeds { identical(result.problem.value, problem) }
+  claim Division.new never failed _
 
   // A stream of its own keeps the start independent of a walk that's given the same seed.
   var rng = random.stream(seed, 1)
@@ -57,6 +63,28 @@ type Search {
   unused: List<Int>,             // Those numbers.
   pending: List<(Int, Choice)>,  // Pieces that may need cutting, and how to choose each one's cut.
 }
+  claim @allowed == @draft.problem.allowed
+  claim @quotas.size == @draft.members.size and @quotas.sum() == @quotas.size
+  claim every piece, places in @draft.members {
+    can_become(@draft.problem.value, places, @quotas[piece])
+  }
+  claim @unused.all_distinct(piece => piece) and every piece in @unused { @quotas.get(piece) == 0 }
+  claim every method { identical(@draft.problem, old @draft.problem) }
+
+// As far as the search can tell, these places could be cut into that many parts.
+spec fn can_become(problem: Problem, places: [Int], quota: Int) -> Bool {
+  if quota == 0 { return places.is_empty() }
+  places.size > 0
+    and is_piece(problem, places)
+    and fits(weight_in(problem, places), quota, problem.allowed)
+}
+
+// Whether each piece that still has to be cut is pending, apart from the one that's in hand.
+spec fn Search.has_forgotten_none(self, in_hand: Int?) -> Bool {
+  every piece, quota in @quotas {
+    quota <= 1 or in_hand == piece or any entry in @pending { entry.0 == piece }
+  }
+}
 
 // Makes each island a piece. Returns none if that breaks a group, or no quotas fit.
 fn Search.new(
@@ -66,16 +94,34 @@ fn Search.new(
   choice: Choice,
   edit rng: Rng,
 ) -> Search? {
+  proved require islands.divide(problem)
+  claim if result is some(search) {
+    identical(search.draft.problem.value, problem) and search.has_forgotten_none(none)
+  }
+
   pieces = members_of(islands.numbers, islands.count).map(places => Piece {
     weight: places.sum(place => problem.weights[place]),
     place_count: places.size,
   })
 
   var shares = try share_among(pieces, problem.part_count, problem.allowed, choice, edit rng)
+  spec island_shares = shares
   shares.grow_to(problem.part_count, 0)
+  prove shares.sum() == problem.part_count by { zeros_add_nothing(shares, island_shares) }
 
   draft = Draft.new(Frozen.of(problem), islands.numbers)
   if draft.separates_a_group() { return none }
+
+  prove every piece in 0..islands.count {
+    draft.members[piece].size > 0
+      and pieces[piece].weight == weight_in(problem, draft.members[piece])
+  }
+
+  prove every piece, places in draft.members { is_piece(problem, places) } by {
+    connected_part_hangs_together(problem, draft.parts, draft.members, piece)
+  }
+
+  prove every piece, places in draft.members { can_become(problem, places, shares[piece]) }
 
   Search {
     draft,
@@ -90,17 +136,33 @@ fn Search.new(
 
 // Returns false if the budget runs out.
 fn Search.run(edit self, edit rng: Rng) -> Bool {
+  proved require @has_forgotten_none(none)
+  claim if result { is_division(@draft.problem.value, @draft.parts) }
+
   while @pending.pop() is some((piece, choice)) {
+    invariant @has_forgotten_none(none)
+
     if @quotas[piece] <= 1 { continue }
     if @budget <= 0 { return false }
     if not @cut(piece, choice, edit rng) { @merge_with_neighbor(piece, edit rng) }
   }
 
+  proof all_are_one(@quotas)
+  prove every places in @draft.members { is_part(@draft.problem.value, places) }
+  proof division_is_its_parts(@draft.problem.value, @draft.parts, @draft.members)
   true
 }
 
 // Cuts a piece in two, or returns false if its trees had no cut that fits.
 fn Search.cut(edit self, piece: Int, choice: Choice, edit rng: Rng) -> Bool {
+  proved require 0 <= piece < @quotas.size and @quotas[piece] > 1 and @has_forgotten_none(piece)
+  claim if result {
+    @has_forgotten_none(none)
+  } else {
+    @has_forgotten_none(piece) and @quotas == old @quotas
+  }
+
+  prove @draft.places_of([piece]) == @draft.members[piece]
   region = @draft.region([piece])
   whole = Piece { weight: region.weights.sum(), place_count: region.places.size }
 
@@ -108,15 +170,24 @@ fn Search.cut(edit self, piece: Int, choice: Choice, edit rng: Rng) -> Bool {
   for _ in 0..min(@effort * trees_per_piece, whole.place_count / @quotas[piece]) {
     @budget -= whole.place_count
     tree = region.draw_tree(edit rng)
-    splits = region.cuts(tree).filter_map(cut => split_at(cut, whole, @quotas[piece], @allowed))
+    cuts = region.cuts(tree)
+    splits = cuts.filter_map(cut => split_at(cut, whole, @quotas[piece], @allowed))
     chosen = match choice {
       :most_even => splits.min_by(split => split.unevenness)
       :at_random => rng.choice(splits)
     }
 
     split = chosen else continue
+    prove any cut in cuts {
+      split_at(cut, whole, @quotas[piece], @allowed) is some(made) and identical(made, split)
+    }
+
+    prove region.is_cut(tree, split.cut) and split.suits(whole, @quotas[piece], @allowed)
+    proof cut_leaves_two_sides(@draft.problem.value, region, tree, u32(split.cut.top))
     (taken, left) = region.sides(tree, split.cut)
     other = @unused.pop() else panic("the quotas add up to the number of parts")
+    prove can_become(@draft.problem.value, taken, split.quota)
+    prove can_become(@draft.problem.value, left, @quotas[piece] - split.quota)
     @draft.reassign(other, taken, piece, left)
     @quotas[other] = split.quota
     @quotas[piece] -= split.quota
@@ -130,11 +201,21 @@ fn Search.cut(edit self, piece: Int, choice: Choice, edit rng: Rng) -> Bool {
 // Undoes a little of the work around a piece that's stuck. Starting over would seldom get hundreds
 // of parts right at once.
 fn Search.merge_with_neighbor(edit self, piece: Int, edit rng: Rng) {
+  proved require 0 <= piece < @quotas.size and @quotas[piece] > 1 and @has_forgotten_none(piece)
+  claim @has_forgotten_none(none)
+
   other = rng.choice(@draft.parts_beside(piece)) else {
     @pending.push((piece, :at_random))  // It's a whole island, so all that's left is to try again.
     return
   }
 
+  prove @draft.are_beside(piece, other) and @quotas[other] > 0
+  proof touching_pieces_merge(@draft.problem.value, @draft.members[piece], @draft.members[other])
+  prove can_become(
+    @draft.problem.value,
+    @draft.members[piece] + @draft.members[other],
+    @quotas[piece] + @quotas[other],
+  )
   @draft.reassign(piece, @draft.members[piece] + @draft.members[other], other, [])
   @quotas[piece] += @quotas[other]
   @quotas[other] = 0
@@ -145,8 +226,14 @@ fn Search.merge_with_neighbor(edit self, piece: Int, edit rng: Rng) {
 // A cut, the quota of the side that it takes away, and the gap between the two sides' loads.
 data Split { cut: Cut, quota: Int, unevenness: F64 }
 
+spec fn Split.suits(self, whole: Piece, quota: Int, allowed: WeightRange) -> Bool {
+  fits(@cut.weight, @quota, allowed) and fits(whole.weight - @cut.weight, quota - @quota, allowed)
+}
+
 // Shares a quota between a cut's sides by their weights, or returns none if no share suits both.
 fn split_at(cut: Cut, whole: Piece, quota: Int, allowed: WeightRange) -> Split? {
+  claim if result is some(split) { split.cut == cut and split.suits(whole, quota, allowed) }
+
   taken = Piece { weight: cut.weight, place_count: cut.place_count }
   left = Piece {
     weight: whole.weight - cut.weight,
@@ -161,4 +248,17 @@ fn split_at(cut: Cut, whole: Piece, quota: Int, allowed: WeightRange) -> Split? 
   // A piece with no weight has no proportion to follow, and any share that fits will do.
   share = (quota.mul_div(taken.weight, whole.weight, :half_even) else fewest).clamp(fewest, most)
   Split { cut, quota: share, unevenness: (taken.load(share) - left.load(quota - share)).abs() }
+}
+
+proof fn zeros_add_nothing(padded: [Int], numbers: [Int]) {
+  require numbers.is_prefix_of(padded), every at in numbers.size..padded.size { padded[at] == 0 }
+  claim padded.sum() == numbers.sum()
+}
+
+proof fn all_are_one(quotas: [Int]) {
+  require every quota in quotas { quota <= 1 }
+  claim quotas.sum() <= quotas.size
+  claim if quotas.sum() == quotas.size {
+    every quota in quotas { quota == 1 }
+  }
 }

@@ -72,7 +72,7 @@ proof fn parts_hang_together(problem: Problem, parts: [Int], members: [List<Int>
   }
 }
 
-proof fn connected_part_hangs_together(
+pub proof fn connected_part_hangs_together(
   problem: Problem,
   parts: [Int],
   members: [List<Int>],
