@@ -27,6 +27,11 @@ pub fn Ensemble.draw(
   claim result.divisions.size == count
   claim every division in result.divisions { identical(division.problem, start.problem) }
 
+  // The counts are of the steps that were really taken.
+  claim result.step_count == (warm_up_rounds + count * rounds_between) * start.problem.part_count
+  claim result.step_count == Sampler.step.calls.size
+  claim result.change_count == Sampler.step.calls.count(call => call.result is :changed)
+
   warm_up = warm_up_rounds * start.problem.part_count
   spacing = rounds_between * start.problem.part_count
   var sampler = Sampler.new(start, seed), divisions = List<Division>()
@@ -127,7 +132,7 @@ pub fn Ensemble.sharing_rate(self, a: Int, b: Int) -> F64 {
 pub fn Ensemble.sharing_rates(self, place: Int) -> List<F64> {
   require 0 <= place < @place_count()
 
-  claim result.size == @place_count()
+  claim every division in @divisions { result.size == division.parts.size }
   claim every other, rate in result {
     is_fraction(rate, @times_together(place, other), @divisions.size)
   }
