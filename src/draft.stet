@@ -5,11 +5,12 @@ part proofs/drafting
 
 import graph { Graph, UnionFind }
 import ./pieces {
-  are_members, are_on_one_side, hangs_together, holds_groups_whole, is_piece, is_shared_out,
-  no_inner_border_joins_sides, touch,
+  are_members, are_on_one_side, groups_go_by_parts, hangs_together, holds_groups_whole, is_piece,
+  is_shared_out, no_inner_border_joins_sides, touch,
 }
 import ./problem { Problem }
 import ./region { Region }
+import ./rules { keeps_groups }
 import ./tree { Edge, connects, no_edge_joins_sides }
 
 pub type Draft {
@@ -155,6 +156,7 @@ pub fn Draft.region(edit self, chosen: [Int]) -> Region {
   proved require @places_of(chosen).size > 0 and is_piece(@problem.value, @places_of(chosen))
   claim @parts == old @parts and @members == old @members
   claim result.places == @places_of(chosen) and result.lies_in(@problem.value)
+  claim has_borders(@problem.value, result.places, result.places.size, result.borders)
   claim result.group_borders == result.borders.filter(
     ((a, b)) => @leaders.get(result.places[a]) == @leaders.get(result.places[b])
   )
@@ -279,8 +281,18 @@ pub spec fn Draft.are_two_neighbors(self, places: [Int]) -> Bool {
 }
 
 pub fn Draft.separates_a_group(self) -> Bool {
+  claim result != keeps_groups(@problem.value, @parts)
   claim if not result {
     every places in @members { holds_groups_whole(@problem.value, places) }
+  }
+
+  proof groups_go_by_parts(@problem.value, @parts, @members)
+  prove every places in @members {
+    holds_groups_whole(@problem.value, places) == follows_leaders(@leaders, places)
+  }
+
+  prove every place, leader in @leaders {
+    @members[@parts[place]].has(leader) == (@parts[place] == @parts[leader])
   }
 
   for place, leader in @leaders {

@@ -95,8 +95,9 @@ pub fn obeys_rules(problem: Problem, parts: [Int]) -> Bool {
     places = List.filled_by(parts.size, place => Int(place)).filter(place => parts[place] == part)
     if not is_one_piece(problem.borders, places) { return false }
 
-    gap = (places.sum(place => problem.weights[place]) * problem.part_count - total).abs()
-    if Tolerance(gap) > problem.tolerance * total { return false }
+    excess = i128(places.sum(place => problem.weights[place])) * problem.part_count - total
+    gap = max(excess, -excess)
+    if gap * 1_000_000 > i128(problem.tolerance.units) * total { return false }
   }
 
   problem.together.all(group => Set.of(group.map(place => parts[place])).size <= 1)

@@ -1,5 +1,6 @@
 import ./helpers {
-  all_assignments, all_shapes, grid, obeys_rules, planted_problem, shape_of, small_problem,
+  all_assignments, all_shapes, grid, grid_borders, obeys_rules, planted_problem, shape_of,
+  small_problem,
 }
 import ./problem { Problem }
 
@@ -48,6 +49,11 @@ test "every step obeys the rules, touches at most two parts, and says whether it
 test "so does every step on a larger problem" (seed: Int) {
   (problem, parts) = planted_problem(seed)
   check_walk(Division.new(problem, parts), seed)
+}
+
+test "so does every step with weights of nothing, or the largest weights" (seed: Int) {
+  weights = List.filled(16, each(0, Int.max_value() / 16))
+  check_walk(stripes(Problem.new(weights, grid_borders(4, 4), each(2, 4), 0.25, [[0, 3]])), seed)
 }
 
 test "a step with no balanced cut leaves the division unchanged, and isn't tried again" {

@@ -2,7 +2,7 @@
 
 part of pieces
 
-proof fn groups_go_by_parts(problem: Problem, parts: [Int], members: [List<Int>]) {
+pub proof fn groups_go_by_parts(problem: Problem, parts: [Int], members: [List<Int>]) {
   require parts.size == problem.weights.size, are_members(parts, members)
   claim keeps_groups(problem, parts)
     == every places in members { holds_groups_whole(problem, places) }
