@@ -38,8 +38,6 @@ pub fn draw(
   var queue = Deque<Edge>()
   for tie in loose { queue.push_back(tie) }
   while queue.pop_front() is some((group, node)) {
-    invariant router.follows(borders)
-
     if router.joined.find(group) == router.joined.find(node) { continue }
     router.lay(group, router.path_to_rest(group, node, edit rng))
     queue.push_back((group, node))

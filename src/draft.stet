@@ -50,7 +50,6 @@ pub fn members_of(parts: [Int], part_count: Size) -> List<List<Int>> {
 
   var members = List.filled(part_count, List<Int>())
   for place, part in parts {
-    invariant are_members(parts[..place], members)
     invariant every each_part, places in members { places == places_in(parts, each_part, place) }
 
     members[part].push(place)
@@ -90,24 +89,14 @@ fn group_leaders(problem: Problem) -> List<Size> {
 
   var groups = UnionFind.new()
   for done, group in problem.together {
-    invariant joins_only_groups(problem, groups)
     invariant every earlier in problem.together[..done] {
       every place in earlier {
         groups.smallest_in_set(place) == groups.smallest_in_set(earlier[0])
       }
     }
 
-    for at, place in group {
+    for place in group {
       invariant joins_only_groups(problem, groups)
-      invariant every earlier in problem.together[..done] {
-        every other in earlier {
-          groups.smallest_in_set(other) == groups.smallest_in_set(earlier[0])
-        }
-      }
-
-      invariant every other in group[..at] {
-        groups.smallest_in_set(other) == groups.smallest_in_set(group[0])
-      }
 
       _ = groups.union(group[0], place)
     }
@@ -256,8 +245,6 @@ pub fn Draft.parts_beside(self, part: Int) -> List<Int> {
     invariant every other in beside { @are_beside(part, other) }
 
     for neighbor in @neighbors.successors(place) {
-      invariant every other in beside { @are_beside(part, other) }
-
       prove @neighbors.has_edge(place, neighbor)
       if @parts[neighbor] != part { beside.push(@parts[neighbor]) }
     }
@@ -287,13 +274,6 @@ pub fn Draft.separates_a_group(self) -> Bool {
   }
 
   proof groups_go_by_parts(@problem.value, @parts, @members)
-  prove every places in @members {
-    holds_groups_whole(@problem.value, places) == follows_leaders(@leaders, places)
-  }
-
-  prove every place, leader in @leaders {
-    @members[@parts[place]].has(leader) == (@parts[place] == @parts[leader])
-  }
 
   for place, leader in @leaders {
     if @parts[place] != @parts[leader] { return true }

@@ -62,13 +62,6 @@ pub fn Ensemble.distinct(self) -> List<Division> {
   for at, division in @divisions {
     invariant seen.size == distinct.size
     invariant every k, kept in distinct { is_shape(seen.keys()[k], kept.parts) }
-    invariant every k, kept in distinct {
-      every earlier in 0..k { not kept.is_same_as(distinct[earlier]) }
-    }
-
-    invariant every kept in distinct {
-      any drawn in @divisions { identical(kept, drawn) }
-    }
 
     invariant every earlier in 0..at {
       any kept in distinct { kept.is_same_as(@divisions[earlier]) }

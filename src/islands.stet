@@ -23,7 +23,6 @@ pub fn Islands.of(problem: Problem) -> Islands {
   var numbers = List<Int>(), count: Size = 0
   for place, first in lowest {
     invariant numbers.size == place and every number in numbers { 0 <= number < count }
-    invariant every number in 0..count { numbers.has(number) }
     invariant every a in 0..place {
       every b in 0..place { (numbers[a] == numbers[b]) == (lowest[a] == lowest[b]) }
     }
@@ -34,12 +33,6 @@ pub fn Islands.of(problem: Problem) -> Islands {
     } else {
       numbers.push(numbers[first])
     }
-  }
-
-  prove every sides: [Int] {
-    if no_border_joins_sides(problem.borders, numbers, sides) { no_part_is_split(numbers, sides) }
-  } by {
-    prove no_border_crosses(problem, sides)
   }
 
   Islands { count, numbers }
@@ -61,16 +54,7 @@ fn lowest_reachable(problem: Problem) -> List<Size> {
   }
 
   var joined = UnionFind.new()
-  for at, (a, b) in problem.borders {
-    invariant every place in 0..problem.weights.size {
-      lowest = joined.smallest_in_set(place)
-      0 <= lowest <= place and joined.smallest_in_set(lowest) == lowest
-    }
-
-    invariant every (c, d) in problem.borders[..at] {
-      joined.smallest_in_set(c) == joined.smallest_in_set(d)
-    }
-
+  for (a, b) in problem.borders {
     invariant every sides: [Int] {
       if no_border_crosses(problem, sides) {
         every place in 0..problem.weights.size {

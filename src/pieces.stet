@@ -83,7 +83,6 @@ pub proof fn division_is_its_parts(problem: Problem, parts: [Int], members: [Lis
     are_members(parts, members)
   claim is_division(problem, parts) == every places in members { is_part(problem, places) }
 
-  prove covers_places(problem, parts)
   prove uses_every_part(problem, parts) == every places in members { places.size > 0 }
 
   groups_go_by_parts(problem, parts, members)
@@ -100,14 +99,4 @@ pub proof fn division_is_its_parts(problem: Problem, parts: [Int], members: [Lis
 pub proof fn touching_pieces_merge(problem: Problem, these: [Int], those: [Int]) {
   require is_piece(problem, these), is_piece(problem, those), touch(problem, these, those)
   claim is_piece(problem, these + those)
-
-  prove every sides: [Int] {
-    if no_inner_border_joins_sides(problem, these + those, sides) {
-      are_on_one_side(these + those, sides)
-    }
-  } by {
-    prove no_inner_border_joins_sides(problem, these, sides)
-      and no_inner_border_joins_sides(problem, those, sides)
-    prove are_on_one_side(these, sides) and are_on_one_side(those, sides)
-  }
 }

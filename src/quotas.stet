@@ -65,7 +65,6 @@ pub fn share_among(
   for at, island in islands {
     invariant quotas.size == at and most.size == at
     invariant every bid in bids { 0 <= bid.0 < at }
-    invariant every k in 0..at { quotas[k] + bids.count(bid => bid.0 == k) == most[k] }
     invariant every k in 0..at {
       suits(islands[k], quotas[k], allowed) and suits(islands[k], most[k], allowed)
     }

@@ -111,14 +111,7 @@ pub fn Region.cuts(self, tree: Tree) -> List<Cut> {
   weights = tree.subtree_sums(@weights)
   separates = tree.separates(@ties)
   var cuts = List<Cut>()
-  for at, top in tree.bottom_up {
-    invariant every cut in cuts { @is_cut(tree, cut) }
-    invariant every earlier in tree.bottom_up[..at] {
-      if @keeps_ties(tree, earlier) {
-        any cut in cuts { cut.top == earlier }
-      }
-    }
-
+  for top in tree.bottom_up {
     if separates[top] { continue }
     cuts.push(Cut { top, weight: weights[top], place_count: tree.subtree_size(top) })
   }

@@ -140,6 +140,7 @@ fn Search.run(edit self, edit rng: Rng) -> Bool {
   claim if result { is_division(@draft.problem.value, @draft.parts) }
 
   while @pending.pop() is some((piece, choice)) {
+    // So once nothing is pending, no quota is above 1.
     invariant @has_forgotten_none(none)
 
     if @quotas[piece] <= 1 { continue }

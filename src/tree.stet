@@ -64,9 +64,7 @@ pub fn Tree.draw(node_count: Size, tiers: [[Edge]], edit rng: Rng) -> Tree {
   }
 
   var joined = UnionFind.new(), kept = List<Edge>()
-  for done, tier in tiers {
-    invariant is_forest(joined, kept, node_count)
-    invariant done == 0 or are_joined(joined, tiers[done - 1])
+  for tier in tiers {
     invariant every edge in kept {
       any each_tier in tiers { each_tier.has(edge) }
     }
@@ -75,9 +73,6 @@ pub fn Tree.draw(node_count: Size, tiers: [[Edge]], edit rng: Rng) -> Tree {
     rng.shuffle(edit edges)
     for at, (a, b) in edges {
       invariant is_forest(joined, kept, node_count) and are_joined(joined, edges[..at])
-      invariant every edge in kept {
-        any each_tier in tiers { each_tier.has(edge) }
-      }
 
       spec before = (joined, kept)
       if joined.union(a, b) { kept.push((a, b)) }
@@ -144,7 +139,6 @@ fn peel_leaves(node_count: Size, edges: [Edge]) -> (List<u32>, List<u32>) {
   var degrees = List.filled(node_count, u32(0)), neighbors = List.filled(node_count, u32(0))
   for at, (a, b) in edges {
     invariant degrees.sum() == 2 * at
-    invariant every edge in edges[..at] { edge.0 < node_count and edge.1 < node_count }
     invariant every node in 0..node_count { degrees[node] == degree(edges[..at], node) }
     invariant every node in 0..node_count { neighbors[node] == xor_of_neighbors(edges[..at], node) }
 
@@ -157,15 +151,11 @@ fn peel_leaves(node_count: Size, edges: [Edge]) -> (List<u32>, List<u32>) {
   var removed = List<u32>()
   spec var remaining = edges
   for start in 0..node_count {
-    invariant start <= 1 << 32
-    invariant is_peeled(edges, removed, neighbors, remaining)
-    invariant has_totals(degrees, neighbors, removed, remaining)
-    invariant every earlier in 0..start { degrees[earlier] != 1 }
-
     var node = u32(start)
     while degrees[node] == 1 {
+      // The degrees and XORs are those of the edges that remain.
       invariant is_peeled(edges, removed, neighbors, remaining)
-      invariant has_totals(degrees, neighbors, removed, remaining)
+        and has_totals(degrees, neighbors, removed, remaining)
       invariant every earlier in 0..start + 1 { earlier == node or degrees[earlier] != 1 }
 
       proof peel_one(edges, removed, neighbors, remaining, degrees, node)
@@ -205,15 +195,9 @@ pub fn Tree.subtree_sums(self, values: [Int]) -> List<Int> {
   var sums = copy values
   prove every top, sum in sums {
     sum == sum_after(@bottom_up, @parents, 0, top, values, values.size)
-  } by {
-    sum_at_first(@bottom_up, @parents, top, values, values.size)
   }
 
   for at, node in @bottom_up {
-    invariant every top, sum in sums {
-      sum == sum_after(@bottom_up, @parents, at, top, values, values.size)
-    }
-
     sums[@parents[node]] += sums[node]
     prove every top, sum in sums {
       sum == sum_after(@bottom_up, @parents, at + 1, top, values, values.size)
@@ -250,10 +234,6 @@ pub fn Tree.separates(self, pairs: [Edge]) -> List<Bool> {
   for at, node in @bottom_up {
     invariant every top in 0..@node_count() {
       is_span(@bottom_up, @parents, @preorder, pairs, at, top, lowest[top], highest[top])
-    }
-
-    invariant every top in @bottom_up[..at] {
-      is_separating[top] == any (a, b) in pairs { @is_below(top, a) != @is_below(top, b) }
     }
 
     prove every other in 0..@node_count() {

@@ -20,9 +20,9 @@ pub proof fn cut_leaves_two_sides(problem: Problem, region: Region, tree: Tree, 
   side_has_its_nodes(region, tree, top, true)
   side_has_its_nodes(region, tree, top, false)
   side_hangs_together(problem, region, tree, top, true)
-  side_hangs_together(problem, region, tree, top, false)
+  side_hangs_together(problem, region, tree, top, false)  // The same reason holds for each side.
   side_keeps_ties(problem, region, tree, top, true)
-  side_keeps_ties(problem, region, tree, top, false)
+  side_keeps_ties(problem, region, tree, top, false)  // Here too.
   sides_share_weight(problem, region, tree, top, region.places.size)
 
   parent = tree.parent(top)
@@ -89,9 +89,7 @@ proof fn side_keeps_ties(problem: Problem, region: Region, tree: Tree, top: u32,
   claim holds_groups_whole(problem, region.side(tree, top, is_taken))
     == region.keeps_ties(tree, top)
 
-  side = region.side(tree, top, is_taken)
   side_has_its_nodes(region, tree, top, is_taken)
-  prove holds_groups_whole(problem, side) == region.has_ties_within(side)
 }
 
 proof fn sides_share_weight(problem: Problem, region: Region, tree: Tree, top: u32, count: Int) {
@@ -126,10 +124,6 @@ pub proof fn side_is_first_part(
 
   side_has_its_nodes(region, tree, top, is_taken)
   if (every place in these { side.has(place) }) and (every place in side { these.has(place) }) {
-    prove every node, place in region.places {
-      (tree.is_below(top, node) == is_taken) == (node < these.size)
-    }
-
     sides_are_runs(region, tree, top, is_taken, these.size, region.places.size)
   }
 }

@@ -71,10 +71,6 @@ proof fn ties_hold_groups(problem: Problem, leaders: [Size], region: Region, sid
   require are_ties(leaders, region.places, region.places.size, region.ties)
   require follows_leaders(leaders, region.places)
   claim follows_leaders(leaders, side) == region.has_ties_within(side)
-
-  if region.has_ties_within(side) {
-    prove every place in region.places { side.has(place) == side.has(leaders[place]) }
-  }
 }
 
 proof fn lists_chosen_places(draft: Draft, chosen: [Int]) {

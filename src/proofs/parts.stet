@@ -6,14 +6,6 @@ pub proof fn groups_go_by_parts(problem: Problem, parts: [Int], members: [List<I
   require parts.size == problem.weights.size, are_members(parts, members)
   claim keeps_groups(problem, parts)
     == every places in members { holds_groups_whole(problem, places) }
-
-  if every places in members { holds_groups_whole(problem, places) } {
-    prove every group in problem.together {
-      every a in group {
-        every b in group { members[parts[a]].has(b) }
-      }
-    }
-  }
 }
 
 proof fn balance_goes_by_parts(problem: Problem, parts: [Int], members: [List<Int>]) {
@@ -42,14 +34,9 @@ proof fn weight_of_members(problem: Problem, parts: [Int], part: Int, places: [I
   claim weight_of(problem.weights[..count], parts, part) == weight_in(problem, places)
   claim 0 <= weight_in(problem, places) <= problem.weights[..count].sum()
 
-  if count == 0 {
-    prove places.size == 0 or places[0] < 0
-    return
-  }
+  if count == 0 { return }
 
-  prove problem.weights[..count][..count - 1] == problem.weights[..count - 1]
   if places.find(count - 1) is some(at) {
-    distinct_without(places, at, place => place)
     weight_of_members(problem, parts, part, places.without(at), count - 1)
   } else {
     weight_of_members(problem, parts, part, places, count - 1)
@@ -60,15 +47,6 @@ proof fn parts_hang_together(problem: Problem, parts: [Int], members: [List<Int>
   require parts.size == problem.weights.size, are_members(parts, members)
   claim if every places in members { hangs_together(problem, places) } {
     is_connected(problem, parts)
-  }
-
-  if every places in members { hangs_together(problem, places) } {
-    prove every sides: [Int] {
-      if no_border_joins_sides(problem.borders, parts, sides) { no_part_is_split(parts, sides) }
-    } by {
-      prove every places in members { no_inner_border_joins_sides(problem, places, sides) }
-      prove every places in members { are_on_one_side(places, sides) }
-    }
   }
 }
 
@@ -93,7 +71,5 @@ pub proof fn connected_part_hangs_together(
       .map(place => Int(parts.get(place) == part and sides.get(place) != sides.get(places[0])))
     prove no_border_joins_sides(problem.borders, parts, strays)
     prove no_part_is_split(parts, strays)
-    prove every place in places { strays.get(place) == strays.get(places[0]) }
-    prove every place in places { sides.get(place) == sides.get(places[0]) }
   }
 }

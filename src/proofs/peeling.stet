@@ -24,8 +24,6 @@ proof fn xor_without(edges: [Edge], at: Int, node: Int) {
   earlier = edges[..edges.size - 1]
   if at < earlier.size {
     xor_without(earlier, at, node)
-    prove edges.without(at) == earlier.without(at) + [edges[earlier.size]]
-    prove edges.without(at)[..earlier.size - 1] == earlier.without(at)
     xor_commutes(
       xor_of_neighbors(earlier, node),
       far_end(edges[at], node),
@@ -161,9 +159,7 @@ proof fn lone_node_is_root(
     open_node_is_under_no_other(removed, parents, removed.size, root, b)
   }
 
-  prove no_edge_joins_sides(edges, sides)
   prove sides[root] == 1
-  if remaining.size > 0 { prove sides.get(remaining[0].0) == sides.get(root) }
 }
 
 // The open nodes outnumber the remaining edges, so they can't all have two of them.

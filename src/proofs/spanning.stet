@@ -46,24 +46,13 @@ proof fn union_keeps_forest(
   claim if low == high { is_forest(after, kept, node_count) }
   claim if low != high { is_forest(after, kept + [(a, b)], node_count) }
 
-  if low == high {
-    count_same(
-      range_list(0, node_count),
-      node => before.smallest_in_set(node) == node,
-      node => after.smallest_in_set(node) == node,
-    )
-  } else {
+  if low != high {
     count_differs_at(
       range_list(0, node_count),
       high,
       node => before.smallest_in_set(node) == node,
       node => after.smallest_in_set(node) == node,
     )
-    prove every sides: [Int] {
-      if no_edge_joins_sides(kept + [(a, b)], sides) {
-        no_edge_joins_sides(kept, sides) and sides.get(a) == sides.get(b)
-      }
-    }
   }
 }
 

@@ -50,7 +50,6 @@ proof fn node_follows_parent(order: [u32], parents: [u32], done: Int, top: Int, 
 
   if at == done - 1 {
     open_node_is_under_no_other(order, parents, at, top, order[at])
-    open_node_is_under_no_other(order, parents, done, top, parents[order[at]])
   } else {
     node_follows_parent(order, parents, done - 1, top, at)
     node_follows_parent(order, parents, done - 1, order[done - 1], at)
@@ -181,14 +180,6 @@ spec fn sum_after(
     .sum(node => if is_under(order, parents, done, top, node) { values[node] } else { 0 })
 }
 
-proof fn sum_at_first(order: [u32], parents: [u32], top: Int, values: [Int], count: Int) {
-  require 0 <= count <= values.size, top >= 0
-  claim sum_after(order, parents, 0, top, values, count)
-    == if top < count { values[top] } else { 0 }
-
-  if count > 0 { sum_at_first(order, parents, top, values, count - 1) }
-}
-
 proof fn sum_gathers_child(
   order: [u32],
   parents: [u32],
@@ -285,18 +276,5 @@ proof fn span_gathers_child(
       min(lowest[top], lowest[child]),
       max(highest[top], highest[child]),
     )
-  }
-
-  prove every node in 0..numbers.size {
-    is_under(order, parents, at + 1, top, node)
-      == (is_under(order, parents, at, top, node)
-        or (parents[child] == top and is_under(order, parents, at, child, node)))
-  }
-
-  prove is_reached(order, parents, numbers, pairs, at + 1, top, lowest[top])
-  prove is_reached(order, parents, numbers, pairs, at + 1, top, highest[top])
-  if parents[child] == top {
-    prove is_reached(order, parents, numbers, pairs, at + 1, top, lowest[child])
-    prove is_reached(order, parents, numbers, pairs, at + 1, top, highest[child])
   }
 }
