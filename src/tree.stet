@@ -54,9 +54,7 @@ pub spec fn Tree.is_below(self, top: Int, node: Int) -> Bool {
 // Draws a spanning tree by Kruskal's algorithm. It tries the tiers in turn, and each tier's edges
 // in a random order. The last tier must connect all the nodes.
 pub fn Tree.draw(node_count: Size, tiers: [[Edge]], edit rng: Rng) -> Tree {
-  proved require 1 <= node_count <= 1 << 32
-    and tiers.size > 0
-    and connects(tiers[tiers.size - 1], node_count)
+  proved require 1 <= node_count <= 1 << 32 and connects(tiers.last() else [], node_count)
   proved require every tier in tiers { are_within(tier, node_count) }
   claim result.node_count() == node_count
   claim every node in result.bottom_up {
@@ -80,7 +78,7 @@ pub fn Tree.draw(node_count: Size, tiers: [[Edge]], edit rng: Rng) -> Tree {
     }
   }
 
-  proof forest_is_tree(joined, kept, node_count, tiers[tiers.size - 1])
+  proof forest_is_tree(joined, kept, node_count, tiers.last() else [])
   Tree.of_edges(node_count, kept)
 }
 
