@@ -60,13 +60,25 @@ A search that finds nothing can take 5 to 15 s for every 10,000 places. With `at
 
 ## What's proved, and what isn't
 **Proved:**
-- In every `Division`, each place is in exactly one part, each part is nonempty, connected and within the tolerance, and places that must stay together do. This holds because **the rules are checked whenever a division is made**. The check is proved to accept exactly the divisions that obey them. If the sampler or the search broke a rule, the call would panic instead of returning that division.
-- A `Problem` keeps the weights, borders, part count, tolerance and groups that you gave it, and the divisions that are found or drawn belong to that problem.
-- A step that reports no balanced cut, or anything else but `changed`, leaves the division as it was.
-- A `Rank` has the exact numbers of lower, equal and higher scores, and an ensemble's rank counts as many scores as it has divisions.
+- In every `Division`, each place is in exactly one part, each part is nonempty, connected and within the tolerance, and places that must stay together do. `Division.new` checks those rules, and accepts exactly the divisions that obey them.
+- Every step keeps those rules, and whatever the search finds obeys them. Their divisions still go through the check, which never refuses one.
+- If any two parts are neighbors, a step draws one spanning tree over two such parts, and moves no other place. It reports no balanced cut only if none of that tree's edges would leave two parts that obey the rules. Otherwise the two parts become the two sides of an edge.
+- A step reports `changed` exactly when some place's part has changed, so one with no balanced cut leaves the division as it was.
+- `Problem.new` refuses a problem only if its part count isn't from 1 to the number of places, a weight or the tolerance is negative, the total weight doesn't fit in an Int, or it names a place that doesn't exist. It refuses all of those. A `Problem` keeps what you gave it, with each border once, and the divisions that are found or drawn belong to it.
+- `members()`, `part_weights()` and `cut_border_count()` are exact.
+- An ensemble has as many divisions as you asked for, and its `step_count` and `change_count` are those of its walk. `distinct()` has exactly one of each, however their parts are numbered.
+- A sharing count counts each drawn division once. A rank has the given division's score, and the exact numbers of lower, equal and higher ones. It's refused only if a score isn't a number, or there are none to compare with.
+- Sharing rates and a rank's fractions are those counts over the total, apart from rounding. A tie counts in both fractions, so it keeps each above 0, and a score that nothing beats has a `fraction_as_low()` of exactly 1. The same goes for the other direction.
+
+**Where the proofs stop:**
+- They cover calls that return. They don't show that a call ends, or that it never panics. Indexes and arithmetic are checked at run time, as are a few conditions inside the search and the code that links a group's places. The search and the sampler panic on a map of more than 2^30 places or 2^29 borders.
+- They say nothing about chance: which parts, tree or balanced cut a step picks, or whether the search finds anything.
+- `ensemble.rank` is proved for the score functions that this package's demo and script pass it, and not for every function. `Rank.among`, which does its counting, is proved for any scores.
+- They assume the claims of Stet's own libraries.
 
 **Only tested:**
-- The sampler and the search pass that check, and nothing else panics. Both are compared with a slow model on hundreds of small problems.
-- The walk takes a balanced cut when its tree has one, reaches every division of some small grids, and visits a 4 by 4 grid's at the rates that an exact calculation gives.
-- The search finds a start for each of those small problems that has one. Its only failure is `StartNotFound`, which never says that none exists.
-- Which inputs `Problem.new` accepts, sharing rates, `distinct()`, a rank's fractions, `members()`, `cut_border_count()` and the reasons that failures give.
+- Calls end without a panic. The sampler and the search are run against a slow model on hundreds of problems, of up to 160 places and 20 parts, and a script runs maps of up to 100,000 places.
+- The walk reaches every division of some small grids, and visits a 4 by 4 grid's at the rates that an exact calculation gives. A tree uses a group's own borders first.
+- The search finds a start for each of the model's problems that has one. Its only failure is `StartNotFound`, whose text never says that none exists.
+- A seed repeats its start and its draws, and another seed gives others. The draws come after the warm-up and at even intervals, and the defaults are those in the table above.
+- The reasons that failures give.
