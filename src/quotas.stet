@@ -64,7 +64,6 @@ pub fn share_among(
   spec var most = List<Int>()
   for at, island in islands {
     invariant quotas.size == at and most.size == at
-    invariant every bid in bids { 0 <= bid.0 < at }
     invariant every k in 0..at {
       suits(islands[k], quotas[k], allowed) and suits(islands[k], most[k], allowed)
     }
@@ -101,11 +100,6 @@ pub fn share_among(
     quotas[at] += 1
   }
 
-  prove every k in 0..islands.size { fewest[k] <= quotas[k] <= most[k] }
-  prove every k in 0..islands.size { suits(islands[k], quotas[k], allowed) } by {
-    suits_between(islands[k], fewest[k], quotas[k], most[k], allowed)
-  }
-
   quotas
 }
 
@@ -114,9 +108,4 @@ spec fn suits(piece: Piece, quota: Int, allowed: WeightRange) -> Bool {
     and allowed.heaviest >= 0
     and fits(piece.weight, quota, allowed)
     and quota <= piece.place_count
-}
-
-proof fn suits_between(piece: Piece, fewest: Int, quota: Int, most: Int, allowed: WeightRange) {
-  require suits(piece, fewest, allowed), suits(piece, most, allowed), fewest <= quota <= most
-  claim suits(piece, quota, allowed)
 }

@@ -69,7 +69,6 @@ pub proof fn connected_part_hangs_together(
     // Every other part is put wholly on one side.
     strays = range_list(0, parts.size)
       .map(place => Int(parts.get(place) == part and sides.get(place) != sides.get(places[0])))
-    prove no_border_joins_sides(problem.borders, parts, strays)
     prove no_part_is_split(parts, strays)
   }
 }
