@@ -68,7 +68,7 @@ A search that finds nothing can take 5 to 15 s for every 10,000 places. With `at
 - `members()`, `part_weights()` and `cut_border_count()` are exact.
 - An ensemble has as many divisions as you asked for, and its `step_count` and `change_count` are those of its walk. `distinct()` has exactly one of each, however their parts are numbered.
 - A sharing count counts each drawn division once. A rank has the given division's score, and the exact numbers of lower, equal and higher ones. It's refused only if a score isn't a number, or there are none to compare with.
-- Sharing rates and a rank's fractions are those counts over the total, apart from rounding. A tie counts in both fractions, so it keeps each above 0, and a score that nothing beats has a `fraction_as_low()` of exactly 1. The same goes for the other direction.
+- Sharing rates and a rank's fractions are those counts over the total, apart from rounding. A tie counts in both fractions, so it keeps each above 0, and if no score is higher, `fraction_as_low()` is exactly 1, as `fraction_as_high()` is if none is lower.
 
 **Where the proofs stop:**
 - They cover calls that return. They don't show that a call ends, or that it never panics. Indexes and arithmetic are checked at run time, as are a few conditions inside the search and the code that links a group's places. The search and the sampler panic on a map of more than 2^30 places or 2^29 borders.
