@@ -1,0 +1,17 @@
+#!/bin/sh
+# Follows README.md as a new user would: adds the package to an empty program, and releases and runs
+# the example. That program proves the package's claims for itself, without the hints in proofs/.
+set -eu
+
+package=$PWD
+program=$(mktemp -d)
+trap 'rm -rf "$program"' EXIT
+cd "$program"
+
+stet new example tool empty
+cd example
+stet add "$package" local/territories
+awk '/^```/ { is_code = ($0 == "```stet"); next } is_code' "$package/README.md" > src/main.stet
+stet prove
+stet release
+out/example | grep 'Places 0 and 4 share a part'
