@@ -14,4 +14,4 @@ stet add "$package" local/territories
 awk '/^```/ { is_code = ($0 == "```stet"); next } is_code' "$package/README.md" > src/main.stet
 stet prove
 stet release
-out/example | grep 'Places 0 and 4 share a part'
+out/main | grep 'Places 0 and 4 share a part'

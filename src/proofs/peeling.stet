@@ -130,6 +130,16 @@ proof fn peel_one(
   prove parent == xor_of_neighbors(remaining, leaf)
   prove not removed.has(parent) and parent < degrees.size
   prove is_bottom_up(removed + [leaf], next)
+
+  // Without these steps the search is long enough to fail in a program that imports the package.
+  prove far_end(remaining[at], parent) == leaf
+  prove next[parent] == xor_of_neighbors(remaining.without(at), parent)
+  prove every node, xor in next {
+    if node != parent and node != leaf {
+      xor == neighbors[node]
+        and xor_of_neighbors(remaining.without(at), node) == xor_of_neighbors(remaining, node)
+    }
+  }
 }
 
 // An open node with no edges left has all the others under it, since the edges connected them.
