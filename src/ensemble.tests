@@ -1,4 +1,5 @@
-import ./helpers { grid }
+import ./helpers { grid, grid_borders }
+import ./problem { Problem }
 
 // The three ways to cut a row of four, with the middle one drawn twice under different numbers.
 fn by_hand() -> Ensemble {
@@ -63,4 +64,24 @@ test "a walk that can't move says so, and doesn't make its start look unusual" {
 
   rank = ensemble.rank(only, division => F64(division.cut_border_count()))
   expect rank.fraction_as_low() == 1.0 and rank.fraction_as_high() == 1.0
+}
+
+// The variance of the parts' shares of the work. Its last digit depends on the order of the sum.
+fn spread(division: Division) -> F64 {
+  total = F64(division.problem.weights.sum())
+  fair_share = 1.0 / F64(division.problem.part_count)
+  var sum = 0.0
+  for weight in division.part_weights() { sum += (F64(weight) / total - fair_share).powi(2) }
+
+  sum
+}
+
+test "the only division there is doesn't look unusual beside itself under other part numbers" {
+  road = Problem.new([98, 101, 102, 104, 100, 103, 100, 103], grid_borders(8, 1), 4, 0.1)
+  mine = Division.new(road, [0, 0, 1, 1, 2, 2, 3, 3])
+  renumbered = Division.new(road, [1, 1, 2, 2, 3, 3, 0, 0])
+  expect spread(mine) < spread(renumbered)
+
+  rank = Ensemble.draw(renumbered, 20, 1).rank(mine, spread)
+  expect (rank.score, rank.below, rank.tied, rank.above) == (spread(mine), 0, 20, 0)
 }
