@@ -146,6 +146,11 @@ pub fn Ensemble.rank(self, given: Division, score: fn(Division) -> F64) -> Rank 
 
   claim if succeeds { result.below + result.tied + result.above == @divisions.size }
 
+  // A division never looks unusual beside itself.
+  claim if succeeds {
+    result.tied >= @divisions.count(division => division.is_same_as(given))
+  }
+
   Rank.among(score(given), @divisions.map(division => score(division)))
 }
 

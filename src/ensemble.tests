@@ -1,3 +1,4 @@
+import random
 import ./helpers { grid, grid_borders }
 import ./problem { Problem }
 
@@ -84,4 +85,26 @@ test "the only division there is doesn't look unusual beside itself under other 
 
   rank = Ensemble.draw(renumbered, 20, 1).rank(mine, spread)
   expect (rank.score, rank.below, rank.tied, rank.above) == (spread(mine), 0, 20, 0)
+}
+
+// A score that's different for every numbering of every division.
+fn as_number(division: Division) -> F64 {
+  var number = 0
+  for part in division.parts { number = number * division.problem.part_count + part }
+
+  F64(number)
+}
+
+test "whatever the score, the draws that are the given division tie with it" (seed: Int) {
+  var rng = random.new(seed), numbers = [0, 1, 2]
+  rng.shuffle(edit numbers)
+  given = rows().with_parts(rows().parts.map(part => numbers[part]))
+  ensemble = Ensemble.draw(rows(), 40, seed, warm_up_rounds: 0)
+  others = ensemble.divisions.filter(
+    drawn => helpers.shape_of(drawn.parts) != helpers.shape_of(given.parts)
+  )
+
+  rank = ensemble.rank(given, as_number)
+  expect rank.tied == 40 - others.size
+  expect rank.below == others.count(drawn => as_number(drawn) < as_number(given))
 }
