@@ -25,6 +25,6 @@
 - The walk never changes how many parts an island has. The start decides that.
 - A division keeps the part numbers that it was given, and a step renumbers nothing outside its two parts.
 - An ensemble keeps repeated divisions, and doesn't add its start or the ranked division to them.
-- Scores are compared exactly, and one that isn't a number is refused.
+- A score that isn't a number is refused. A draw that's the ranked division isn't scored again.
 - The same input and seed give the same results.
 - It's the caller's mistake, and panics, to draw no divisions, to leave no rounds between them, or to ask about the sharing of a place that doesn't exist.

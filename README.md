@@ -48,6 +48,8 @@ demo/main.stet is a longer example, which prints maps. Run it with `stet run dem
 ## Reading the results
 A rank compares your division with those that the sampler reached, and isn't a p-value. The walk favors compact parts, each draw depends on the one before, and some divisions may be out of its reach, most of all with a narrow tolerance or many groups. Before you trust a rank, see that `ensemble.change_count` is a fair share of `step_count`, and that another start and seed give a similar answer.
 
+The walk numbers parts arbitrarily, so a score shouldn't depend on which part has which number. Scores are compared exactly, and floats that are added in another order can differ in their last digit. If different divisions should often tie, work the score out in whole numbers, or round it.
+
 ## Speed
 These times are for square grids with a 2% tolerance, on one core. An ensemble takes 8 bytes for each place of each division.
 
@@ -67,7 +69,7 @@ A search that finds nothing can take 5 to 15 s for every 10,000 places. With `at
 - `Problem.new` refuses a problem only if its part count isn't from 1 to the number of places, a weight or the tolerance is negative, the total weight doesn't fit in an Int, or it names a place that doesn't exist. It refuses all of those. A `Problem` keeps what you gave it, with each border once, and the divisions that are found or drawn belong to it.
 - `members()`, `part_weights()` and `cut_border_count()` are exact.
 - An ensemble has as many divisions as you asked for, and its `step_count` and `change_count` are those of its walk. `distinct()` has exactly one of each, however their parts are numbered.
-- A sharing count counts each drawn division once. A rank has the given division's score, and the exact numbers of lower, equal and higher ones. It's refused only if a score isn't a number, or there are none to compare with.
+- A sharing count counts each drawn division once. A rank has the given division's score, and the exact numbers of lower, equal and higher ones. A draw that's the given division always ties with it, however its parts are numbered. It's refused only if a score isn't a number, or there are none to compare with.
 - Sharing rates and a rank's fractions are those counts over the total, apart from rounding. A tie counts in both fractions, so it keeps each above 0, and if no score is higher, `fraction_as_low()` is exactly 1, as `fraction_as_high()` is if none is lower.
 
 **Where the proofs stop:**

@@ -134,24 +134,52 @@ pub fn Ensemble.sharing_rates(self, place: Int) -> List<F64> {
 }
 
 // Ranks the score of `given` among those of the drawn divisions. The walk numbers parts
-// arbitrarily, so a score shouldn't depend on which part has which number.
+// arbitrarily, so a score shouldn't depend on which part has which number. Even a sum of floats
+// does, in its last digit, so a draw that's `given` under other numbers takes the score of `given`.
 pub fn Ensemble.rank(self, given: Division, score: fn(Division) -> F64) -> Rank fails Unrankable {
-  claim fails == (score(given).is_nan() or @divisions.any(division => score(division).is_nan()))
+  spec others =
+    @divisions.map(drawn => if drawn.is_same_as(given) { score(given) } else { score(drawn) })
+
+  claim fails == (score(given).is_nan() or others.any(other => other.is_nan()))
   claim if succeeds {
     result.score == score(given)
-      and result.below == @divisions.count(division => score(division) < score(given))
-      and result.tied == @divisions.count(division => score(division) == score(given))
-      and result.above == @divisions.count(division => score(division) > score(given))
+      and result.below == others.count(other => other < score(given))
+      and result.tied == others.count(other => other == score(given))
+      and result.above == others.count(other => other > score(given))
   }
 
   claim if succeeds { result.below + result.tied + result.above == @divisions.size }
 
   // A division never looks unusual beside itself.
   claim if succeeds {
-    result.tied >= @divisions.count(division => division.is_same_as(given))
+    result.tied >= @divisions.count(drawn => drawn.is_same_as(given))
   }
 
-  Rank.among(score(given), @divisions.map(division => score(division)))
+  own = score(given)
+  scores = @divisions.map(drawn => if is_repeat(drawn, given) { own } else { score(drawn) })
+
+  // These steps keep the search short, since it has to be repeated for each score function.
+  prove identical(scores, others)
+  proof if not own.is_nan() { repeats_tie(@divisions, given, scores, own) }
+
+  Rank.among(own, scores)
+}
+
+proof fn repeats_tie(divisions: [Division], given: Division, scores: [F64], own: F64) {
+  require scores.size == divisions.size
+  require every at, drawn in divisions {
+    if drawn.is_same_as(given) { scores[at] == own }
+  }
+
+  claim scores.count(other => other == own) >= divisions.count(drawn => drawn.is_same_as(given))
+}
+
+fn is_repeat(division: Division, other: Division) -> Bool {
+  claim result == division.is_same_as(other)
+
+  (shape, other_shape) = (shape_of(division), shape_of(other))
+  proof shapes_tell_apart(shape, division, other_shape, other)
+  shape == other_shape
 }
 
 fn Ensemble.place_count(self) -> Size { @divisions[0].parts.size }
