@@ -66,3 +66,7 @@ test "a start is found when every part has many scattered places that must stay 
   start = find(grid(30, 30, 9, 0.1, together), 1, 3)
   expect together.all(group => group.all(place => start.parts[place] == start.parts[group[0]]))
 }
+
+test "a road of 10,000 equal places can be divided into pairs" {
+  expect find(grid(10_000, 1, 5000, 0), 1, 1).part_weights().all(weight => weight == 2)
+}
