@@ -1,3 +1,4 @@
+import ./balance { Tolerance }
 import ./helpers {
   all_assignments, grid, grid_borders, obeys_rules, planted_problem, small_problem,
 }
@@ -69,4 +70,25 @@ test "a start is found when every part has many scattered places that must stay 
 
 test "a road of 10,000 equal places can be divided into pairs" {
   expect find(grid(10_000, 1, 5000, 0), 1, 1).part_weights().all(weight => weight == 2)
+}
+
+// No cut that fits can lead to a dead end here, so only wasted work could use up the attempt.
+test "any road of equal places is divided at the first attempt, if its total allows" (seed: Int) {
+  var rng = random.new(seed)
+  part_count = rng.between(1, 400)
+  size = part_count * rng.between(1, 5) + each(0, 1, rng.below(part_count))
+  weight = rng.below(3)
+  tolerances: List<Tolerance> = [0, 0.3, 0.6, 5]
+  road = Problem.new(
+    List.filled(size, weight),
+    grid_borders(size, 1),
+    part_count,
+    tolerances[rng.below(4)],
+  )
+
+  shortest = size / part_count
+  longest = size.ceil_div(part_count)
+  if road.allowed.has(shortest * weight) and road.allowed.has(longest * weight) {
+    expect find(road, seed, 1) succeeds
+  }
 }
