@@ -21,6 +21,9 @@ import ./rules { is_division }
 const trees_per_piece = 4   // The most trees to try on a piece, before merging it with a neighbor.
 const trees_per_place = 25  // How often the attempt's trees may cover each place, on average.
 
+// A gap between two sides' loads hardly matters below this fraction of the allowed range.
+const negligible_gap = 1.0 / 32.0
+
 // The search gave up. This says nothing about whether a division exists.
 pub data StartNotFound { attempts: Size }
 
@@ -174,7 +177,7 @@ fn Search.cut(edit self, piece: Int, choice: Choice, edit rng: Rng) -> Bool {
     cuts = region.cuts(tree)
     splits = cuts.filter_map(cut => split_at(cut, whole, @quotas[piece], @allowed))
     chosen = match choice {
-      :most_even => splits.min_by(split => split.unevenness)
+      :most_even => splits.min_by(split => split.cost(whole, @allowed))
       :at_random => rng.choice(splits)
     }
 
@@ -226,6 +229,13 @@ fn Search.merge_with_neighbor(edit self, piece: Int, edit rng: Rng) {
 
 // A cut, the quota of the side that it takes away, and the gap between the two sides' loads.
 data Split { cut: Cut, quota: Int, unevenness: F64 }
+
+// Of the splits that are even enough, the one that's nearest the middle is best. Otherwise places
+// of equal weight would be peeled off a part at a time, at the cost of a whole tree for each.
+fn Split.cost(self, whole: Piece, allowed: WeightRange) -> (F64, Int) {
+  even_enough = F64(allowed.heaviest - allowed.lightest) * negligible_gap
+  (max(@unevenness, even_enough), max(@cut.place_count, whole.place_count - @cut.place_count))
+}
 
 spec fn Split.suits(self, whole: Piece, quota: Int, allowed: WeightRange) -> Bool {
   fits(@cut.weight, @quota, allowed) and fits(whole.weight - @cut.weight, quota - @quota, allowed)
