@@ -1,0 +1,37 @@
+// A search that finds nothing should give up about as soon with many groups as with none.
+
+import random
+import territories { Problem, find_start }
+
+const width = 30
+const place_count = width * width
+
+// Any cut of a star leaves a single place.
+fn star() -> Problem {
+  borders = List.filled_by(place_count, place => (0, Int(place)))
+  Problem.new(List.filled(place_count, 1), borders, 4, 0.05)
+}
+
+// The pairs are spread over a whole square, so the paths between them have to cross.
+fn tangled_pairs() -> Problem {
+  var rng = random.new(1), borders = List<(Int, Int)>()
+  for place in 0..place_count {
+    if place % width > 0 { borders.push((place - 1, place)) }
+    if place >= width { borders.push((place - width, place)) }
+  }
+
+  pairs = List.filled_by(200, _ => List.filled_by(2, _ => rng.below(place_count)))
+  Problem.new(List.filled(place_count, 1), borders, 4, 0.05, together: pairs)
+}
+
+fn time_to_give_up(problem: Problem) -> Duration {
+  began = Clock.monotonic()
+  _ = find_start(problem, 1) catch _ { return Clock.monotonic() - began }
+  panic("the search found a division")
+}
+
+fn main() {
+  (plain, tangled) = (time_to_give_up(star()), time_to_give_up(tangled_pairs()))
+  Console.print("It gave up after {plain} with no groups, and {tangled} with 200.")
+  if tangled > plain * 10 { panic("the groups held the search up") }
+}
