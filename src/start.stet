@@ -3,6 +3,7 @@
 // Every piece is connected, holds its groups whole, and has a quota that its weight allows. The
 // search ends when every quota is 1.
 
+import graph
 import random { Rng }
 import ./balance { WeightRange }
 import ./division { Division }
@@ -14,7 +15,7 @@ import ./pieces {
 }
 import ./problem { Problem }
 import ./quotas { Choice, Piece, fits, share_among }
-import ./region { Cut, cut_leaves_two_sides }
+import ./region { Cut, Region, cut_leaves_two_sides }
 import ./rules { is_division }
 
 // An attempt's effort multiplies both of these.
@@ -165,6 +166,11 @@ fn Search.cut(edit self, piece: Int, choice: Choice, edit rng: Rng) -> Bool {
   } else {
     @has_forgotten_none(piece) and @quotas == old @quotas
   }
+
+  // The budget pays for each node that's visited to route a corridor, and no tree is begun on
+  // credit.
+  claim graph.Search.next.calls.size <= old @budget - @budget
+  claim before Region.draw_tree(_) { graph.Search.next.calls.size < old @budget }
 
   prove @draft.places_of([piece]) == @draft.members[piece]
   region = @draft.region([piece])
