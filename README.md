@@ -60,6 +60,8 @@ These times are for square grids with a 2% tolerance, on one core. An ensemble t
 
 A search that finds nothing can take 5 to 15 s for every 10,000 places. With `attempts: 3` it gives up about 25 times sooner.
 
+A group whose places aren't neighbors has to be linked by a path, which can take a pass over the two parts for each such group in a step. The search counts that work against its attempts, so with hundreds of scattered groups it may need more than 10.
+
 ## What's proved, and what isn't
 **Proved:**
 - In every `Division`, each place is in exactly one part, each part is nonempty, connected and within the tolerance, and places that must stay together do. `Division.new` checks those rules, and accepts exactly the divisions that obey them.

@@ -15,15 +15,18 @@ const max_edge_cost = 4
 const crossing_cost = 100
 
 // Returns borders that, along with `group_borders`, join each tie's nodes. A tie's first node names
-// its group.
+// its group. That can take a pass over the nodes for each tie, so `visits` counts those that it
+// sees.
 pub fn draw(
   node_count: Size,
   borders: [Edge],
   group_borders: [Edge],
   ties: [Edge],
   edit rng: Rng,
+  edit visits: Int,
 ) -> List<Edge> {
   claim every (a, b) in result { joins(borders, a, b) }
+  claim visits == old visits + graph.Search.next.calls.size
 
   var joined = UnionFind.new()
   for (a, b) in group_borders { _ = joined.union(a, b) }
@@ -39,7 +42,7 @@ pub fn draw(
   for tie in loose { queue.push_back(tie) }
   while queue.pop_front() is some((group, node)) {
     if router.joined.find(group) == router.joined.find(node) { continue }
-    router.lay(group, router.path_to_rest(group, node, edit rng))
+    router.lay(group, router.path_to_rest(group, node, edit rng, edit visits))
     queue.push_back((group, node))
   }
 
@@ -90,12 +93,20 @@ fn Router.new(node_count: Size, borders: [Edge], ties: [Edge], take joined: Unio
 }
 
 // The cheapest path from `start` to a node of its group that it isn't yet joined to.
-fn Router.path_to_rest(edit self, group: u32, start: u32, edit rng: Rng) -> List<u32> {
+fn Router.path_to_rest(
+  edit self,
+  group: u32,
+  start: u32,
+  edit rng: Rng,
+  edit visits: Int,
+) -> List<u32> {
   claim is_path(@neighbors, result)
+  claim visits == old visits + graph.Search.next.calls.size
 
   // allow(slow-guard): the list that it checks has one item.
   @search.start([graph.Step { to: start, cost: 0 }])
   while @search.next() is some((node, _)) {
+    visits += 1
     if @owners[node] == group and @joined.find(node) != @joined.find(start) {
       return @path_between(start, u32(node))
     }

@@ -5,10 +5,10 @@ fn grid_edges(width: Int, height: Int) -> List<Edge> {
 }
 
 test "corridors follow borders, and join each group even if they have to cross" (seed: Int) {
-  var rng = random.new(seed), joined = UnionFind.new()
+  var rng = random.new(seed), visits = 0, joined = UnionFind.new()
   borders = grid_edges(4, 4)
   ties: List<Edge> = [(0, 15), (3, 12), (3, 9)]
-  for (a, b) in draw(16, borders, [], ties, edit rng) {
+  for (a, b) in draw(16, borders, [], ties, edit rng, edit visits) {
     expect borders.has((min(a, b), max(a, b)))
     _ = joined.union(a, b)
   }
@@ -17,12 +17,12 @@ test "corridors follow borders, and join each group even if they have to cross" 
 }
 
 test "a corridor goes around another group" (seed: Int) {
-  var rng = random.new(seed)
-  laid = draw(9, grid_edges(3, 3), [(1, 4)], [(0, 2), (1, 4)], edit rng)
+  var rng = random.new(seed), visits = 0
+  laid = draw(9, grid_edges(3, 3), [(1, 4)], [(0, 2), (1, 4)], edit rng, edit visits)
   expect laid == [(2, 5), (5, 8), (8, 7), (7, 6), (6, 3), (3, 0)]
 }
 
 test "a group that's joined by its own borders needs none" {
-  var rng = random.new(1)
-  expect draw(9, grid_edges(3, 3), [(1, 4)], [(1, 4)], edit rng).is_empty()
+  var rng = random.new(1), visits = 0
+  expect draw(9, grid_edges(3, 3), [(1, 4)], [(1, 4)], edit rng, edit visits).is_empty()
 }

@@ -31,7 +31,7 @@ test "a part has a neighbor for each border that leaves it" {
 test "when a group's own borders connect it, only those edges of a tree can't be cut" (seed: Int) {
   rows = [0, 3, 5].map(row => List.filled_by(6, column => row * 6 + column))
   var draft = Draft.new(Frozen.of(grid(6, 6, 1, 0, rows)), List.filled(36, 0))
-  var rng = random.new(seed)
+  var rng = random.new(seed), visits = 0
   region = draft.region([0])
-  expect region.cuts(region.draw_tree(edit rng)).size == 35 - 3 * 5
+  expect region.cuts(region.draw_tree(edit rng, edit visits)).size == 35 - 3 * 5
 }

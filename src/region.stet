@@ -2,6 +2,7 @@
 
 part proofs/cutting
 
+import graph
 import random { Rng }
 import ./corridors
 import ./pieces {
@@ -83,14 +84,16 @@ pub spec fn Region.is_cut(self, tree: Tree, cut: Cut) -> Bool {
     and cut.weight == @weight_below(tree, cut.top)
 }
 
-// A group's own borders go in first, so that few of the tree's other edges would separate it.
-pub fn Region.draw_tree(self, edit rng: Rng) -> Tree {
+// A group's own borders go in first, so that few of the tree's other edges would separate it. The
+// nodes that are visited to route corridors are added to `visits`.
+pub fn Region.draw_tree(self, edit rng: Rng, edit visits: Int) -> Tree {
   proved require @is_sound()
   claim @is_spanned_by(result)
+  claim visits == old visits + graph.Search.next.calls.size
 
   // Half of the trees have no corridors, since those rule out parts that join a group the long way.
   links = if rng.chance(0.5) {
-    corridors.draw(@places.size, @borders, @group_borders, @ties, edit rng)
+    corridors.draw(@places.size, @borders, @group_borders, @ties, edit rng, edit visits)
   } else {
     []
   }

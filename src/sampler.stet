@@ -97,7 +97,8 @@ pub fn Sampler.step(edit self) -> Step {
   proof touching_pieces_merge(problem, @draft.members[first], @draft.members[second])
   region = @draft.region([first, second])
   prove before.are_two_neighbors(region.places)
-  tree = region.draw_tree(edit @rng)
+  var visits = 0  // A step has no budget to charge these to.
+  tree = region.draw_tree(edit @rng, edit visits)
 
   cut = @rng.choice(balanced_cuts(@start.problem.value, region, tree)) else return :no_balanced_cut
   proof cut_leaves_two_sides(problem, region, tree, u32(cut.top))

@@ -19,8 +19,8 @@ import ./region { Cut, Region, cut_leaves_two_sides }
 import ./rules { is_division }
 
 // An attempt's effort multiplies both of these.
-const trees_per_piece = 4   // The most trees to try on a piece, before merging it with a neighbor.
-const trees_per_place = 25  // How often the attempt's trees may cover each place, on average.
+const trees_per_piece = 4    // The most trees to try on a piece, before merging it with a neighbor.
+const visits_per_place = 25  // How often the attempt may visit each place, on average.
 
 // A gap between two sides' loads hardly matters below this fraction of the allowed range.
 const negligible_gap = 1.0 / 32.0
@@ -62,7 +62,7 @@ type Search {
   draft: Draft,
   allowed: WeightRange,
   effort: Int,
-  budget: Int,                   // How many more places the trees may cover.
+  budget: Int,                   // How many more places the trees and corridors may visit.
   quotas: List<Int>,             // This is 0 for a number that no piece has.
   unused: List<Int>,             // Those numbers.
   pending: List<(Int, Choice)>,  // Pieces that may need cutting, and how to choose each one's cut.
@@ -131,7 +131,7 @@ fn Search.new(
     draft,
     allowed: problem.allowed,
     effort,
-    budget: effort * trees_per_place * problem.place_count(),
+    budget: effort * visits_per_place * problem.place_count(),
     quotas: shares,
     unused: List.filled_by(problem.part_count - islands.count, at => islands.count + at),
     pending: List.filled_by(islands.count, piece => (Int(piece), Choice.most_even)),
@@ -158,7 +158,7 @@ fn Search.run(edit self, edit rng: Rng) -> Bool {
   true
 }
 
-// Cuts a piece in two, or returns false if its trees had no cut that fits.
+// Cuts a piece in two, or returns false if its trees had no cut that fits, or the budget ran out.
 fn Search.cut(edit self, piece: Int, choice: Choice, edit rng: Rng) -> Bool {
   proved require 0 <= piece < @quotas.size and @quotas[piece] > 1 and @has_forgotten_none(piece)
   claim if result {
@@ -178,8 +178,10 @@ fn Search.cut(edit self, piece: Int, choice: Choice, edit rng: Rng) -> Bool {
 
   // Parts of a few places have few shapes, so more trees would only repeat them.
   for _ in 0..min(@effort * trees_per_piece, whole.place_count / @quotas[piece]) {
-    @budget -= whole.place_count
-    tree = region.draw_tree(edit rng)
+    if @budget <= 0 { return false }
+    var visits = whole.place_count
+    tree = region.draw_tree(edit rng, edit visits)
+    @budget -= visits
     cuts = region.cuts(tree)
     splits = cuts.filter_map(cut => split_at(cut, whole, @quotas[piece], @allowed))
     chosen = match choice {
