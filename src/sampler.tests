@@ -111,6 +111,32 @@ test "parts that have no neighbors stay as they are" {
   expect sampler.advance(10) == 0
 }
 
+// Adds a copy of each part as an island, which keeps the mean weight as it was.
+fn with_idle_copies(start: Division) -> Division {
+  problem = start.problem.value
+  size = problem.place_count()
+  inner = problem.borders.filter(((a, b)) => start.parts[a] == start.parts[b])
+  doubled = Problem.new(
+    problem.weights + problem.weights,
+    inner.map(((a, b)) => (size + a, size + b)) + problem.borders,
+    2 * problem.part_count,
+    problem.tolerance,
+    problem.together,
+  )
+
+  Division.new(doubled, start.parts + start.parts.map(part => problem.part_count + part))
+}
+
+// If a step spent even one random number on them, the two walks would part ways.
+test "parts that have no neighbors have no effect on the walk of the rest" (seed: Int) {
+  (problem, parts) = planted_problem(seed)
+  start = Division.new(problem, parts)
+  var plain = Sampler.new(start, seed), padded = Sampler.new(with_idle_copies(start), seed)
+  for _ in 0..30 { expect padded.step() == plain.step() }
+
+  expect padded.division().parts[..parts.size] == plain.division().parts
+}
+
 test "a seed repeats its walk, and another seed doesn't" {
   ends = [7, 7, 8].map(seed => {
     var sampler = Sampler.new(stripes(grid(6, 6, 3, 0.1)), seed)
