@@ -16,11 +16,19 @@ pub type Step =
   | no_balanced_cut  // Every cut of the tree would break the tolerance, or separate a group.
   | no_neighboring_parts
 
-pub type Sampler { start: Division, draft: Draft, has_neighboring_parts: Bool, rng: Rng }
+pub type Sampler {
+  start: Division,
+  draft: Draft,
+  // The borders of the parts that have a neighbor. These never change, since the two parts that a
+  // step redraws are still neighbors after it.
+  live_borders: List<(Int, Int)>,
+  rng: Rng,
+}
   // No step breaks a rule.
   claim is_division(@start.problem.value, @draft.parts)
   claim identical(@draft.problem, @start.problem)
-  claim @has_neighboring_parts == has_cut_border(@start.problem.borders, @draft.parts)
+  claim every border in @live_borders { @start.problem.borders.has(border) }
+  claim @live_borders.is_empty() != has_cut_border(@start.problem.borders, @draft.parts)
 
 // The same start and seed always give the same walk.
 pub fn Sampler.new(start: Division, seed: Int) -> Sampler {
@@ -29,10 +37,25 @@ pub fn Sampler.new(start: Division, seed: Int) -> Sampler {
   Sampler {
     start,
     draft: Draft.new(start.problem, start.parts),
-    // This never changes, since the two parts that a step redraws are still neighbors after it.
-    has_neighboring_parts: start.cut_border_count() > 0,
+    live_borders: live_borders(start),
     rng: random.new(seed),
   }
+}
+
+// Leaves out the parts that are whole islands. If a step picked among their borders too, it could
+// take many tries to hit one that's cut.
+fn live_borders(start: Division) -> List<(Int, Int)> {
+  claim every border in result { start.problem.borders.has(border) }
+  claim every (a, b) in start.problem.borders {
+    if start.parts[a] != start.parts[b] { result.has((a, b)) }
+  }
+
+  claim result.is_empty() != has_cut_border(start.problem.borders, start.parts)
+
+  parts = start.parts
+  cut = start.problem.borders.filter(((a, b)) => parts[a] != parts[b])
+  have_neighbors = Set.of(cut.map(((a, _)) => parts[a]) + cut.map(((_, b)) => parts[b]))
+  start.problem.borders.filter(((a, _)) => have_neighbors.has(parts[a]))
 }
 
 spec fn Sampler.parts(self) -> [Int] { @draft.parts }
@@ -56,7 +79,8 @@ pub fn Sampler.division(self) -> Division {
 }
 
 // Merges two neighboring parts, draws one spanning tree over them, and cuts it at an edge that's
-// picked at random from the balanced ones. It takes time in proportion to those two parts.
+// picked at random from the balanced ones. Apart from linking scattered groups, it takes
+// time in proportion to those two parts.
 pub fn Sampler.step(edit self) -> Step {
   claim (result is :changed) == (@parts() != (old self).parts())
   claim identical(@start, old @start)
@@ -86,12 +110,12 @@ pub fn Sampler.step(edit self) -> Step {
     }
   }
 
-  if not @has_neighboring_parts { return :no_neighboring_parts }
+  if @live_borders.is_empty() { return :no_neighboring_parts }
   spec problem = @start.problem.value
   spec before = @draft
   proof division_is_its_parts(problem, @draft.parts, @draft.members)
 
-  (first, second) = pick_neighboring_parts(@start.problem.borders, @draft.parts, edit @rng)
+  (first, second) = pick_neighboring_parts(@live_borders, @draft.parts, edit @rng)
   prove @draft.are_beside(first, second)
   prove @draft.places_of([first, second]) == @draft.members[first] + @draft.members[second]
   proof touching_pieces_merge(problem, @draft.members[first], @draft.members[second])

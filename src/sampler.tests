@@ -19,8 +19,8 @@ fn shapes_reached(start: Division, steps: Int) -> Set<List<Int>> {
   shapes
 }
 
-// Expects each step to obey the rules, touch at most two parts, and say whether it changed
-// anything.
+// Expects each step to obey the rules, touch at most two parts, say whether it changed anything,
+// and leave every cut border for the next step to pick.
 fn check_walk(start: Division, seed: Int) {
   var sampler = Sampler.new(start, seed), before = start.parts
   for _ in 0..30 {
@@ -35,6 +35,9 @@ fn check_walk(start: Division, seed: Int) {
     }
 
     expect touched.size <= 2
+    expect start.problem.borders.all(
+      ((a, b)) => after[a] == after[b] or sampler.live_borders.has((a, b))
+    )
     before = after
   }
 }
