@@ -178,7 +178,6 @@ fn is_repeat(division: Division, other: Division) -> Bool {
   claim result == division.is_same_as(other)
 
   (shape, other_shape) = (shape_of(division), shape_of(other))
-  proof shapes_tell_apart(shape, division, other_shape, other)
   shape == other_shape
 }
 
