@@ -72,18 +72,24 @@ test "a road of 10,000 equal places can be divided into pairs" {
   expect find(grid(10_000, 1, 5000, 0), 1, 1).part_weights().all(weight => weight == 2)
 }
 
-// No cut that fits can lead to a dead end here, so only wasted work could use up the attempt.
+// The tolerance allows a weight of 3 or 5, but no part can have one.
+test "a cut doesn't spend slack that the places are too heavy to use" {
+  road = Problem.new(List.filled(334, 2), grid_borders(334, 1), 167, 0.3)
+  expect find(road, 435, 1).part_weights().all(weight => weight == 4)
+}
+
+// An even cut never leads to a dead end here, so only wasted work could use up the attempt.
 test "any road of equal places is divided at the first attempt, if its total allows" (seed: Int) {
   var rng = random.new(seed)
   part_count = rng.between(1, 400)
   size = part_count * rng.between(1, 5) + each(0, 1, rng.below(part_count))
-  weight = rng.below(3)
-  tolerances: List<Tolerance> = [0, 0.3, 0.6, 5]
+  weight = each(0, 1, 2, 100)
+  tolerances: List<Tolerance> = [0, 0.05, 0.3, 0.6, 5]
   road = Problem.new(
     List.filled(size, weight),
     grid_borders(size, 1),
     part_count,
-    tolerances[rng.below(4)],
+    tolerances[rng.below(tolerances.size)],
   )
 
   shortest = size / part_count
