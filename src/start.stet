@@ -185,7 +185,7 @@ fn Search.cut(edit self, piece: Int, choice: Choice, edit rng: Rng) -> Bool {
     cuts = region.cuts(tree)
     splits = cuts.filter_map(cut => split_at(cut, whole, @quotas[piece], @allowed))
     chosen = match choice {
-      :most_even => splits.min_by(split => split.cost(whole, @allowed))
+      :most_even => splits.min_by(split => split.cost(whole, @quotas[piece], @allowed))
       :at_random => rng.choice(splits)
     }
 
@@ -238,11 +238,18 @@ fn Search.merge_with_neighbor(edit self, piece: Int, edit rng: Rng) {
 // A cut, the quota of the side that it takes away, and the gap between the two sides' loads.
 data Split { cut: Cut, quota: Int, unevenness: F64 }
 
-// Of the splits that are even enough, the one that's nearest the middle is best. Otherwise places
-// of equal weight would be peeled off a part at a time, at the cost of a whole tree for each.
-fn Split.cost(self, whole: Piece, allowed: WeightRange) -> (F64, Int) {
-  even_enough = F64(allowed.heaviest - allowed.lightest) * negligible_gap
-  (max(@unevenness, even_enough), max(@cut.place_count, whole.place_count - @cut.place_count))
+// The most even split is best, except that among those that are even enough, each side should have
+// a quarter of the places. Otherwise places of equal weight would be peeled off a part at a time,
+// at the cost of a whole tree for each.
+fn Split.cost(self, whole: Piece, quota: Int, allowed: WeightRange) -> (F64, Int, F64) {
+  // A small gap isn't enough, since the tolerance may leave no room for one place too many.
+  excess = F64(@cut.weight) - whole.load(quota) * F64(@quota)
+  is_even_enough = excess.abs() <= F64(whole.weight) / F64(whole.place_count) / 2.0
+    and @unevenness <= F64(allowed.heaviest - allowed.lightest) * negligible_gap
+
+  smaller_side = min(@cut.place_count, whole.place_count - @cut.place_count)
+  lopsidedness = max(whole.place_count / 4 - smaller_side, 0)
+  (if is_even_enough { 0.0 } else { @unevenness }, lopsidedness, @unevenness)
 }
 
 spec fn Split.suits(self, whole: Piece, quota: Int, allowed: WeightRange) -> Bool {
