@@ -98,3 +98,22 @@ test "any road of equal places is divided at the first attempt, if its total all
     expect find(road, seed, 1) succeeds
   }
 }
+
+fn start_parts(problem: Problem, seed: Int) -> List<Int>? {
+  start = find(problem, seed, 10) catch _ { return none }
+  start.parts
+}
+
+// The factor is a power of 2, so that the loads round in the same way.
+test "weighing the places in a smaller unit doesn't change the start" (seed: Int) {
+  (problem, _) = planted_problem(seed)
+  scaled = Problem.new(
+    problem.weights.map(weight => weight * 64),
+    problem.borders,
+    problem.part_count,
+    problem.tolerance,
+    problem.together,
+  )
+
+  expect start_parts(scaled, seed) == start_parts(problem, seed)
+}

@@ -16,8 +16,8 @@ fn grid(width: Int, height: Int, part_count: Int) -> Problem {
 }
 
 // So many cuts are equally even here that the search could peel off one part at a time.
-fn equal_weights(width: Int, part_count: Int) -> Problem {
-  Problem.new(List.filled(width * width, 1), grid(width, width, 1).borders, part_count, 0.1)
+fn equal_weights(width: Int, weight: Int, part_count: Int) -> Problem {
+  Problem.new(List.filled(width * width, weight), grid(width, width, 1).borders, part_count, 0.05)
 }
 
 // Each island is a ring of four places, and has to become two parts.
@@ -48,7 +48,8 @@ fn run(name: Str, problem: Problem) {
 fn main() {
   run("a square of 90,000 places", grid(300, 300, 100))
   run("a road of 100,000 places", grid(100_000, 1, 100))
-  run("9,000 parts of equal places", equal_weights(300, 9000))
+  run("9,000 parts of places that weigh 1", equal_weights(300, 1, 9000))
+  run("9,000 parts of places that weigh 100", equal_weights(300, 100, 9000))
   run("10,000 islands", islands(10_000))
   run("a group of 3,300 scattered places", scattered_group())
 }
