@@ -60,14 +60,14 @@ pub fn find(problem: Problem, seed: Int, attempts: Size) -> Division fails Start
 // The draft's parts are the pieces.
 type Search {
   draft: Draft,
-  allowed: WeightRange,
+  allowed: WeightRange,  // The problem's range, without the ends that no part can reach.
   effort: Int,
   budget: Int,                   // How many more places the trees and corridors may visit.
   quotas: List<Int>,             // This is 0 for a number that no piece has.
   unused: List<Int>,             // Those numbers.
   pending: List<(Int, Choice)>,  // Pieces that may need cutting, and how to choose each one's cut.
 }
-  claim @allowed == @draft.problem.allowed
+  claim is_within(@allowed, @draft.problem.allowed)
   claim @quotas.size == @draft.members.size and @quotas.sum() == @quotas.size
   claim every piece, places in @draft.members {
     can_become(@draft.problem.value, places, @quotas[piece])
@@ -108,7 +108,8 @@ fn Search.new(
     place_count: places.size,
   })
 
-  var shares = try share_among(pieces, problem.part_count, problem.allowed, choice, edit rng)
+  allowed = reachable_weights(problem)
+  var shares = try share_among(pieces, problem.part_count, allowed, choice, edit rng)
   spec island_shares = shares
   shares.grow_to(problem.part_count, 0)
   prove shares.sum() == problem.part_count by { zeros_add_nothing(shares, island_shares) }
@@ -129,13 +130,32 @@ fn Search.new(
 
   Search {
     draft,
-    allowed: problem.allowed,
+    allowed,
     effort,
     budget: effort * visits_per_place * problem.place_count(),
     quotas: shares,
     unused: List.filled_by(problem.part_count - islands.count, at => islands.count + at),
     pending: List.filled_by(islands.count, piece => (Int(piece), Choice.most_even)),
   }
+}
+
+// If every place weighs a multiple of 100, so does every part. A search that counted on a part of
+// 950 would make cuts that it couldn't finish.
+fn reachable_weights(problem: Problem) -> WeightRange {
+  claim is_within(result, problem.allowed)
+
+  var unit = 0
+  for weight in problem.weights { unit = unit.gcd(weight) }
+  if unit == 0 { return problem.allowed }
+
+  WeightRange {
+    lightest: problem.allowed.lightest.round_up(unit),
+    heaviest: problem.allowed.heaviest.round_down(unit),
+  }
+}
+
+spec fn is_within(inner: WeightRange, outer: WeightRange) -> Bool {
+  outer.lightest <= inner.lightest and inner.heaviest <= outer.heaviest
 }
 
 // Returns false if the budget runs out.
@@ -195,6 +215,13 @@ fn Search.cut(edit self, piece: Int, choice: Choice, edit rng: Rng) -> Bool {
     }
 
     prove region.is_cut(tree, split.cut) and split.suits(whole, @quotas[piece], @allowed)
+    proof fits_wider(split.cut.weight, split.quota, @allowed, @draft.problem.allowed)
+    proof fits_wider(
+      whole.weight - split.cut.weight,
+      @quotas[piece] - split.quota,
+      @allowed,
+      @draft.problem.allowed,
+    )
     proof cut_leaves_two_sides(@draft.problem.value, region, tree, u32(split.cut.top))
     (taken, left) = region.sides(tree, split.cut)
     other = @unused.pop() else panic("the quotas add up to the number of parts")
@@ -274,6 +301,11 @@ fn split_at(cut: Cut, whole: Piece, quota: Int, allowed: WeightRange) -> Split? 
   // A piece with no weight has no proportion to follow, and any share that fits will do.
   share = (quota.mul_div(taken.weight, whole.weight, :half_even) else fewest).clamp(fewest, most)
   Split { cut, quota: share, unevenness: (taken.load(share) - left.load(quota - share)).abs() }
+}
+
+proof fn fits_wider(weight: Int, quota: Int, inner: WeightRange, outer: WeightRange) {
+  require fits(weight, quota, inner), is_within(inner, outer)
+  claim fits(weight, quota, outer)
 }
 
 proof fn zeros_add_nothing(padded: [Int], numbers: [Int]) {
