@@ -4,6 +4,8 @@
 - **What is the tolerance measured against?** Taken as a fraction of the mean part's weight, in either direction, with both limits allowed. It isn't the gap between the lightest and heaviest parts.
 - **Must places that stay together be neighbors?** Taken as no. Their part still has to be connected by real borders, so it includes places that link them.
 - **Must every spanning tree be equally likely?** Taken as no. A tree is made by trying the borders in a random order, which takes about linear time on a graph of any shape.
+- **May the ranked division belong to another problem?** Taken as yes, so that one with a wider tolerance can be ranked. A division of the wrong map is then ranked without complaint. The alternative is to refuse it, and leave such cases to `Rank.among`.
+- **How hard must the search try?** Taken as random trees alone, within its attempts. It gives up on some maps that are easy by hand, which README.md describes. The alternative is a second kind of search for those.
 
 ## Rules that must always hold
 1. Every place belongs to exactly one part, and I get as many parts as I asked for.

@@ -50,13 +50,18 @@ A rank compares your division with those that the sampler reached, and isn't a p
 
 The walk numbers parts arbitrarily, so a score shouldn't depend on which part has which number. Scores are compared exactly, and floats that are added in another order can differ in their last digit. If different divisions should often tie, work the score out in whole numbers, or round it.
 
+Some maps suit the method badly. If the search gives up, you can still start from a division of your own.
+- If one place borders most of the others, as a depot might, the search usually gives up, and the walk may never change that place's part.
+- The search may give up if many islands could each take more parts by weight than their shapes or groups allow.
+- It may also give up on hundreds of parts if the places weigh nearly the same, but not exactly, and the tolerance is less than one place's weight.
+
 ## Speed
 These times are for square grids with a 2% tolerance, on one core. An ensemble takes 8 bytes for each place of each division.
 
 | Places | Parts | Finding a start | Drawing |
 |-|-|-|-|
-| 10,000 | 10 or 50 | 0.02 s | 8 s for 1,000 divisions |
-| 1,000,000 | 100 | 4 s | 60 s for 30 divisions |
+| 10,000 | 10 or 50 | 0.01 s | 5 s for 1,000 divisions |
+| 1,000,000 | 100 | 1 s | 40 s for 30 divisions |
 
 A search that finds nothing can take 5 to 15 s for every 10,000 places. With `attempts: 3` it gives up about 25 times sooner.
 
@@ -84,5 +89,7 @@ A group whose places aren't neighbors has to be linked by a path, which can take
 - Calls end without a panic. The sampler and the search are run against a slow model on hundreds of problems, of up to 160 places and 20 parts, and a script runs maps of up to 100,000 places.
 - The walk reaches every division of some small grids, and visits a 4 by 4 grid's at the rates that an exact calculation gives. A tree uses a group's own borders first.
 - The search finds a start for each of the model's problems that has one. Its only failure is `StartNotFound`, whose text never says that none exists.
+- A road of equal places is divided at the first attempt, and scaling every weight by 64 doesn't change a start. Scattered groups don't hold up a search that finds nothing, and parts with no neighbors don't slow a step. Any cut border can be picked for the next step.
 - A seed repeats its start and its draws, and another seed gives others. The draws come after the warm-up and at even intervals, and the defaults are those in the table above.
 - The reasons that failures give.
+- A new program can add the package, and prove and release the example above.
