@@ -1,11 +1,7 @@
 # Notes
 
 ## Open questions about the spec
-- **What is the tolerance measured against?** Taken as a fraction of the mean part's weight, in either direction, with both limits allowed. It isn't the gap between the lightest and heaviest parts.
-- **Must places that stay together be neighbors?** Taken as no. Their part still has to be connected by real borders, so it includes places that link them.
-- **Must every spanning tree be equally likely?** Taken as no. A tree is made by trying the borders in a random order, which takes about linear time on a graph of any shape.
 - **May the ranked division belong to another problem?** Taken as yes, so that one with a wider tolerance can be ranked. A division of the wrong map is then ranked without complaint. The alternative is to refuse it, and leave such cases to `Rank.among`.
-- **How hard must the search try?** Taken as random trees alone, within its attempts. It gives up on some maps that are easy by hand, which README.md describes. The alternative is a second kind of search for those.
 
 ## Rules that must always hold
 1. Every place belongs to exactly one part, and I get as many parts as I asked for.
@@ -18,9 +14,13 @@
 
 ## Other rules
 - Weights are whole numbers from 0 up, and their total has to fit in an Int. A tolerance has up to six decimal places.
+- The tolerance is a fraction of the mean part's weight, in either direction, with both limits allowed.
 - There are from 1 to as many parts as places. A part is never empty, even if the tolerance would allow a weight of 0.
 - A border that's repeated or reversed counts once, and one from a place to itself is ignored.
+- Places that stay together needn't be neighbors. Their part is still connected by real borders, so it includes places that link them.
 - Groups that share a place act as one group.
+- Spanning trees needn't be equally likely. A tree is made by trying the borders in a random order.
+- The search uses random trees alone, within its attempts. It may give up on the kinds of map that README.md lists.
 - A step picks its two parts by a random cut border, so parts with a longer boundary are merged more often.
 - A step draws one tree, and doesn't try again. Each balanced edge that separates no group is equally likely to be cut.
 - Half of the trees link a group's scattered places by short paths, so the draws favor parts that join those places directly.
