@@ -108,3 +108,50 @@ test "whatever the score, the draws that are the given division tie with it" (se
   expect rank.tied == 40 - others.size
   expect rank.below == others.count(drawn => as_number(drawn) < as_number(given))
 }
+
+fn cut_borders(division: Division) -> F64 { F64(division.cut_border_count()) }
+
+const ring_borders: List<(Int, Int)> = [(0, 1), (1, 2), (2, 3), (3, 0)]
+
+fn ring_draws() -> Ensemble {
+  Ensemble.draw(Division.new(Problem.new([1, 1, 1, 1], ring_borders, 2, 0), [0, 0, 1, 1]), 100, 1)
+}
+
+// Returns what the refusal says, or none if the division is ranked.
+fn refusal(ensemble: Ensemble, given: Division, score: fn(Division) -> F64) -> Text? {
+  _ = ensemble.rank(given, score) catch e { return "{e}" }
+  none
+}
+
+test "a division into another number of parts is refused" {
+  quarters = Division.new(grid(4, 4, 4, 0), List.filled_by(16, place => place / 4))
+  halves = Division.new(grid(4, 4, 2, 0), List.filled_by(16, place => place / 8))
+  expect refusal(Ensemble.draw(quarters, 100, 1), halves, cut_borders)
+    == "the number of parts differs between the division's problem and the draws'"
+}
+
+test "a division of another number of places is refused" {
+  row = Division.new(grid(3, 1, 1, 0), [0, 0, 0])
+  expect refusal(ring_draws(), row, cut_borders)
+    == "the number of places differs between the division's problem and the draws'"
+}
+
+test "a division with other weights is refused for that, even if the score isn't a number" {
+  heavier = Division.new(Problem.new([1, 2, 2, 1], ring_borders, 2, 0), [0, 0, 1, 1])
+  score = each(2.0, 0.0 / 0.0)
+  expect refusal(ring_draws(), heavier, _ => score)
+    == "the weights differ between the division's problem and the draws'"
+}
+
+test "a division with other borders is refused" {
+  twisted = Problem.new([1, 1, 1, 1], [(0, 1), (1, 3), (3, 2), (2, 0)], 2, 0)
+  expect refusal(ring_draws(), Division.new(twisted, [0, 0, 1, 1]), cut_borders)
+    == "the borders differ between the division's problem and the draws'"
+}
+
+test "the same map is ranked however it's stated, and with any tolerance and groups" {
+  borders: List<(Int, Int)> = [(0, 3), (3, 2), (2, 1), (1, 0), (0, 1), (2, 2)]
+  restated = Problem.new([1, 1, 1, 1], borders, 2, 0.5, together: [[1, 2]])
+  rank = ring_draws().rank(Division.new(restated, [0, 1, 1, 1]), cut_borders)
+  expect (rank.below, rank.tied, rank.above) == (0, 100, 0)
+}
