@@ -140,6 +140,11 @@ pub fn Ensemble.rank(self, given: Division, score: fn(Division) -> F64) -> Rank 
   spec others =
     @divisions.map(drawn => if drawn.is_same_as(given) { score(given) } else { score(drawn) })
 
+  // A division is only ever ranked among those of the same map, in as many parts.
+  claim if succeeds {
+    every drawn in @divisions { given.problem.is_comparable_to(drawn.problem.value) }
+  }
+
   claim fails == (score(given).is_nan() or others.any(other => other.is_nan()))
   claim if succeeds {
     result.score == score(given)

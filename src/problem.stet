@@ -75,6 +75,17 @@ pub fn Problem.new(
 
 pub fn Problem.place_count(self) -> Size { @weights.size }
 
+// Whether a division of one problem can be compared with those of the other. Their tolerances and
+// groups may differ.
+pub spec fn Problem.is_comparable_to(self, other: Problem) -> Bool {
+  @weights == other.weights and @has_borders_of(other) and @part_count == other.part_count
+}
+
+// Whether the same pairs of places are neighbors in both.
+spec fn Problem.has_borders_of(self, other: Problem) -> Bool {
+  has_same_borders(@borders, other.borders)
+}
+
 // All that's asked of a problem. It doesn't have to have a division.
 spec fn is_sound(
   weights: [Int],
