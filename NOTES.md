@@ -1,7 +1,7 @@
 # Notes
 
 ## Open questions about the spec
-- **May the ranked division belong to another problem?** Taken as yes, so that one with a wider tolerance can be ranked. A division of the wrong map is then ranked without complaint. The alternative is to refuse it, and leave such cases to `Rank.among`.
+None.
 
 ## Rules that must always hold
 1. Every place belongs to exactly one part, and I get as many parts as I asked for.
@@ -11,6 +11,7 @@
 5. A step with no balanced cut leaves the division unchanged.
 6. When no starting division is found, I'm never told that none exists.
 7. The sharing rates and the rank count every drawn division once, and a tie never makes my division look unusual.
+8. My division is only ever ranked among divisions of the same map, with the same weights and number of parts, and is never refused for how I listed the borders.
 
 ## Other rules
 - Weights are whole numbers from 0 up, and their total has to fit in an Int. A tolerance has up to six decimal places.
@@ -27,6 +28,6 @@
 - The walk never changes how many parts an island has. The start decides that.
 - A division keeps the part numbers that it was given, and a step renumbers nothing outside its two parts.
 - An ensemble keeps repeated divisions, and doesn't add its start or the ranked division to them.
-- A score that isn't a number is refused. A draw that's the ranked division isn't scored again.
+- A division of the wrong problem is refused before anything is scored. A score that isn't a number is refused too. A draw that's the ranked division isn't scored again.
 - The same input and seed give the same results.
 - It's the caller's mistake, and panics, to draw no divisions, to leave no rounds between them, or to ask about the sharing of a place that doesn't exist.

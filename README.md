@@ -41,12 +41,14 @@ demo/main.stet is a longer example, which prints maps. Run it with `stet run dem
 | `Ensemble.draw(start, count, seed, warm_up_rounds = 100, rounds_between = 3)` | Walks from any division, and keeps `count` of them in `divisions`. A round is one step for each part. |
 | `ensemble.distinct()` | Returns the divisions without repeats. |
 | `ensemble.sharing_rate(a, b)`, `sharing_count(a, b)`, `sharing_rates(a)` | Say how often places share a part. |
-| `ensemble.rank(given, score)` | Counts the draws that score `below`, `tied` and `above`. If `fraction_as_low()` or `fraction_as_high()` is near 0, the score is unusual. |
+| `ensemble.rank(given, score)` | Counts the draws that score `below`, `tied` and `above`. If `fraction_as_low()` or `fraction_as_high()` is near 0, the score is unusual. It fails with a `Mismatch` if `given` is of the wrong problem, and otherwise with `Unrankable` if a score isn't a number. |
 | `Sampler.new(start, seed)` | Gives you the walk itself, with `step()`, `advance(steps)` and `division()`, for when you don't want to keep every division. |
 | `Rank.among(score, scores)` | Ranks any number, such as the score of a map that breaks the rules. |
 
 ## Reading the results
 A rank compares your division with those that the sampler reached, and isn't a p-value. The walk favors compact parts, each draw depends on the one before, and some divisions may be out of its reach, most of all with a narrow tolerance or many groups. Before you trust a rank, see that `ensemble.change_count` is a fair share of `step_count`, and that another start and seed give a similar answer.
+
+The division that you rank must be of the draws' map, in as many parts. Otherwise the `Mismatch` names the first of these that differs: `:place_count`, `:weights`, `:borders` or `:part_count`. You can state the problem again, and list its borders in any order or direction, or with repeats. Its tolerance and groups may differ, so you can rank a division that has drifted out of balance.
 
 The walk numbers parts arbitrarily, so a score shouldn't depend on which part has which number. Scores are compared exactly, and floats that are added in another order can differ in their last digit. If different divisions should often tie, work the score out in whole numbers, or round it.
 
@@ -76,7 +78,8 @@ A group whose places aren't neighbors has to be linked by a path, which can take
 - `Problem.new` refuses a problem only if its part count isn't from 1 to the number of places, a weight or the tolerance is negative, the total weight doesn't fit in an Int, or it names a place that doesn't exist. It refuses all of those. A `Problem` keeps what you gave it, with each border once, and the divisions that are found or drawn belong to it.
 - `members()`, `part_weights()` and `cut_border_count()` are exact.
 - An ensemble has as many divisions as you asked for, and its `step_count` and `change_count` are those of its walk. `distinct()` has exactly one of each, however their parts are numbered.
-- A sharing count counts each drawn division once. A rank has the given division's score, and the exact numbers of lower, equal and higher ones. A draw that's the given division always ties with it, however its parts are numbered. It's refused only if a score isn't a number, or there are none to compare with.
+- A sharing count counts each drawn division once. A rank has the given division's score, and the exact numbers of lower, equal and higher ones. A draw that's the given division always ties with it, however its parts are numbered.
+- `ensemble.rank` refuses a division with a `Mismatch` exactly when its problem differs from the draws' in its places, weights, borders or number of parts, and names the first of those that does. How the borders were listed makes no difference. Any other rank is refused only if a score isn't a number, or there are none to compare with.
 - Sharing rates and a rank's fractions are those counts over the total, apart from rounding. A tie counts in both fractions, so it keeps each above 0, and if no score is higher, `fraction_as_low()` is exactly 1, as `fraction_as_high()` is if none is lower.
 
 **Where the proofs stop:**
@@ -91,5 +94,5 @@ A group whose places aren't neighbors has to be linked by a path, which can take
 - The search finds a start for each of the model's problems that has one. Its only failure is `StartNotFound`, whose text never says that none exists.
 - A road of equal places is divided at the first attempt, and scaling every weight by 64 doesn't change a start. Scattered groups don't hold up a search that finds nothing, and parts with no neighbors don't slow a step. Any cut border can be picked for the next step.
 - A seed repeats its start and its draws, and another seed gives others. The draws come after the warm-up and at even intervals, and the defaults are those in the table above.
-- The reasons that failures give.
+- The reasons that failures give, other than which `Mismatch` it is.
 - A new program can add the package, and prove and release the example above.

@@ -29,6 +29,7 @@ pub type Step = sampler.Step
 // Many divisions, and where a score stands among theirs.
 pub type Ensemble = ensemble.Ensemble
 pub type Rank = rank.Rank
+pub type Mismatch = problem.Mismatch
 pub type Unrankable = rank.Unrankable
 
 pub type StartNotFound = start.StartNotFound

@@ -1,6 +1,7 @@
 // Many divisions from one walk, and what they show.
 
 import ./division { Division }
+import ./problem { Mismatch }
 import ./rank { Rank, Unrankable, is_fraction }
 import ./sampler { Sampler }
 
@@ -12,6 +13,7 @@ pub type Ensemble {
 }
   claim @divisions.size >= 1
   claim every division in @divisions { division.parts.size == @divisions[0].parts.size }
+  claim every division in @divisions { identical(division.problem, @divisions[0].problem) }
 
 // Walks from `start`, and keeps `count` of the divisions along the way. The walk is measured in
 // rounds of one step for each part, so that a map with more parts is stirred as much.
@@ -136,7 +138,12 @@ pub fn Ensemble.sharing_rates(self, place: Int) -> List<F64> {
 // Ranks the score of `given` among those of the drawn divisions. The walk numbers parts
 // arbitrarily, so a score shouldn't depend on which part has which number. Even a sum of floats
 // does, in its last digit, so a draw that's `given` under other numbers takes the score of `given`.
-pub fn Ensemble.rank(self, given: Division, score: fn(Division) -> F64) -> Rank fails Unrankable {
+//
+// The problem of `given` must have the draws' weights, borders and number of parts, but its
+// tolerance and groups may differ.
+pub fn Ensemble.rank(self, given: Division, score: fn(Division) -> F64) -> Rank
+    fails Mismatch | Unrankable {
+  spec drawn_problem = @divisions[0].problem.value
   spec others =
     @divisions.map(drawn => if drawn.is_same_as(given) { score(given) } else { score(drawn) })
 
@@ -145,7 +152,16 @@ pub fn Ensemble.rank(self, given: Division, score: fn(Division) -> F64) -> Rank 
     every drawn in @divisions { given.problem.is_comparable_to(drawn.problem.value) }
   }
 
-  claim fails == (score(given).is_nan() or others.any(other => other.is_nan()))
+  claim if given.problem.is_comparable_to(drawn_problem) {
+    if score(given).is_nan() or others.any(other => other.is_nan()) {
+      fails Unrankable
+    } else {
+      succeeds
+    }
+  } else {
+    fails Mismatch(mismatch) and given.problem.differs_first_in(drawn_problem, mismatch)
+  }
+
   claim if succeeds {
     result.score == score(given)
       and result.below == others.count(other => other < score(given))
@@ -159,6 +175,8 @@ pub fn Ensemble.rank(self, given: Division, score: fn(Division) -> F64) -> Rank 
   claim if succeeds {
     result.tied >= @divisions.count(drawn => drawn.is_same_as(given))
   }
+
+  if given.problem.mismatch(@divisions[0].problem.value) is some(mismatch) { fail mismatch }
 
   own = score(given)
   scores = @divisions.map(drawn => if is_repeat(drawn, given) { own } else { score(drawn) })

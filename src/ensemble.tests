@@ -155,3 +155,30 @@ test "the same map is ranked however it's stated, and with any tolerance and gro
   rank = ring_draws().rank(Division.new(restated, [0, 1, 1, 1]), cut_borders)
   expect (rank.below, rank.tied, rank.above) == (0, 100, 0)
 }
+
+test "a refusal can be caught, and names the first thing that differs" {
+  (has_extra_place, is_heavier) = (each(false, true), each(false, true))
+  (has_chord, is_whole) = (each(false, true), each(false, true))
+  var weights: List<Int> = [1, 1, 1, if is_heavier { 2 } else { 1 }], borders = copy ring_borders
+  if has_chord { borders.push((0, 2)) }
+  if has_extra_place {
+    weights.push(1)
+    borders.push((3, 4))
+  }
+
+  problem = Problem.new(weights, borders, if is_whole { 1 } else { 2 }, 1)
+  given =
+    Division.new(problem, List.filled_by(weights.size, place => min(place, 1) % problem.part_count))
+  draws = ring_draws()
+  if has_extra_place {
+    expect draws.rank(given, _ => 0.0 / 0.0) fails Mismatch.place_count
+  } else if is_heavier {
+    expect draws.rank(given, _ => 0.0 / 0.0) fails Mismatch.weights
+  } else if has_chord {
+    expect draws.rank(given, _ => 0.0 / 0.0) fails Mismatch.borders
+  } else if is_whole {
+    expect draws.rank(given, _ => 0.0 / 0.0) fails Mismatch.part_count
+  } else {
+    expect draws.rank(given, _ => 0.0 / 0.0) fails Unrankable.not_a_number
+  }
+}

@@ -75,15 +75,70 @@ pub fn Problem.new(
 
 pub fn Problem.place_count(self) -> Size { @weights.size }
 
+// What differs between two problems, so that a division of one can't be ranked among the other's.
+pub type Mismatch = place_count | weights | borders | part_count
+
+Mismatch is Shown {
+  fn text(self) -> Text {
+    difference = match self {
+      :place_count => "the number of places differs"
+      :weights => "the weights differ"
+      :borders => "the borders differ"
+      :part_count => "the number of parts differs"
+    }
+
+    "{difference} between the division's problem and the draws'"
+  }
+}
+
+// Returns the first thing that keeps the two problems' divisions from being compared, if any does.
+pub fn Problem.mismatch(self, other: Problem) -> Mismatch? {
+  claim (result is none) == @is_comparable_to(other)
+  claim if result is some(mismatch) { @differs_first_in(other, mismatch) }
+
+  if @place_count() != other.place_count() { return :place_count }
+  if @weights != other.weights { return :weights }
+
+  // The lists are nearly always in the same order, which saves making the sets.
+  if @borders != other.borders and Set.of(@borders) != Set.of(other.borders) { return :borders }
+  if @part_count != other.part_count { return :part_count }
+  none
+}
+
 // Whether a division of one problem can be compared with those of the other. Their tolerances and
 // groups may differ.
 pub spec fn Problem.is_comparable_to(self, other: Problem) -> Bool {
   @weights == other.weights and @has_borders_of(other) and @part_count == other.part_count
 }
 
+pub spec fn Problem.differs_first_in(self, other: Problem, mismatch: Mismatch) -> Bool {
+  match mismatch {
+    :place_count => @weights.size != other.weights.size
+    :weights => @weights.size == other.weights.size and @weights != other.weights
+    :borders => @weights == other.weights and not @has_borders_of(other)
+    :part_count =>
+      @weights == other.weights and @has_borders_of(other) and @part_count != other.part_count
+  }
+}
+
 // Whether the same pairs of places are neighbors in both.
 spec fn Problem.has_borders_of(self, other: Problem) -> Bool {
   has_same_borders(@borders, other.borders)
+}
+
+// A problem that's stated again is comparable, whatever the order, direction or repeats of its
+// borders. Problem.new claims the first two conditions of the lists that it's given.
+pub proof fn listing_of_borders_is_ignored(
+  problem: Problem,
+  listed: [(Int, Int)],
+  restated: Problem,
+  relisted: [(Int, Int)],
+) {
+  require has_same_borders(problem.borders, listed), has_same_borders(restated.borders, relisted)
+  require every (a, b) in listed { a == b or relisted.has((a, b)) or relisted.has((b, a)) }
+  require every (a, b) in relisted { a == b or listed.has((a, b)) or listed.has((b, a)) }
+  require problem.weights == restated.weights, problem.part_count == restated.part_count
+  claim problem.is_comparable_to(restated)
 }
 
 // All that's asked of a problem. It doesn't have to have a division.
