@@ -1,6 +1,6 @@
-// What a caller relies on for seeds and defaults. None of it depends on which numbers a seed gives.
+// What a caller relies on for seeds and defaults.
 
-import ./src/helpers { grid, shape_of }
+import ./src/helpers { diagonal_grid_borders, grid, shape_of, wheel_borders }
 
 // Long, thin parts, which cut every border between two rows.
 fn stripes() -> Division {
@@ -22,6 +22,33 @@ test "a seed repeats its start, and each other seed gives another" {
 test "a seed repeats its ensemble, and another seed doesn't" {
   drawn = [7, 7, 8].map(seed => drawn_parts(Ensemble.draw(stripes(), 2, seed, warm_up_rounds: 1)))
   expect drawn[0] == drawn[1] and drawn[0] != drawn[2]
+}
+
+// Boils down the starts and draws of a few seeds to one number.
+fn fingerprint(problem: Problem) -> Int {
+  var number = 0
+  for seed in 1..=3 {
+    start = find_start(problem, seed)
+    drawn = drawn_parts(Ensemble.draw(start, 5, seed, warm_up_rounds: 5))
+    for part in start.parts + drawn.join([]) { number = (number * 31 + part) % 1_000_000_007 }
+  }
+
+  number
+}
+
+// Users keep their seeds, so these numbers mustn't change.
+test "where no place has more than eight neighbors, a seed gives what it always has" {
+  // Eight is far above the mean here, since a long road leads away from the wheel.
+  road = List.filled_by(40, at => (8 + at, 9 + at))
+  problems: List<Problem> = [
+    grid(12, 12, 6, 0.1, together: [[0, 27], [100, 101]]),
+    grid(12, 12, 36, 0),
+    Problem.new(List.filled(144, 1), diagonal_grid_borders(12), 6, 0.05),
+    Problem.new(List.filled(9, 10) + List.filled(40, 1), wheel_borders(8) + road, 3, 0.3),
+  ]
+
+  expect problems.map(problem => fingerprint(problem))
+    == [561912450, 453791005, 279835288, 159725896]
 }
 
 test "by default, the search makes 10 attempts" {

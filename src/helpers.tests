@@ -32,6 +32,26 @@ pub fn grid(
   )
 }
 
+// Each place borders those at its corners too, so most have eight neighbors.
+pub fn diagonal_grid_borders(width: Int) -> List<(Int, Int)> {
+  var borders = grid_borders(width, width)
+  for place in width..width * width {
+    if place % width > 0 {
+      borders.extend([(place - width - 1, place), (place - width, place - 1)])
+    }
+  }
+
+  borders
+}
+
+// Place 0 borders all the others, which form a ring.
+pub fn wheel_borders(rim_size: Int) -> List<(Int, Int)> {
+  var borders = List<(Int, Int)>()
+  for place in 1..=rim_size { borders.extend([(0, place), (place, place % rim_size + 1)]) }
+
+  borders
+}
+
 // A problem that's small enough to solve by trying everything. It may have islands, weightless
 // places, and groups that overlap or are scattered, and it may have no division.
 pub fn small_problem(seed: Int) -> Problem {

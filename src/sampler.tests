@@ -1,8 +1,10 @@
+import ./ensemble { Ensemble }
 import ./helpers {
   all_assignments, all_shapes, grid, grid_borders, obeys_rules, planted_problem, shape_of,
-  small_problem,
+  small_problem, wheel_borders,
 }
 import ./problem { Problem }
+import ./start as search
 
 fn stripes(problem: Problem) -> Division {
   size = problem.place_count()
@@ -95,6 +97,24 @@ test "groups rule out only the divisions that separate them" {
   choices: List<List<List<Int>>> = [[[0, 1]], [[0, 5]], [[0, 3], [3, 5], [6, 11]]]
   problem = grid(3, 4, 2, 0.2, together: choices[each(0..3)])
   expect shapes_reached(stripes(problem), 4000) == all_shapes(problem)
+}
+
+test "a star is only ever cut at one of its points, and each of those is drawn" {
+  star = Problem.new(List.filled(20, 1), List.filled_by(19, at => (0, at + 1)), 2, 0.9)
+  found = search.find(star, 1, 10)
+  drawn = Ensemble.draw(found, 1000, 1)
+  for division in [found] + drawn.divisions {
+    expect division.members().any(places => places.size == 1 and places[0] != 0)
+  }
+
+  expect drawn.distinct().size == 19
+}
+
+// The other two parts are arcs of four places. Of the 22 ways to lay those on the rim, 11 leave the
+// hub's three places in two arcs, which only the hub connects.
+test "the walk reaches the divisions in which a hub is all that connects its part" {
+  wheel = Problem.new(List.filled(12, 1), wheel_borders(11), 3, 0)
+  expect shapes_reached(stripes(wheel), 5000).size == 22
 }
 
 test "each balanced edge of a tree is as likely to be cut" {

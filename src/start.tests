@@ -1,6 +1,6 @@
 import ./balance { Tolerance }
 import ./helpers {
-  all_assignments, grid, grid_borders, obeys_rules, planted_problem, small_problem,
+  all_assignments, grid, grid_borders, obeys_rules, planted_problem, small_problem, wheel_borders,
 }
 
 test "on small problems, a start is found whenever trying everything finds one" {
@@ -116,4 +116,13 @@ test "weighing the places in a smaller unit doesn't change the start" (seed: Int
   )
 
   expect start_parts(scaled, seed) == start_parts(problem, seed)
+}
+
+// Every other rim place is a part by itself, so the light ones between them can only meet at the
+// hub.
+test "a start is found when a hub's borders are all that connects its part" {
+  heavy_count = each(10, 30, 100)
+  weights = [0] + List.filled_by(2 * heavy_count, at => if at % 2 == 0 { heavy_count } else { 1 })
+  wheel = Problem.new(weights, wheel_borders(2 * heavy_count), heavy_count + 1, 0)
+  expect obeys_rules(wheel, find(wheel, each(1..=3), 10).parts)
 }

@@ -14,4 +14,11 @@ stet add "$package" local/territories
 awk '/^```/ { is_code = ($0 == "```stet"); next } is_code' "$package/README.md" > src/main.stet
 stet prove
 stet release
-out/main | grep 'Places 0 and 4 share a part'
+out/main > printed
+diff - printed <<'END'
+[[2, 3, 6, 7], [0, 1, 4, 5]]
+[[4, 5, 6, 7], [0, 1, 2, 3]]
+[[3, 5, 6, 7], [0, 1, 2, 4]]
+Places 0 and 4 share a part at a rate of 0.894.
+0.212 of the draws cut at least as many borders as mine.
+END
