@@ -52,6 +52,20 @@ pub fn wheel_borders(rim_size: Int) -> List<(Int, Int)> {
   borders
 }
 
+// The places at the edge of a square grid.
+pub fn rim_of(width: Int) -> List<Int> {
+  List
+    .filled_by(width * width, place => Int(place))
+    .filter(place => [place / width, place % width].any(at => at == 0 or at == width - 1))
+}
+
+// A square grid and one more place, which borders those that are given. Each place weighs 1.
+pub fn grid_with_hub(width: Int, neighbors: [Int], part_count: Int) -> Problem {
+  hub = width * width
+  borders = grid_borders(width, width) + neighbors.map(place => (hub, place))
+  Problem.new(List.filled(hub + 1, 1), borders, part_count, 0.05)
+}
+
 // A problem that's small enough to solve by trying everything. It may have islands, weightless
 // places, and groups that overlap or are scattered, and it may have no division.
 pub fn small_problem(seed: Int) -> Problem {

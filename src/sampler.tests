@@ -99,6 +99,12 @@ test "groups rule out only the divisions that separate them" {
   expect shapes_reached(stripes(problem), 4000) == all_shapes(problem)
 }
 
+test "each place on a wheel's rim shares the hub's part about a quarter of the time" {
+  wheel = Problem.new(List.filled(200, 1), wheel_borders(199), 4, 0.05)
+  rates = Ensemble.draw(stripes(wheel), 1000, each(1..=3)).sharing_rates(0)
+  expect rates[1..].count(rate => 0.1 < rate < 0.5) == 199
+}
+
 test "a star is only ever cut at one of its points, and each of those is drawn" {
   star = Problem.new(List.filled(20, 1), List.filled_by(19, at => (0, at + 1)), 2, 0.9)
   found = search.find(star, 1, 10)

@@ -1,6 +1,7 @@
 import ./balance { Tolerance }
 import ./helpers {
-  all_assignments, grid, grid_borders, obeys_rules, planted_problem, small_problem, wheel_borders,
+  all_assignments, grid, grid_borders, grid_with_hub, obeys_rules, planted_problem, rim_of,
+  small_problem, wheel_borders,
 }
 
 test "on small problems, a start is found whenever trying everything finds one" {
@@ -125,4 +126,18 @@ test "a start is found when a hub's borders are all that connects its part" {
   weights = [0] + List.filled_by(2 * heavy_count, at => if at % 2 == 0 { heavy_count } else { 1 })
   wheel = Problem.new(weights, wheel_borders(2 * heavy_count), heavy_count + 1, 0)
   expect obeys_rules(wheel, find(wheel, each(1..=3), 10).parts)
+}
+
+test "a start is found for a grid with a sea around it" {
+  expect find(grid_with_hub(50, rim_of(50), 10), each(1..=5), 10) succeeds
+}
+
+test "a start is found for a grid with a depot that borders every place" {
+  problem = grid_with_hub(20, List.filled_by(400, place => Int(place)), 4)
+  expect obeys_rules(problem, find(problem, each(1..=5), 10).parts)
+}
+
+test "a start is found for a wheel" {
+  wheel = Problem.new(List.filled(200, 1), wheel_borders(199), 4, 0.05)
+  expect obeys_rules(wheel, find(wheel, each(1..=5), 10).parts)
 }
