@@ -110,6 +110,34 @@ pub fn planted_problem(seed: Int) -> (Problem, List<Int>) {
   (Problem.new(weights, borders, part_count, tolerance, together), parts)
 }
 
+// A grid with up to three hubs after its last place, along with a division into strips. Each hub
+// borders the rim, every place or a random half, and perhaps the other hubs.
+pub fn hub_problem(seed: Int) -> (Problem, List<Int>) {
+  var rng = random.new(seed)
+  (part_count, hub_count) = (rng.between(3, 6), rng.between(1, 3))
+  width = part_count * 12.ceil_div(part_count)
+  size = width * width
+  places = List.filled_by(size, place => Int(place))
+  var borders = if rng.chance(0.5) {
+    diagonal_grid_borders(width)
+  } else {
+    grid_borders(width, width)
+  }
+
+  for hub in size..size + hub_count {
+    choices = [rim_of(width), places, [0] + rng.sample(places, size / 2)]
+    for place in choices[rng.below(3)] { borders.push((hub, place)) }
+    if rng.chance(0.5) { borders.push((hub, size)) }
+  }
+
+  parts = places.map(place => place * part_count / size) + List.filled(hub_count, 0)
+  together = List.filled_by(
+    rng.below(3),
+    part => rng.sample(places.filter(place => parts[place] == part), 2),
+  )
+  (Problem.new(List.filled(parts.size, 1), borders, part_count, 0.15, together), parts)
+}
+
 // Every way to give each place a part, whether or not it obeys the rules.
 pub fn all_assignments(problem: Problem) -> List<List<Int>> {
   base = problem.part_count

@@ -1,7 +1,7 @@
 import ./ensemble { Ensemble }
 import ./helpers {
-  all_assignments, all_shapes, grid, grid_borders, obeys_rules, planted_problem, shape_of,
-  small_problem, wheel_borders,
+  all_assignments, all_shapes, grid, grid_borders, hub_problem, obeys_rules, planted_problem,
+  shape_of, small_problem, wheel_borders,
 }
 import ./problem { Problem }
 import ./start as search
@@ -56,6 +56,11 @@ test "so does every step on a larger problem" (seed: Int) {
   check_walk(Division.new(problem, parts), seed)
 }
 
+test "so does every step on a map with hubs" (seed: Int) {
+  (problem, parts) = hub_problem(seed)
+  check_walk(Division.new(problem, parts), seed)
+}
+
 test "so does every step with weights of nothing, or the largest weights" (seed: Int) {
   weights = List.filled(16, each(0, Int.max_value() / 16))
   check_walk(stripes(Problem.new(weights, grid_borders(4, 4), each(2, 4), 0.25, [[0, 3]])), seed)
@@ -103,6 +108,13 @@ test "each place on a wheel's rim shares the hub's part about a quarter of the t
   wheel = Problem.new(List.filled(200, 1), wheel_borders(199), 4, 0.05)
   rates = Ensemble.draw(stripes(wheel), 1000, each(1..=3)).sharing_rates(0)
   expect rates[1..].count(rate => 0.1 < rate < 0.5) == 199
+}
+
+test "whichever hubs are added to a grid, no place is stuck in a hub's part" (seed: Int) {
+  (problem, parts) = hub_problem(seed)
+  drawn = Ensemble.draw(Division.new(problem, parts), 100, seed, warm_up_rounds: 10)
+  last_hub = parts.size - 1
+  expect drawn.sharing_rates(last_hub)[..last_hub].count(rate => rate > 0.9) == 0
 }
 
 test "a star is only ever cut at one of its points, and each of those is drawn" {

@@ -1,7 +1,7 @@
 import ./balance { Tolerance }
 import ./helpers {
-  all_assignments, grid, grid_borders, grid_with_hub, obeys_rules, planted_problem, rim_of,
-  small_problem, wheel_borders,
+  all_assignments, grid, grid_borders, grid_with_hub, hub_problem, obeys_rules, planted_problem,
+  rim_of, small_problem, wheel_borders,
 }
 
 test "on small problems, a start is found whenever trying everything finds one" {
@@ -140,4 +140,9 @@ test "a start is found for a grid with a depot that borders every place" {
 test "a start is found for a wheel" {
   wheel = Problem.new(List.filled(200, 1), wheel_borders(199), 4, 0.05)
   expect obeys_rules(wheel, find(wheel, each(1..=5), 10).parts)
+}
+
+test "a start is found whichever hubs are added to a grid" (seed: Int) {
+  (problem, _) = hub_problem(seed)
+  expect obeys_rules(problem, find(problem, seed, 10).parts)
 }
