@@ -4,6 +4,7 @@
 None.
 
 ## Rules that must always hold
+These hold with or without a hub.
 1. Every place belongs to exactly one part, and I get as many parts as I asked for.
 2. I can travel between any two places of a part without leaving it.
 3. No part is lighter or heavier than my tolerance allows.
@@ -20,14 +21,14 @@ None.
 - A border that's repeated or reversed counts once, and one from a place to itself is ignored.
 - Places that stay together needn't be neighbors. Their part is still connected by real borders, so it includes places that link them.
 - Groups that share a place act as one group.
-- Spanning trees needn't be equally likely. A tree is made by trying the borders in a random order.
+- Spanning trees needn't be equally likely. A tree is made by trying the borders in a random order, and may leave out a hub's as README.md says.
 - The search uses random trees alone, within its attempts. It may give up on the kinds of map that README.md lists.
 - A step picks its two parts by a random cut border, so parts with a longer boundary are merged more often.
 - A step draws one tree, and doesn't try again. Each balanced edge that separates no group is equally likely to be cut.
-- Half of the trees link a group's scattered places by short paths, so the draws favor parts that join those places directly.
+- Half of the trees link a group's scattered places by short paths, so the draws favor parts that join those places directly. A tree that leaves out a hub's borders doesn't use them for those paths either.
 - The walk never changes how many parts an island has. The start decides that.
 - A division keeps the part numbers that it was given, and a step renumbers nothing outside its two parts.
 - An ensemble keeps repeated divisions, and doesn't add its start or the ranked division to them.
 - A division of the wrong problem is refused before anything is scored. A score that isn't a number is refused too. A draw that's the ranked division isn't scored again.
-- The same input and seed give the same results.
+- The same input and seed give the same results. Where no place has more than eight neighbors, the rule for hubs has no effect on them, or on speed.
 - It's the caller's mistake, and panics, to draw no divisions, to leave no rounds between them, or to ask about the sharing of a place that doesn't exist.

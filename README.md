@@ -53,9 +53,17 @@ The division that you rank must be of the draws' map, in as many parts. Otherwis
 The walk numbers parts arbitrarily, so a score shouldn't depend on which part has which number. Scores are compared exactly, and floats that are added in another order can differ in their last digit. If different divisions should often tie, work the score out in whole numbers, or round it.
 
 Some maps suit the method badly. If the search gives up, you can still start from a division of your own.
-- If one place borders most of the others, as a depot might, the search usually gives up, and the walk may never change that place's part.
 - The search may give up if many islands could each take more parts by weight than their shapes or groups allow.
 - It may also give up on hundreds of parts if the places weigh nearly the same, but not exactly, and the tolerance is less than one place's weight.
+
+## Maps with a hub
+A hub is a place such as a depot or a sea. Among the places that a tree spans, it has more than eight neighbors, and more than twice the mean number. A random tree would hang most places from it, and leave no balanced cut. So three trees in four of the walk use only as many of a hub's borders as they need to connect the places, picked at random, and the fourth may use any. The search's attempts take turns to draw all, half and none of their trees in the first way.
+
+**The draws favor divisions in which a hub's part would be connected without the hub.** On a wheel, that's the hub and one arc of the rim. A part that only its hub holds together is still allowed, and can be found and drawn. But where the map offers both kinds, it's seldom drawn, so a division of yours that has one may look unusual for that reason alone.
+
+These limits remain:
+- The search may still give up, most of all if a hub has to hold several pieces of its part together, or if so many places have many neighbors that none counts as a hub.
+- A step picks its two parts by a random cut border. If a hub has most of those, most steps redraw its part, and the rest of the map changes more slowly. With many parts, raise `warm_up_rounds` and `rounds_between`.
 
 ## Speed
 These times are for square grids with a 2% tolerance, on one core. An ensemble takes 8 bytes for each place of each division.
@@ -89,10 +97,11 @@ A group whose places aren't neighbors has to be linked by a path, which can take
 - They assume the claims of Stet's own libraries.
 
 **Only tested:**
-- Calls end without a panic. The sampler and the search are run against a slow model on hundreds of problems, of up to 160 places and 20 parts, and a script runs maps of up to 100,000 places.
+- Calls end without a panic. The sampler and the search are run against a slow model on hundreds of problems, of up to 228 places and 20 parts, and a script runs maps of up to 100,000 places.
 - The walk reaches every division of some small grids, and visits a 4 by 4 grid's at the rates that an exact calculation gives. A tree uses a group's own borders first.
+- The search finds starts on wheels, on grids with up to three hubs, and where a hub is all that connects its part. The walk redraws a hub's part, and reaches every division of a star and of a small wheel.
 - The search finds a start for each of the model's problems that has one. Its only failure is `StartNotFound`, whose text never says that none exists.
 - A road of equal places is divided at the first attempt, and scaling every weight by 64 doesn't change a start. Scattered groups don't hold up a search that finds nothing, and parts with no neighbors don't slow a step. Any cut border can be picked for the next step.
-- A seed repeats its start and its draws, and another seed gives others. The draws come after the warm-up and at even intervals, and the defaults are those in the table above.
+- A seed repeats its start and its draws, and another seed gives others. On some maps where no place has more than eight neighbors, they're compared with recorded ones. The draws come after the warm-up and at even intervals, and the defaults are those in the table above.
 - The reasons that failures give, other than which `Mismatch` it is.
-- A new program can add the package, and prove and release the example above.
+- A new program can add the package, and prove and release the example above, which prints what was recorded.

@@ -4,6 +4,7 @@
 part proofs/drafting
 
 import graph { Graph, UnionFind }
+import ./hubs { max_ordinary_neighbors }
 import ./pieces {
   are_members, are_on_one_side, groups_go_by_parts, hangs_together, holds_groups_whole, is_piece,
   is_shared_out, no_inner_border_joins_sides, touch,
@@ -172,6 +173,7 @@ pub fn Draft.region(edit self, chosen: [Int]) -> Region {
     if leader != place { region.ties.push((@nodes[leader], @nodes[place])) }
 
     neighbors = @neighbors.successors(place)
+    if neighbors.size > max_ordinary_neighbors { region.may_have_hub = true }
     for at, neighbor in neighbors {
       invariant are_borders(@problem.value, places, region.borders)
       invariant has_borders(@problem.value, places, done, region.borders)

@@ -33,5 +33,5 @@ test "when a group's own borders connect it, only those edges of a tree can't be
   var draft = Draft.new(Frozen.of(grid(6, 6, 1, 0, rows)), List.filled(36, 0))
   var rng = random.new(seed), visits = 0
   region = draft.region([0])
-  expect region.cuts(region.draw_tree(edit rng, edit visits)).size == 35 - 3 * 5
+  expect region.cuts(region.draw_tree(1.0, edit rng, edit visits)).size == 35 - 3 * 5
 }

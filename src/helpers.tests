@@ -169,6 +169,7 @@ pub fn is_one_piece(borders: [(Int, Int)], places: [Int]) -> Bool {
   first = places.first() else return false
   var reached = Set.of([first])
   for _ in places {
+    if reached.size == places.size { break }
     for (a, b) in borders {
       if reached.has(a) and places.has(b) { reached.add(b) }
       if reached.has(b) and places.has(a) { reached.add(a) }

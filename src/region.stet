@@ -5,6 +5,7 @@ part proofs/cutting
 import graph
 import random { Rng }
 import ./corridors
+import ./hubs
 import ./pieces {
   are_on_one_side, hangs_together, holds_groups_whole, is_shared_out, no_inner_border_joins_sides,
   touch, weight_in,
@@ -20,7 +21,8 @@ pub data Region {
   weights: List<Int>,
   borders: List<Edge> = [],
   group_borders: List<Edge> = [],  // Those borders that join two places of one group.
-  ties: List<Edge> = [],           // Pairs of nodes that no cut may separate.
+  ties: List<Edge> = [],  // Pairs of nodes that no cut may separate.
+  may_have_hub: Bool = false,  // This saves counting neighbors on maps where every place has few.
 }
 
 pub spec fn Region.is_sound(self) -> Bool {
@@ -84,21 +86,31 @@ pub spec fn Region.is_cut(self, tree: Tree, cut: Cut) -> Bool {
     and cut.weight == @weight_below(tree, cut.top)
 }
 
-// A group's own borders go in first, so that few of the tree's other edges would separate it. The
-// nodes that are visited to route corridors are added to `visits`.
-pub fn Region.draw_tree(self, edit rng: Rng, edit visits: Int) -> Tree {
+// A group's own borders go in first, so that few of the tree's other edges would separate it. Any
+// hubs have their borders thinned, with the chance that's given. The nodes that are visited to
+// route corridors are added to `visits`.
+pub fn Region.draw_tree(self, thinning_chance: F64, edit rng: Rng, edit visits: Int) -> Tree {
   proved require @is_sound()
   claim @is_spanned_by(result)
   claim visits == old visits + graph.Search.next.calls.size
 
+  // A region with no hub spends no random number on this.
+  borders = if @may_have_hub
+      and hubs.find(@places.size, @borders) is some(is_hub)
+      and rng.chance(thinning_chance) {
+    hubs.thin(is_hub, @borders, edit rng)
+  } else {
+    @borders
+  }
+
   // Half of the trees have no corridors, since those rule out parts that join a group the long way.
   links = if rng.chance(0.5) {
-    corridors.draw(@places.size, @borders, @group_borders, @ties, edit rng, edit visits)
+    corridors.draw(@places.size, borders, @group_borders, @ties, edit rng, edit visits)
   } else {
     []
   }
 
-  Tree.draw(@places.size, [@group_borders, links, @borders], edit rng)
+  Tree.draw(@places.size, [@group_borders, links, borders], edit rng)
 }
 
 // The tree's cuts that keep every group together, balanced or not.

@@ -9,6 +9,10 @@ import ./region { Cut, Region, cut_leaves_two_sides, side_is_first_part }
 import ./rules { is_division }
 import ./tree { Tree }
 
+// How often a tree thins any hub's borders. Without the other trees, the walk might never reach a
+// part that only its hub connects.
+const thinning_chance = 0.75
+
 // What a step did. Only `changed` gives a different division.
 pub type Step =
   | changed
@@ -122,7 +126,7 @@ pub fn Sampler.step(edit self) -> Step {
   region = @draft.region([first, second])
   prove before.are_two_neighbors(region.places)
   var visits = 0  // A step has no budget to charge these to.
-  tree = region.draw_tree(edit @rng, edit visits)
+  tree = region.draw_tree(thinning_chance, edit @rng, edit visits)
 
   cut = @rng.choice(balanced_cuts(@start.problem.value, region, tree)) else return :no_balanced_cut
   proof cut_leaves_two_sides(problem, region, tree, u32(cut.top))

@@ -22,6 +22,10 @@ import ./rules { is_division }
 const trees_per_piece = 4    // The most trees to try on a piece, before merging it with a neighbor.
 const visits_per_place = 25  // How often the attempt may visit each place, on average.
 
+// The attempts take turns to thin a hub's borders in all of their trees, half, and none. Most maps
+// need the first, but a hub that has to hold its part together needs its borders.
+const thinning_chances = [1.0, 0.5, 0.0]
+
 // A gap between two sides' loads hardly matters below this fraction of the allowed range.
 const negligible_gap = 1.0 / 32.0
 
@@ -46,7 +50,9 @@ pub fn find(problem: Problem, seed: Int, attempts: Size) -> Division fails Start
   islands = Islands.of(problem)
   for attempt in 1..=attempts {
     choice: Choice = if attempt == 1 { :most_even } else { :at_random }
-    var search = Search.new(problem, islands, attempt * attempt, choice, edit rng) else continue
+    thinning_chance = thinning_chances[(attempt - 1) % thinning_chances.size]
+    var search = Search.new(problem, islands, attempt * attempt, choice, thinning_chance, edit rng)
+      else continue
     if search.run(edit rng) {
       return Division.new(problem, search.draft.parts) catch flaw {
         panic("the search broke a rule: {flaw}")
@@ -62,6 +68,7 @@ type Search {
   draft: Draft,
   allowed: WeightRange,  // The problem's range, without the ends that no part can reach.
   effort: Int,
+  thinning_chance: F64,
   budget: Int,                   // How many more places the trees and corridors may visit.
   quotas: List<Int>,             // This is 0 for a number that no piece has.
   unused: List<Int>,             // Those numbers.
@@ -96,6 +103,7 @@ fn Search.new(
   islands: Islands,
   effort: Int,
   choice: Choice,
+  thinning_chance: F64,
   edit rng: Rng,
 ) -> Search? {
   proved require islands.divide(problem)
@@ -132,6 +140,7 @@ fn Search.new(
     draft,
     allowed,
     effort,
+    thinning_chance,
     budget: effort * visits_per_place * problem.place_count(),
     quotas: shares,
     unused: List.filled_by(problem.part_count - islands.count, at => islands.count + at),
@@ -200,7 +209,7 @@ fn Search.cut(edit self, piece: Int, choice: Choice, edit rng: Rng) -> Bool {
   for _ in 0..min(@effort * trees_per_piece, whole.place_count / @quotas[piece]) {
     if @budget <= 0 { return false }
     var visits = whole.place_count
-    tree = region.draw_tree(edit rng, edit visits)
+    tree = region.draw_tree(@thinning_chance, edit rng, edit visits)
     @budget -= visits
     cuts = region.cuts(tree)
     splits = cuts.filter_map(cut => split_at(cut, whole, @quotas[piece], @allowed))

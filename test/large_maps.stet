@@ -33,6 +33,14 @@ fn scattered_group() -> Problem {
   Problem.new(square.weights, square.borders, 2, 1, together: [group])
 }
 
+// One more place borders every place of a square.
+fn depot() -> Problem {
+  square = grid(300, 300, 100)
+  hub = square.place_count()
+  spokes = List.filled_by(hub, place => (Int(hub), Int(place)))
+  Problem.new(square.weights + [1], square.borders + spokes, 100, 0.02)
+}
+
 fn run(name: Str, problem: Problem) {
   began = Clock.monotonic()
   start = find_start(problem, 1)
@@ -52,4 +60,5 @@ fn main() {
   run("9,000 parts of places that weigh 100", equal_weights(300, 100, 9000))
   run("10,000 islands", islands(10_000))
   run("a group of 3,300 scattered places", scattered_group())
+  run("a depot that borders 90,000 places", depot())
 }
