@@ -1,18 +1,21 @@
 # Notes
 
 ## Open questions about the spec
-None.
+1. Programs without homes should need no change, but the reasons for refusing a home are new cases of `InvalidProblem`, `Flaw` and `Mismatch`. A program that matches every case of one of those, with no `else`, needs an arm for each new one. A new type of failure would break more callers. Is that acceptable?
+2. When a division is ranked, its own problem may state other homes, or none. The score is passed that division as it is, so a score that reads `division.problem.homes` would use other homes for it than for the draws. README.md says to take the homes from the draws' problem. Should `rank` swap them in instead?
 
 ## Rules that must always hold
-These hold with or without a hub.
+These hold with or without a hub, and with or without homes.
 1. Every place belongs to exactly one part, and I get as many parts as I asked for.
 2. I can travel between any two places of a part without leaving it.
 3. No part is lighter or heavier than my tolerance allows.
 4. Places that I said must stay together are never separated.
-5. A step with no balanced cut leaves the division unchanged.
+5. A step whose tree has no cut that obeys all of these rules leaves the division unchanged.
 6. When no starting division is found, I'm never told that none exists.
 7. The sharing rates and the rank count every drawn division once, and a tie never makes my division look unusual.
 8. My division is only ever ranked among divisions of the same map, with the same weights and number of parts, and is never refused for how I listed the borders.
+9. In every division that's found, drawn or accepted, each home is in its own part.
+10. My division is only ever ranked if each home of the draws' problem is in its own part there.
 
 ## Other rules
 - Weights are whole numbers from 0 up, and their total has to fit in an Int. A tolerance has up to six decimal places.
@@ -21,14 +24,16 @@ These hold with or without a hub.
 - A border that's repeated or reversed counts once, and one from a place to itself is ignored.
 - Places that stay together needn't be neighbors. Their part is still connected by real borders, so it includes places that link them.
 - Groups that share a place act as one group.
+- A problem lists its homes once each, in the order of their parts. How they were listed has no effect on a start or a draw.
+- Homes are checked after the rest of a problem. The reason is the first of these that any home has: a part or place that doesn't exist, a part with two homes, a place that's the home of two parts, and two homes that must stay together.
 - Spanning trees needn't be equally likely. A tree is made by trying the borders in a random order, and may leave out a hub's as README.md says.
 - The search uses random trees alone, within its attempts. It may give up on the kinds of map that README.md lists.
 - A step picks its two parts by a random cut border, so parts with a longer boundary are merged more often.
-- A step draws one tree, and doesn't try again. Each balanced edge that separates no group is equally likely to be cut.
+- A step draws one tree, and doesn't try again. Each balanced edge that separates no group, and leaves no two homes on one side, is equally likely to be cut.
 - Half of the trees link a group's scattered places by short paths, so the draws favor parts that join those places directly. A tree that leaves out a hub's borders doesn't use them for those paths either.
-- The walk never changes how many parts an island has. The start decides that.
-- A division keeps the part numbers that it was given, and a step renumbers nothing outside its two parts.
+- The walk never changes how many parts an island has. The start decides that, and gives it at least as many as it has homes.
+- A division keeps the part numbers that it was given, and a step renumbers nothing outside its two parts. A side with a home takes the number of that home's part.
 - An ensemble keeps repeated divisions, and doesn't add its start or the ranked division to them.
 - A division of the wrong problem is refused before anything is scored. A score that isn't a number is refused too. A draw that's the ranked division isn't scored again.
-- The same input and seed give the same results. Where no place has more than eight neighbors, the rule for hubs has no effect on them, or on speed.
+- The same input and seed give the same results. Where no place has more than eight neighbors, the rule for hubs has no effect on them, or on speed. Nor do the rules for homes, on a problem that has none.
 - It's the caller's mistake, and panics, to draw no divisions, to leave no rounds between them, or to ask about the sharing of a place that doesn't exist.
