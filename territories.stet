@@ -6,6 +6,7 @@ pub module
 import ./src/balance
 import ./src/division
 import ./src/ensemble
+import ./src/homes
 import ./src/problem
 import ./src/rank
 import ./src/rules
@@ -14,6 +15,7 @@ import ./src/start
 
 // What is to be divided.
 pub type Problem = problem.Problem
+pub type Home = homes.Home
 pub type InvalidProblem = problem.InvalidProblem
 pub type Tolerance = balance.Tolerance
 pub type WeightRange = balance.WeightRange

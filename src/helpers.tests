@@ -2,6 +2,7 @@
 
 import random
 import ./balance { Tolerance }
+import ./homes { Home }
 import ./problem { Problem }
 
 // Places are numbered row by row.
@@ -30,6 +31,25 @@ pub fn grid(
     tolerance,
     together,
   )
+}
+
+// The same problem with these homes in place of its own. Each is a part and then a place.
+pub fn with_homes(problem: Problem, homes: [(Int, Int)]) -> Problem {
+  Problem.new(
+    problem.weights,
+    problem.borders,
+    problem.part_count,
+    problem.tolerance,
+    problem.together,
+    homes.map(((part, place)) => Home { part, place }),
+  )
+}
+
+// 0 - 1 - 2 - 3    Part 0's home is place 3, and part 1's is place 0.
+// |   |   |   |
+// 4 - 5 - 6 - 7
+pub fn strip(take together: List<List<Int>> = []) -> Problem {
+  with_homes(grid(4, 2, 2, 0, together), [(0, 3), (1, 0)])
 }
 
 // Each place borders those at its corners too, so most have eight neighbors.

@@ -1,6 +1,7 @@
 // What the caller wants divided, and the rules for dividing it.
 
 import ./balance { Tolerance, WeightRange, allowed_weights, is_within_tolerance }
+import ./homes { Home, are_in_order, are_tied, find_clash, find_tied }
 
 // Places are numbered from 0, in the order of their weights.
 pub type Problem {
@@ -9,6 +10,7 @@ pub type Problem {
   pub readonly part_count: Size,
   pub readonly tolerance: Tolerance,
   pub readonly together: List<List<Int>>,
+  pub readonly homes: List<Home>,     // Each is listed once, in the order of their parts.
   pub readonly allowed: WeightRange,  // The weights that the tolerance allows a part to have.
 }
   claim 1 <= @part_count <= @weights.size
@@ -19,6 +21,10 @@ pub type Problem {
   claim every group in @together {
     every place in group { 0 <= place < @weights.size }
   }
+  claim every home in @homes {
+    0 <= home.part < @part_count and 0 <= home.place < @weights.size
+  }
+  claim are_in_order(@homes)
   claim every weight in 0..=@weights.sum() {
     @allowed.has(weight) == is_within_tolerance(weight, @weights.sum(), @part_count, @tolerance)
   }
@@ -29,6 +35,11 @@ pub type InvalidProblem =
   | negative_weight(Int)
   | total_too_large
   | unknown_place(Int)
+  | unknown_home_part(Int)
+  | unknown_home_place(Int)
+  | part_has_two_homes(Int)
+  | home_of_two_parts(Int)
+  | homes_together(Int, Int)
 
 InvalidProblem is Shown {
   fn text(self) -> Text {
@@ -39,20 +50,29 @@ InvalidProblem is Shown {
       :negative_weight(place) => "place {place} has a negative weight"
       :total_too_large => "the total weight doesn't fit in an Int"
       :unknown_place(place) => "a border or a group names place {place}, which doesn't exist"
+      :unknown_home_part(part) => "a home names part {part}, which doesn't exist"
+      :unknown_home_place(place) => "a home names place {place}, which doesn't exist"
+      :part_has_two_homes(part) => "part {part} has two different homes"
+      :home_of_two_parts(place) => "place {place} is the home of two parts"
+      :homes_together(a, b) =>
+        "places {a} and {b} are the homes of different parts, but must stay together"
     }
   }
 }
 
 // A border joins two places in both directions. Each list in `together` is a group of places that
-// must share a part, whether or not they're neighbors.
+// must share a part, whether or not they're neighbors. Any of the parts may have a home.
 pub fn Problem.new(
   take weights: List<Int>,
   borders: [(Int, Int)],
   part_count: Int,
   tolerance: Tolerance,
   take together: List<List<Int>> = [],
+  homes: [Home] = [],
 ) -> Problem fails InvalidProblem {
-  claim succeeds == is_sound(old weights, borders, part_count, tolerance, old together)
+  claim succeeds
+    == (is_sound(old weights, borders, part_count, tolerance, old together)
+      and are_sound_homes(homes, (old weights).size, part_count, old together))
 
   claim if succeeds {
     result.weights == old weights and result.together == old together
@@ -63,6 +83,7 @@ pub fn Problem.new(
   }
 
   claim if succeeds { has_same_borders(result.borders, borders) }
+  claim if succeeds { has_same_homes(result.homes, homes) }
 
   if not 1 <= part_count <= weights.size { fail :bad_part_count(part_count) }
   if tolerance < 0 { fail :negative_tolerance }
@@ -70,7 +91,16 @@ pub fn Problem.new(
   for group in together { check_places(group, weights.size) }
 
   allowed = allowed_weights(total_weight(weights), part_count, tolerance)
-  Problem { weights, borders: distinct_borders(borders), part_count, tolerance, together, allowed }
+  check_homes(homes, weights.size, part_count, together)
+  Problem {
+    weights,
+    borders: distinct_borders(borders),
+    part_count,
+    tolerance,
+    together,
+    homes: distinct_homes(homes),
+    allowed,
+  }
 }
 
 pub fn Problem.place_count(self) -> Size { @weights.size }
@@ -141,7 +171,7 @@ pub proof fn listing_of_borders_is_ignored(
   claim problem.is_comparable_to(restated)
 }
 
-// All that's asked of a problem. It doesn't have to have a division.
+// All that's asked of a problem, apart from its homes. It doesn't have to have a division.
 spec fn is_sound(
   weights: [Int],
   borders: [(Int, Int)],
@@ -168,6 +198,49 @@ fn check_places(places: [Int], place_count: Size) fails InvalidProblem {
   for place in places {
     if not 0 <= place < place_count { fail :unknown_place(place) }
   }
+}
+
+// All that's asked of the homes. No division has to fit them.
+spec fn are_sound_homes(
+  homes: [Home],
+  place_count: Int,
+  part_count: Int,
+  together: [List<Int>],
+) -> Bool {
+  (every home in homes {
+    0 <= home.part < part_count and 0 <= home.place < place_count
+  })
+    and every a in homes {
+      every b in homes {
+        (a.part == b.part) == (a.place == b.place)
+          and (a.place == b.place or not are_tied(together, a.place, b.place))
+      }
+    }
+}
+
+fn check_homes(homes: [Home], place_count: Size, part_count: Int, together: [List<Int>])
+    fails InvalidProblem {
+  proved require every group in together {
+    every place in group { 0 <= place < place_count }
+  }
+
+  claim succeeds == are_sound_homes(homes, place_count, part_count, together)
+
+  for home in homes {
+    if not 0 <= home.part < part_count { fail :unknown_home_part(home.part) }
+    if not 0 <= home.place < place_count { fail :unknown_home_place(home.place) }
+  }
+
+  if find_clash(homes, home => home.part) is some((a, _)) { fail :part_has_two_homes(a.part) }
+  if find_clash(homes, home => home.place) is some((a, _)) { fail :home_of_two_parts(a.place) }
+  if find_tied(homes, together, place_count) is some((a, b)) { fail :homes_together(a, b) }
+}
+
+// They're sorted so that the order of the caller's list has no effect on anything.
+fn distinct_homes(homes: [Home]) -> List<Home> { Set.of(homes).keys().sorted_by(home => home.part) }
+
+spec fn has_same_homes(kept: [Home], given: [Home]) -> Bool {
+  (every home in kept { given.has(home) }) and every home in given { kept.has(home) }
 }
 
 fn total_weight(weights: [Int]) -> Int fails InvalidProblem {
