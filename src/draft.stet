@@ -18,6 +18,7 @@ pub type Draft {
   pub readonly problem: Frozen<Problem>,
   neighbors: Graph,
   leaders: List<Size>,  // The lowest place that each place must stay with, which may be itself.
+  is_home: List<Bool>,
   pub readonly parts: List<Int>,
   pub readonly members: List<List<Int>>,
   nodes: List<u32>,  // Scratch space, for each place's number in the latest region.
@@ -25,6 +26,7 @@ pub type Draft {
   claim @parts.size == @problem.weights.size and @members.size == @problem.part_count
   claim are_members(@parts, @members) and @nodes.size == @parts.size
   claim are_neighbors(@problem.value, @neighbors) and are_leaders(@problem.value, @leaders)
+  claim are_home_flags(@problem.value, @is_home)
   claim every method { identical(@problem, old @problem) }
 
 pub fn Draft.new(problem: Frozen<Problem>, take parts: List<Int>) -> Draft {
@@ -39,6 +41,7 @@ pub fn Draft.new(problem: Frozen<Problem>, take parts: List<Int>) -> Draft {
     problem,
     neighbors: neighbor_graph(problem.value),
     leaders: group_leaders(problem.value),
+    is_home: home_flags(problem.value),
     parts,
     members,
     nodes: List.filled(problem.place_count(), u32(0)),
@@ -133,6 +136,20 @@ spec fn follows_leaders(leaders: [Size], places: [Int]) -> Bool {
   every place, leader in leaders { places.has(place) == places.has(leader) }
 }
 
+fn home_flags(problem: Problem) -> List<Bool> {
+  claim are_home_flags(problem, result)
+
+  var flags = List.filled(problem.place_count(), false)
+  for home in problem.homes { flags[home.place] = true }
+
+  flags
+}
+
+spec fn are_home_flags(problem: Problem, flags: [Bool]) -> Bool {
+  flags.size == problem.weights.size
+    and every place, flag in flags { flag == problem.is_home(place) }
+}
+
 pub spec fn Draft.places_of(self, chosen: [Int]) -> [Int] {
   require every part in chosen { 0 <= part < @members.size }
 
@@ -160,7 +177,12 @@ pub fn Draft.region(edit self, chosen: [Int]) -> Region {
   }
 
   prove follows_leaders(@leaders, places)
-  var region = Region { places, weights: places.map(place => @problem.weights[place]) }
+  var region = Region {
+    places,
+    weights: places.map(place => @problem.weights[place]),
+    homes: @homes_among(places),
+  }
+
   for done, place in places {
     invariant are_ties(@leaders, places, done, region.ties)
     invariant are_borders(@problem.value, places, region.borders)
@@ -209,6 +231,12 @@ pub fn Draft.region(edit self, chosen: [Int]) -> Region {
   }
 
   region
+}
+
+// The positions of those places that are homes.
+fn Draft.homes_among(self, places: [Int]) -> List<Int> {
+  if @problem.homes.is_empty() { return [] }
+  List.filled_by(places.size, node => Int(node)).filter(node => @is_home[places[node]])
 }
 
 // Shares out the places of two parts between them in another way.

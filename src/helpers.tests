@@ -158,6 +158,29 @@ pub fn hub_problem(seed: Int) -> (Problem, List<Int>) {
   (Problem.new(List.filled(parts.size, 1), borders, part_count, 0.15, together), parts)
 }
 
+// Gives each part a home with this chance, at a random place that it has in this division.
+pub fn with_homes_from(problem: Problem, parts: [Int], chance: F64, seed: Int) -> Problem {
+  var rng = random.new(seed), homes = List<(Int, Int)>()
+  places = List.filled_by(parts.size, place => Int(place))
+  for part, members in places.group_by(place => parts[place]) {
+    if rng.chance(chance) { homes.push((part, members[rng.below(members.size)])) }
+  }
+
+  with_homes(problem, homes)
+}
+
+// A small problem with up to three homes, which may leave it no division.
+pub fn small_problem_with_homes(seed: Int) -> Problem {
+  var rng = random.stream(seed, 1), problem = small_problem(seed), homes = List<(Int, Int)>()
+  for _ in 0..3 {
+    home = (rng.below(problem.part_count), rng.below(problem.place_count()))
+    problem = with_homes(problem, homes + [home]) catch _ { continue }
+    homes.push(home)
+  }
+
+  problem
+}
+
 // Every way to give each place a part, whether or not it obeys the rules.
 pub fn all_assignments(problem: Problem) -> List<List<Int>> {
   base = problem.part_count
@@ -183,6 +206,7 @@ pub fn obeys_rules(problem: Problem, parts: [Int]) -> Bool {
   }
 
   problem.together.all(group => Set.of(group.map(place => parts[place])).size <= 1)
+    and problem.homes.all(home => parts[home.place] == home.part)
 }
 
 pub fn is_one_piece(borders: [(Int, Int)], places: [Int]) -> Bool {

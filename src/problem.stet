@@ -105,6 +105,10 @@ pub fn Problem.new(
 
 pub fn Problem.place_count(self) -> Size { @weights.size }
 
+pub spec fn Problem.is_home(self, place: Int) -> Bool {
+  any home in @homes { home.place == place }
+}
+
 // What differs between two problems, so that a division of one can't be ranked among the other's.
 pub type Mismatch = place_count | weights | borders | part_count
 

@@ -19,6 +19,7 @@ import ./tree {
 pub data Region {
   places: List<Int>,  // The place that each node stands for.
   weights: List<Int>,
+  homes: List<Int> = [],  // The nodes that are homes, in ascending order.
   borders: List<Edge> = [],
   group_borders: List<Edge> = [],  // Those borders that join two places of one group.
   ties: List<Edge> = [],  // Pairs of nodes that no cut may separate.
@@ -132,6 +133,12 @@ pub fn Region.cuts(self, tree: Tree) -> List<Cut> {
   }
 
   cuts
+}
+
+// Whether a cut leaves no two homes on one side.
+pub fn Region.separates_homes(self, tree: Tree, cut: Cut) -> Bool {
+  taken = @homes.count(node => tree.subtree_has(cut.top, node))
+  taken <= 1 and @homes.size - taken <= 1
 }
 
 // Returns the places that a cut takes away, and those that it leaves, both in the region's order.

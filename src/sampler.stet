@@ -17,7 +17,7 @@ const thinning_chance = 0.75
 pub type Step =
   | changed
   | same_split       // The cut gave back the two parts that were merged.
-  | no_balanced_cut  // Every cut of the tree would break the tolerance, or separate a group.
+  | no_balanced_cut  // Every cut would break the tolerance, separate a group or join two homes.
   | no_neighboring_parts
 
 pub type Sampler {
@@ -131,10 +131,13 @@ pub fn Sampler.step(edit self) -> Step {
   cut = @rng.choice(balanced_cuts(@start.problem.value, region, tree)) else return :no_balanced_cut
   proof cut_leaves_two_sides(problem, region, tree, u32(cut.top))
 
-  // The first part keeps its first place, so that a split that hasn't moved keeps its numbers too.
+  // One place stays in its part, so that a split that hasn't moved keeps its numbers too. If that's
+  // a home, any other home is on the other side, and so stays in its part as well.
+  anchor = region.homes.first() else 0
+  is_anchor_in_first = anchor < @draft.members[first].size
+  is_kept_taken = tree.subtree_has(cut.top, anchor) == is_anchor_in_first
   (taken, left) = region.sides(tree, cut)
-  spec is_kept_taken = taken[0] == region.places[0]
-  (kept, rest) = if taken[0] == region.places[0] { (taken, left) } else { (left, taken) }
+  (kept, rest) = if is_kept_taken { (taken, left) } else { (left, taken) }
   proof side_is_first_part(
     region,
     tree,
@@ -176,7 +179,11 @@ fn balanced_cuts(problem: Problem, region: Region, tree: Tree) -> List<Cut> {
 
   total = region.weights.sum()
   allowed = problem.allowed
-  region.cuts(tree).filter(cut => allowed.has(cut.weight) and allowed.has(total - cut.weight))
+  region.cuts(tree).filter(
+    cut => allowed.has(cut.weight)
+      and allowed.has(total - cut.weight)
+      and region.separates_homes(tree, cut)
+  )
 }
 
 // Takes some steps, and returns how many of them changed the division.

@@ -1,7 +1,8 @@
 import ./ensemble { Ensemble }
 import ./helpers {
   all_assignments, all_shapes, grid, grid_borders, hub_problem, obeys_rules, planted_problem,
-  shape_of, small_problem, wheel_borders,
+  shape_of, small_problem, small_problem_with_homes, strip, wheel_borders, with_homes,
+  with_homes_from,
 }
 import ./problem { Problem }
 import ./start as search
@@ -186,4 +187,51 @@ test "a seed repeats its walk, and another seed doesn't" {
   })
 
   expect ends[0] == ends[1] and ends[0] != ends[2]
+}
+
+test "every step keeps each home in its own part, along with the other rules" {
+  seed = each(0..300)
+  problem = small_problem_with_homes(seed)
+  parts = all_assignments(problem).first_where(parts => obeys_rules(problem, parts)) else return
+  check_walk(Division.new(problem, parts), seed)
+}
+
+test "so does every step on a larger problem with homes, which may have hubs" (seed: Int) {
+  (problem, parts) = if each(false, true) { hub_problem(seed) } else { planted_problem(seed) }
+  check_walk(Division.new(with_homes_from(problem, parts, each(0.5, 1.0), seed), parts), seed)
+}
+
+fn parts_drawn(problem: Problem, take start: List<Int>) -> List<List<Int>> {
+  drawn = Ensemble.draw(Division.new(problem, start), 1000, 1).divisions
+  Set.of(drawn.map(division => division.parts)).keys().sorted()
+}
+
+test "the draws are just the divisions that have each home in its own part" {
+  last: List<Int> = [1, 1, 1, 0, 1, 0, 0, 0]
+  expect parts_drawn(strip(), last) == [[1, 0, 0, 0, 1, 1, 1, 0], [1, 1, 0, 0, 1, 1, 0, 0], last]
+  expect parts_drawn(strip([[0, 2]]), last) == [last]
+}
+
+test "a part with no home takes the side that has none" {
+  problem = with_homes(grid(3, 2, 3, 0), [(2, 0), (0, 5)])
+  expect parts_drawn(problem, [2, 1, 0, 2, 1, 0])
+    == [[2, 1, 0, 2, 1, 0], [2, 1, 1, 2, 0, 0], [2, 2, 0, 1, 1, 0]]
+}
+
+test "each balanced edge between two homes is as likely to be cut" {
+  row = with_homes(grid(5, 1, 2, 0.6), [(1, 0), (0, 3)])
+  rates = Ensemble.draw(Division.new(row, [1, 0, 0, 0, 0]), 3000, each(1..=3)).sharing_rates(0)
+  expect (rates[1] - 2.0 / 3.0).abs() < 0.05 and (rates[2] - 1.0 / 3.0).abs() < 0.05
+  expect rates[3] == 0.0 and rates[4] == 0.0
+}
+
+// A ring's tree leaves out one border. Of the six trees, two have a balanced cut that parts the
+// homes.
+test "a step whose balanced cuts all leave the homes on one side changes nothing" {
+  ring = Problem.new(List.filled(6, 1), List.filled_by(6, at => (Int(at), (at + 1) % 6)), 2, 0)
+  start = Division.new(with_homes(ring, [(0, 0), (1, 1)]), [0, 1, 1, 1, 0, 0])
+  var sampler = Sampler.new(start, 1)
+  steps = List.filled_by(3000, _ => sampler.step())
+  expect not steps.has(:changed) and sampler.division().parts == start.parts
+  expect 1900 < steps.count(step => step is :no_balanced_cut) < 2100
 }
