@@ -257,6 +257,16 @@ pub fn Draft.reassign(
   @members[second] = those
 }
 
+// Renumbers the parts so that each home is in its own. No part may hold two homes.
+pub fn Draft.number_by_homes(edit self) {
+  for home in copy @problem.homes {
+    holder = @parts[home.place]
+    if holder != home.part {
+      @reassign(home.part, @members[holder], holder, @members[home.part])
+    }
+  }
+}
+
 fn assign(edit parts: List<Int>, places: [Int], part: Int) {
   claim parts.size == old parts.size
   claim every place, now in parts {

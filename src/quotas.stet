@@ -3,7 +3,7 @@
 import random { Rng }
 import ./balance { WeightRange }
 
-pub data Piece { weight: Int, place_count: Int }
+pub data Piece { weight: Int, place_count: Int, home_count: Int }
 
 // Both limits are allowed, and the range may be empty.
 pub data QuotaRange { fewest: Int, most: Int }
@@ -19,13 +19,13 @@ pub fn Piece.possible_quotas(self, allowed: WeightRange) -> QuotaRange {
 
   claim every quota: Int {
     (result.fewest <= quota <= result.most)
-      == (1 <= quota <= @place_count
+      == (max(1, @home_count) <= quota <= @place_count
         and quota * allowed.lightest <= @weight <= quota * allowed.heaviest)
   }
 
   if @weight > 0 and allowed.heaviest == 0 { return QuotaRange { fewest: 1, most: 0 } }
   QuotaRange {
-    fewest: if @weight == 0 { 1 } else { @weight.ceil_div(allowed.heaviest) },
+    fewest: max(@home_count, if @weight == 0 { 1 } else { @weight.ceil_div(allowed.heaviest) }),
     most: if allowed.lightest == 0 {
       @place_count
     } else {
@@ -41,7 +41,8 @@ pub fn Piece.load(self, quota: Int) -> F64 { F64(@weight) / F64(quota) }
 // for later cuts, and a random one gets the search out of a dead end.
 pub type Choice = most_even | at_random
 
-// Returns a quota for each island, or none if their weights can't make up that many parts.
+// Returns a quota for each island, or none if their weights and homes can't make up that many
+// parts.
 pub fn share_among(
   islands: [Piece],
   part_count: Int,
@@ -54,7 +55,8 @@ pub fn share_among(
       and shares.sum() == part_count
       and islands.size <= part_count
       and every at, island in islands {
-        fits(island.weight, shares[at], allowed) and shares[at] <= island.place_count
+        fits(island.weight, shares[at], allowed)
+          and island.home_count <= shares[at] <= island.place_count
       }
   }
 
@@ -107,5 +109,5 @@ spec fn suits(piece: Piece, quota: Int, allowed: WeightRange) -> Bool {
   allowed.lightest >= 0
     and allowed.heaviest >= 0
     and fits(piece.weight, quota, allowed)
-    and quota <= piece.place_count
+    and piece.home_count <= quota <= piece.place_count
 }

@@ -5,7 +5,7 @@ fn shares(
   seed: Int = 1,
 ) -> List<Int>? {
   var rng = random.new(seed)
-  islands = weights.map(weight => Piece { weight, place_count: 100 })
+  islands = weights.map(weight => Piece { weight, place_count: 100, home_count: 0 })
   share_among(islands, part_count, WeightRange { lightest: 5, heaviest: 15 }, choice, edit rng)
 }
 

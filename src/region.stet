@@ -79,7 +79,7 @@ pub spec fn Region.keeps_ties(self, tree: Tree, top: Int) -> Bool {
 }
 
 // The subtree that comes away when the edge above `top` is cut.
-pub data Cut { top: Int, weight: Int, place_count: Int }
+pub data Cut { top: Int, weight: Int, place_count: Int, home_count: Int }
 
 pub spec fn Region.is_cut(self, tree: Tree, cut: Cut) -> Bool {
   (any top in tree.bottom_up { top == cut.top })
@@ -126,19 +126,25 @@ pub fn Region.cuts(self, tree: Tree) -> List<Cut> {
 
   weights = tree.subtree_sums(@weights)
   separates = tree.separates(@ties)
+  home_counts = @home_counts(tree)
   var cuts = List<Cut>()
   for top in tree.bottom_up {
     if separates[top] { continue }
-    cuts.push(Cut { top, weight: weights[top], place_count: tree.subtree_size(top) })
+    home_count = if @homes.is_empty() { 0 } else { home_counts[top] }
+    cuts.push(Cut { top, weight: weights[top], place_count: tree.subtree_size(top), home_count })
   }
 
   cuts
 }
 
-// Whether a cut leaves no two homes on one side.
-pub fn Region.separates_homes(self, tree: Tree, cut: Cut) -> Bool {
-  taken = @homes.count(node => tree.subtree_has(cut.top, node))
-  taken <= 1 and @homes.size - taken <= 1
+// How many homes each subtree has. A region with none skips the pass, and gets an empty list.
+fn Region.home_counts(self, tree: Tree) -> List<Int> {
+  if @homes.is_empty() { return [] }
+
+  var counts = List.filled(@places.size, 0)
+  for node in @homes { counts[node] = 1 }
+
+  tree.subtree_sums(counts)
 }
 
 // Returns the places that a cut takes away, and those that it leaves, both in the region's order.

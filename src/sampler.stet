@@ -182,7 +182,8 @@ fn balanced_cuts(problem: Problem, region: Region, tree: Tree) -> List<Cut> {
   region.cuts(tree).filter(
     cut => allowed.has(cut.weight)
       and allowed.has(total - cut.weight)
-      and region.separates_homes(tree, cut)
+      and cut.home_count <= 1
+      and region.homes.size - cut.home_count <= 1
   )
 }
 

@@ -1,7 +1,7 @@
 // Searches for a first division, by cutting the map into smaller and smaller pieces.
 //
-// Every piece is connected, holds its groups whole, and has a quota that its weight allows. The
-// search ends when every quota is 1.
+// Every piece is connected, holds its groups whole, and has a quota that its weight and its homes
+// allow. The search ends when every quota is 1, and the pieces then take their homes' numbers.
 
 import graph
 import random { Rng }
@@ -54,7 +54,9 @@ pub fn find(problem: Problem, seed: Int, attempts: Size) -> Division fails Start
     var search = Search.new(problem, islands, attempt * attempt, choice, thinning_chance, edit rng)
       else continue
     if search.run(edit rng) {
-      return Division.new(problem, search.draft.parts) catch flaw {
+      var draft = take search.draft
+      draft.number_by_homes()
+      return Division.new(problem, draft.parts) catch flaw {
         panic("the search broke a rule: {flaw}")
       }
     }
@@ -111,9 +113,11 @@ fn Search.new(
     identical(search.draft.problem.value, problem) and search.has_forgotten_none(none)
   }
 
+  home_places = Set.of(problem.homes.map(home => home.place))
   pieces = members_of(islands.numbers, islands.count).map(places => Piece {
     weight: places.sum(place => problem.weights[place]),
     place_count: places.size,
+    home_count: places.count(place => home_places.has(place)),
   })
 
   allowed = reachable_weights(problem)
@@ -203,7 +207,11 @@ fn Search.cut(edit self, piece: Int, choice: Choice, edit rng: Rng) -> Bool {
 
   prove @draft.places_of([piece]) == @draft.members[piece]
   region = @draft.region([piece])
-  whole = Piece { weight: region.weights.sum(), place_count: region.places.size }
+  whole = Piece {
+    weight: region.weights.sum(),
+    place_count: region.places.size,
+    home_count: region.homes.size,
+  }
 
   // Parts of a few places have few shapes, so more trees would only repeat them.
   for _ in 0..min(@effort * trees_per_piece, whole.place_count / @quotas[piece]) {
@@ -296,10 +304,11 @@ spec fn Split.suits(self, whole: Piece, quota: Int, allowed: WeightRange) -> Boo
 fn split_at(cut: Cut, whole: Piece, quota: Int, allowed: WeightRange) -> Split? {
   claim if result is some(split) { split.cut == cut and split.suits(whole, quota, allowed) }
 
-  taken = Piece { weight: cut.weight, place_count: cut.place_count }
+  taken = Piece { weight: cut.weight, place_count: cut.place_count, home_count: cut.home_count }
   left = Piece {
     weight: whole.weight - cut.weight,
     place_count: whole.place_count - cut.place_count,
+    home_count: whole.home_count - cut.home_count,
   }
 
   (taken_range, left_range) = (taken.possible_quotas(allowed), left.possible_quotas(allowed))

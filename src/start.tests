@@ -1,7 +1,8 @@
 import ./balance { Tolerance }
 import ./helpers {
   all_assignments, grid, grid_borders, grid_with_hub, hub_problem, obeys_rules, planted_problem,
-  rim_of, small_problem, wheel_borders,
+  rim_of, small_problem, small_problem_with_homes, strip, wheel_borders, with_homes,
+  with_homes_from,
 }
 
 test "on small problems, a start is found whenever trying everything finds one" {
@@ -145,4 +146,53 @@ test "a start is found for a wheel" {
 test "a start is found whichever hubs are added to a grid" (seed: Int) {
   (problem, _) = hub_problem(seed)
   expect obeys_rules(problem, find(problem, seed, 10).parts)
+}
+
+test "on small problems with homes, a start is found whenever trying everything finds one" {
+  seed = each(0..600)
+  problem = small_problem_with_homes(seed)
+  if all_assignments(problem).any(parts => obeys_rules(problem, parts)) {
+    expect obeys_rules(problem, find(problem, seed, 10).parts)
+  } else {
+    expect find(problem, seed, 3) fails StartNotFound { attempts: 3 }
+  }
+}
+
+test "the strip's start has each home in its own part" {
+  seed = each(1..=5)
+  expect obeys_rules(strip(), find(strip(), seed, 10).parts)
+  expect find(strip([[0, 2]]), seed, 10).parts == [1, 1, 1, 0, 1, 0, 0, 0]
+}
+
+fn two_rows(homes: [(Int, Int)]) -> Problem {
+  with_homes(Problem.new(List.filled(6, 1), [(0, 1), (1, 2), (3, 4), (4, 5)], 3, 0.5), homes)
+}
+
+test "an island gets as many parts as it has homes" {
+  parts = find(two_rows([(0, 3), (1, 5)]), each(1..=5), 10).parts
+  expect parts == [2, 2, 2, 0, 0, 1] or parts == [2, 2, 2, 0, 1, 1]
+}
+
+test "the search gives up as usual if the homes leave no part for another island" {
+  expect find(two_rows([(0, 3), (1, 5), (2, 4)]), 1, 10) fails StartNotFound { attempts: 10 }
+}
+
+test "a start is found for four homes that are next door to each other" {
+  problem = with_homes(grid(20, 20, 4, 0.05), [(0, 189), (1, 190), (2, 209), (3, 210)])
+  expect obeys_rules(problem, find(problem, each(1..=5), 10).parts)
+}
+
+test "a start is found for homes that lie anywhere in the parts of another start" {
+  seed = each(1..=5)
+  plain = grid(50, 50, 40, 0.05)
+  problem = with_homes_from(plain, find(plain, seed, 10).parts, 1.0, seed)
+  start = find(problem, seed, 10)
+  expect problem.homes.size == 40
+    and problem.homes.all(home => start.parts[home.place] == home.part)
+}
+
+test "a start is found for a wheel whose hub is a home" {
+  wheel = Problem.new(List.filled(200, 1), wheel_borders(199), 4, 0.05)
+  problem = with_homes(wheel, [(0, 0), (1, 75), (2, 125), (3, 175)])
+  expect obeys_rules(problem, find(problem, each(1..=5), 10).parts)
 }
