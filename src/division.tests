@@ -1,4 +1,6 @@
-import ./helpers { all_assignments, grid, obeys_rules, small_problem }
+import ./helpers {
+  all_assignments, grid, obeys_rules, small_problem, small_problem_with_homes, strip, with_homes,
+}
 
 test "a division knows its members, its weights and the borders that it cuts" {
   problem = Problem.new([5, 4, 1, 9], [(0, 1), (1, 2), (2, 3), (3, 0)], 2, 0.1)
@@ -26,7 +28,8 @@ test "staying together doesn't count as a border" {
 }
 
 test "the check agrees with the model on every assignment of a small problem" {
-  problem = small_problem(each(0..150))
+  seed = each(0..150)
+  problem = if each(false, true) { small_problem_with_homes(seed) } else { small_problem(seed) }
   for parts in all_assignments(problem) {
     if obeys_rules(problem, parts) {
       expect Division.new(problem, parts).parts == parts
@@ -34,4 +37,22 @@ test "the check agrees with the model on every assignment of a small problem" {
       expect Division.new(problem, parts) fails _
     }
   }
+}
+
+test "a division is refused for a home that's in another part, and isn't renumbered" {
+  expect Division.new(strip(), [0, 0, 1, 1, 0, 0, 1, 1]) fails :part_lacks_home(0)
+  expect "{Flaw.part_lacks_home(0)}" == "the home of part 0 is in another part"
+
+  accepted = Division.new(strip(), [1, 1, 0, 0, 1, 1, 0, 0])
+  expect accepted.with_parts([1, 1, 1, 1, 0, 0, 0, 0]) fails :part_lacks_home(0)
+}
+
+test "the lowest part that lacks its home is named, however the homes were listed" {
+  row = with_homes(grid(4, 1, 4, 0), [(3, 0), (1, 3), (0, 2)])
+  expect Division.new(row, [1, 2, 0, 3]) fails :part_lacks_home(1)
+}
+
+test "any other flaw comes before a home" {
+  expect Division.new(strip(), [0, 0, 0, 1, 0, 0, 1, 1]) fails :unbalanced_part(0)
+  expect Division.new(strip([[1, 2]]), [0, 0, 1, 1, 0, 0, 1, 1]) fails :separated_group(0)
 }

@@ -14,6 +14,7 @@ pub type Flaw =
   | disconnected_part(Int)
   | unbalanced_part(Int)
   | separated_group(Int)
+  | part_lacks_home(Int)
 
 Flaw is Shown {
   fn text(self) -> Text {
@@ -24,12 +25,17 @@ Flaw is Shown {
       :disconnected_part(part) => "part {part} isn't connected"
       :unbalanced_part(part) => "the weight of part {part} is outside the tolerance"
       :separated_group(group) => "the places of group {group} must stay together, but are separated"
+      :part_lacks_home(part) => "the home of part {part} is in another part"
     }
   }
 }
 
 // Here and below, `parts[place]` is the part that a place belongs to.
 pub spec fn is_division(problem: Problem, parts: [Int]) -> Bool {
+  obeys_all_but_homes(problem, parts) and keeps_homes(problem, parts)
+}
+
+pub spec fn obeys_all_but_homes(problem: Problem, parts: [Int]) -> Bool {
   covers_places(problem, parts)
     and uses_every_part(problem, parts)
     and is_connected(problem, parts)
@@ -41,11 +47,17 @@ pub spec fn is_division(problem: Problem, parts: [Int]) -> Bool {
 pub fn check(problem: Problem, parts: [Int]) fails Flaw {
   claim succeeds == is_division(problem, parts)
 
+  // A home is only blamed when nothing else is wrong, and then it's that of the lowest part.
+  claim if fails Flaw(:part_lacks_home(part)) {
+    obeys_all_but_homes(problem, parts) and is_first_without_home(problem, parts, part)
+  }
+
   check_cover(problem, parts)
   check_every_part_used(problem, parts)
   check_connected(problem, parts)
   check_balance(problem, parts)
   check_groups(problem, parts)
+  if first_without_home(problem, parts) is some(part) { fail :part_lacks_home(part) }
 }
 
 pub spec fn covers_places(problem: Problem, parts: [Int]) -> Bool {
@@ -189,4 +201,26 @@ fn check_groups(problem: Problem, parts: [Int]) fails Flaw {
   for at, group in problem.together {
     if group.any(place => parts[place] != parts[group[0]]) { fail :separated_group(at) }
   }
+}
+
+pub spec fn keeps_homes(problem: Problem, parts: [Int]) -> Bool {
+  every home in problem.homes { parts.get(home.place) == home.part }
+}
+
+// The lowest part whose home is in another part, if there is one.
+pub fn first_without_home(problem: Problem, parts: [Int]) -> Int? {
+  proved require parts.size == problem.weights.size
+  claim (result is none) == keeps_homes(problem, parts)
+  claim if result is some(part) { is_first_without_home(problem, parts, part) }
+
+  for home in problem.homes {
+    if parts[home.place] != home.part { return home.part }
+  }
+
+  none
+}
+
+spec fn is_first_without_home(problem: Problem, parts: [Int], part: Int) -> Bool {
+  (any home in problem.homes { home.part == part and parts.get(home.place) != part })
+    and every home in problem.homes { home.part >= part or parts.get(home.place) == home.part }
 }
