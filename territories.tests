@@ -1,6 +1,6 @@
 // What a caller relies on for seeds and defaults.
 
-import ./src/helpers { diagonal_grid_borders, grid, shape_of, wheel_borders }
+import ./src/helpers { diagonal_grid_borders, grid, shape_of, strip, wheel_borders, with_homes }
 
 // Long, thin parts, which cut every border between two rows.
 fn stripes() -> Division {
@@ -68,4 +68,23 @@ test "by default, even the first draw has nothing left of an odd start" {
   first = Ensemble.draw(stripes(), 1, each(0..5)).divisions[0]
   expect first.members().all(places => not stripes().members().has(places))
   expect stripes().cut_border_count() == 132 and first.cut_border_count() < 105
+}
+
+test "the order and repeats of the homes have no effect on a seed's starts and draws" {
+  plain = grid(12, 12, 6, 0.1)
+  expect fingerprint(with_homes(plain, [(0, 13), (2, 130), (5, 22)]))
+    == fingerprint(with_homes(plain, [(5, 22), (0, 13), (5, 22), (2, 130)]))
+  expect fingerprint(with_homes(strip(), [(0, 3), (0, 3), (1, 0)])) == fingerprint(strip())
+}
+
+test "with depots that are spread out, nearly all of the draws are distinct" {
+  depots = [155, 165, 175, 455, 465, 475, 755, 765, 775]
+  spacing = each(1, 4)
+  homes = List.filled_by(8 / spacing + 1, at => (at * spacing, depots[at * spacing]))
+  seed = each(1..=5)
+  drawn = Ensemble.draw(find_start(with_homes(grid(30, 30, 9, 0.05), homes), seed), 1000, seed)
+  expect drawn.distinct().size >= 900
+  expect drawn.divisions.all(
+    division => homes.all(((part, place)) => division.parts[place] == part)
+  )
 }

@@ -3,6 +3,7 @@
 import ./division { Division }
 import ./problem { Mismatch }
 import ./rank { Rank, Unrankable, is_fraction }
+import ./rules { first_without_home, keeps_homes }
 import ./sampler { Sampler }
 
 // A division that was drawn twice is listed twice, since the rates and ranks depend on that.
@@ -135,12 +136,13 @@ pub fn Ensemble.sharing_rates(self, place: Int) -> List<F64> {
   List.filled_by(@place_count(), other => @sharing_rate(place, other))
 }
 
-// Ranks the score of `given` among those of the drawn divisions. The walk numbers parts
-// arbitrarily, so a score shouldn't depend on which part has which number. Even a sum of floats
-// does, in its last digit, so a draw that's `given` under other numbers takes the score of `given`.
+// Ranks the score of `given` among those of the drawn divisions. A part with no home is
+// numbered arbitrarily, so a score shouldn't depend on its number. Even a sum of floats does, in
+// its last digit, so a draw that's `given` under other numbers takes the score of `given`.
 //
 // The problem of `given` must have the draws' weights, borders and number of parts, but its
-// tolerance and groups may differ.
+// tolerance, groups and homes may differ. So a score should take its homes from the draws' problem.
+// Each of those must be in its own part in `given`.
 pub fn Ensemble.rank(self, given: Division, score: fn(Division) -> F64) -> Rank
     fails Mismatch | Unrankable {
   spec drawn_problem = @divisions[0].problem.value
@@ -152,14 +154,23 @@ pub fn Ensemble.rank(self, given: Division, score: fn(Division) -> F64) -> Rank
     every drawn in @divisions { given.problem.is_comparable_to(drawn.problem.value) }
   }
 
-  claim if given.problem.is_comparable_to(drawn_problem) {
-    if score(given).is_nan() or others.any(other => other.is_nan()) {
-      fails Unrankable
-    } else {
-      succeeds
+  // A score by depot compares like with like.
+  claim if succeeds {
+    every drawn in @divisions {
+      every home in drawn.problem.homes {
+        given.parts.get(home.place) == drawn.parts.get(home.place)
+      }
     }
-  } else {
+  }
+
+  claim if not given.problem.is_comparable_to(drawn_problem) {
     fails Mismatch(mismatch) and given.problem.differs_first_in(drawn_problem, mismatch)
+  } else if not keeps_homes(drawn_problem, given.parts) {
+    fails Mismatch(:homes)
+  } else if score(given).is_nan() or others.any(other => other.is_nan()) {
+    fails Unrankable
+  } else {
+    succeeds
   }
 
   claim if succeeds {
@@ -177,6 +188,9 @@ pub fn Ensemble.rank(self, given: Division, score: fn(Division) -> F64) -> Rank
   }
 
   if given.problem.mismatch(@divisions[0].problem.value) is some(mismatch) { fail mismatch }
+  if first_without_home(@divisions[0].problem.value, given.parts) is not none {
+    fail Mismatch.homes
+  }
 
   own = score(given)
   scores = @divisions.map(drawn => if is_repeat(drawn, given) { own } else { score(drawn) })

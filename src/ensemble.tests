@@ -1,5 +1,5 @@
 import random
-import ./helpers { grid, grid_borders }
+import ./helpers { grid, grid_borders, strip, with_homes }
 import ./problem { Problem }
 
 // The three ways to cut a row of four, with the middle one drawn twice under different numbers.
@@ -181,4 +181,38 @@ test "a refusal can be caught, and names the first thing that differs" {
   } else {
     expect draws.rank(given, _ => 0.0 / 0.0) fails Unrankable.not_a_number
   }
+}
+
+fn strip_draws() -> Ensemble {
+  Ensemble.draw(Division.new(strip(), [1, 1, 1, 0, 1, 0, 0, 0]), 1000, 1)
+}
+
+test "a division that keeps the draws' homes is ranked, whatever homes its own problem states" {
+  restated = each(grid(4, 2, 2, 0), strip(), with_homes(strip(), [(0, 6), (1, 5)]))
+  given = Division.new(restated, [1, 1, 0, 0, 1, 1, 0, 0])
+  draws = strip_draws()
+  equal_count = draws.divisions.count(drawn => drawn.parts == given.parts)
+  rank = draws.rank(given, cut_borders)
+  expect 0 < equal_count < 1000
+  expect (rank.below, rank.tied, rank.above) == (0, equal_count, 1000 - equal_count)
+}
+
+test "a division with one of the draws' homes in another part is refused, whatever the score" {
+  choices: List<List<Int>> = [[0, 0, 1, 1, 0, 0, 1, 1], [1, 1, 1, 1, 0, 0, 0, 0]]
+  given = Division.new(grid(4, 2, 2, 0), choices[each(0, 1)])
+  score = each(2.0, 0.0 / 0.0)
+  expect strip_draws().rank(given, _ => score) fails Mismatch.homes
+  expect refusal(strip_draws(), given, cut_borders)
+    == "a home of the draws' problem isn't in its own part in the division"
+}
+
+test "a difference between the problems comes before a home" {
+  columns = Division.new(grid(4, 2, 4, 0), [0, 1, 2, 3, 0, 1, 2, 3])
+  expect strip_draws().rank(columns, cut_borders) fails Mismatch.part_count
+}
+
+test "a division with homes can be ranked among draws that have none" {
+  given = Division.new(strip(), [1, 1, 0, 0, 1, 1, 0, 0])
+  draws = Ensemble.draw(Division.new(grid(4, 2, 2, 0), [0, 0, 1, 1, 0, 0, 1, 1]), 100, 1)
+  expect draws.rank(given, cut_borders).below == 0
 }

@@ -110,7 +110,8 @@ pub spec fn Problem.is_home(self, place: Int) -> Bool {
 }
 
 // What differs between two problems, so that a division of one can't be ranked among the other's.
-pub type Mismatch = place_count | weights | borders | part_count
+// The last case is about the division itself, which lacks a home of the other problem.
+pub type Mismatch = place_count | weights | borders | part_count | homes
 
 Mismatch is Shown {
   fn text(self) -> Text {
@@ -119,6 +120,7 @@ Mismatch is Shown {
       :weights => "the weights differ"
       :borders => "the borders differ"
       :part_count => "the number of parts differs"
+      :homes => return "a home of the draws' problem isn't in its own part in the division"
     }
 
     "{difference} between the division's problem and the draws'"
@@ -139,8 +141,8 @@ pub fn Problem.mismatch(self, other: Problem) -> Mismatch? {
   none
 }
 
-// Whether a division of one problem can be compared with those of the other. Their tolerances and
-// groups may differ.
+// Whether a division of one problem can be compared with those of the other. Their tolerances,
+// groups and homes may differ.
 pub spec fn Problem.is_comparable_to(self, other: Problem) -> Bool {
   @weights == other.weights and @has_borders_of(other) and @part_count == other.part_count
 }
@@ -152,6 +154,7 @@ pub spec fn Problem.differs_first_in(self, other: Problem, mismatch: Mismatch) -
     :borders => @weights == other.weights and not @has_borders_of(other)
     :part_count =>
       @weights == other.weights and @has_borders_of(other) and @part_count != other.part_count
+    :homes => false
   }
 }
 
