@@ -6,7 +6,7 @@
 
 import graph { Graph, UnionFind }
 import random { Rng }
-import ./tree { Edge, joins }
+import ./tree { Edge, graph_of, joins }
 
 // An edge costs from 1 up to this at random, so that corridors vary.
 const max_edge_cost = 4
@@ -86,8 +86,7 @@ fn Router.new(node_count: Size, borders: [Edge], ties: [Edge], take joined: Unio
     owners[node] = group
   }
 
-  both_ways = borders.map(((a, b)) => (Int(a), Int(b))) + borders.map(((a, b)) => (Int(b), Int(a)))
-  neighbors = Graph.from_edges(node_count, both_ways) else panic("a border joins two of the nodes")
+  neighbors = graph_of(node_count, borders)
   came_from = List<u32?>.filled(node_count, none)
   Router { neighbors, search: graph.Search.new(node_count), owners, came_from, joined }
 }

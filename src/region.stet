@@ -4,6 +4,7 @@ part proofs/cutting
 
 import graph
 import random { Rng }
+import ./catchments
 import ./corridors
 import ./hubs
 import ./pieces {
@@ -89,8 +90,15 @@ pub spec fn Region.is_cut(self, tree: Tree, cut: Cut) -> Bool {
 
 // A group's own borders go in first, so that few of the tree's other edges would separate it. Any
 // hubs have their borders thinned, with the chance that's given. The nodes that are visited to
-// route corridors are added to `visits`.
-pub fn Region.draw_tree(self, thinning_chance: F64, edit rng: Rng, edit visits: Int) -> Tree {
+// route corridors are added to `visits`. With a `catchment_weight`, the tree first spans about that
+// much around each home.
+pub fn Region.draw_tree(
+  self,
+  thinning_chance: F64,
+  edit rng: Rng,
+  edit visits: Int,
+  catchment_weight: Int? = none,
+) -> Tree {
   proved require @is_sound()
   claim @is_spanned_by(result)
   claim visits == old visits + graph.Search.next.calls.size
@@ -111,7 +119,13 @@ pub fn Region.draw_tree(self, thinning_chance: F64, edit rng: Rng, edit visits: 
     []
   }
 
-  Tree.draw(@places.size, [@group_borders, links, borders], edit rng)
+  near_homes = if catchment_weight is some(target) {
+    catchments.draw(@weights, borders, @homes, target, edit rng)
+  } else {
+    []
+  }
+
+  Tree.draw(@places.size, [@group_borders, links, near_homes, borders], edit rng)
 }
 
 // The tree's cuts that keep every group together, balanced or not.

@@ -26,6 +26,10 @@ const visits_per_place = 25  // How often the attempt may visit each place, on a
 // need the first, but a hub that has to hold its part together needs its borders.
 const thinning_chances = [1.0, 0.5, 0.0]
 
+// How often a tree over several homes is built on their catchments. The other trees are for parts
+// that have to reach far from their homes.
+const catchment_chance = 0.5
+
 // A gap between two sides' loads hardly matters below this fraction of the allowed range.
 const negligible_gap = 1.0 / 32.0
 
@@ -213,11 +217,18 @@ fn Search.cut(edit self, piece: Int, choice: Choice, edit rng: Rng) -> Bool {
     home_count: region.homes.size,
   }
 
+  // An earlier cut has often left a home with no room to grow. No tree can mend that, so a piece
+  // with several homes is merged sooner, and the effort goes on other pieces.
+  has_homes_to_part = whole.home_count >= 2
+  tree_count = if has_homes_to_part { trees_per_piece } else { @effort * trees_per_piece }
+
   // Parts of a few places have few shapes, so more trees would only repeat them.
-  for _ in 0..min(@effort * trees_per_piece, whole.place_count / @quotas[piece]) {
+  for _ in 0..min(tree_count, whole.place_count / @quotas[piece]) {
     if @budget <= 0 { return false }
     var visits = whole.place_count
-    tree = region.draw_tree(@thinning_chance, edit rng, edit visits)
+    has_catchments = has_homes_to_part and rng.chance(catchment_chance)
+    catchment_weight = if has_catchments { whole.weight / @quotas[piece] } else { none }
+    tree = region.draw_tree(@thinning_chance, edit rng, edit visits, catchment_weight)
     @budget -= visits
     cuts = region.cuts(tree)
     splits = cuts.filter_map(cut => split_at(cut, whole, @quotas[piece], @allowed))

@@ -196,3 +196,44 @@ test "a start is found for a wheel whose hub is a home" {
   problem = with_homes(wheel, [(0, 0), (1, 75), (2, 125), (3, 175)])
   expect obeys_rules(problem, find(problem, each(1..=5), 10).parts)
 }
+
+// Numbers the homes from 0, row by row.
+fn block_of_homes(width: Int, rows: Int, columns: Int, corner: Int) -> List<(Int, Int)> {
+  List.filled_by(
+    rows * columns,
+    part => (Int(part), corner + part / columns * width + part % columns),
+  )
+}
+
+test "a start is found for a few homes that are next door to each other, wherever they are" {
+  (width, rows, columns, corner) = each(
+    (20, 2, 2, 3 * 20 + 3),
+    (30, 2, 3, 14 * 30 + 14),
+    (40, 1, 4, 2),
+    (60, 2, 2, 10 * 60 + 14),
+    (30, 1, 2, 0),
+  )
+  plain = grid(width, width, rows * columns * each(1, 3), 0.05)
+  homes = block_of_homes(width, rows, columns, corner)
+  expect find(with_homes(plain, homes), each(1..=5), 10) succeeds
+}
+
+test "a start is found for a wheel with two homes side by side on its rim" {
+  wheel = Problem.new(List.filled(200, 1), wheel_borders(199), 4, 0.05)
+  problem = with_homes(wheel, [(0, 0), (1, 75), (2, 76)])
+  expect obeys_rules(problem, find(problem, each(1..=10), 10).parts)
+}
+
+test "on larger problems, a start is found for homes that lie anywhere in a division" {
+  seed = each(0..200)
+  (plain, parts) = planted_problem(seed)
+  problem = with_homes_from(plain, parts, each(0.5, 1.0), seed)
+  expect obeys_rules(problem, find(problem, seed, 10).parts)
+}
+
+test "so is one on a grid with hubs" {
+  seed = each(0..100)
+  (plain, parts) = hub_problem(seed)
+  problem = with_homes_from(plain, parts, 1.0, seed)
+  expect obeys_rules(problem, find(problem, seed, 10).parts)
+}

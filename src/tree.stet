@@ -2,7 +2,7 @@
 
 part proofs/peeling, proofs/spanning, proofs/subtrees
 
-import graph { UnionFind }
+import graph { Graph, UnionFind }
 import random { Rng }
 
 pub type Edge = (u32, u32)
@@ -24,6 +24,12 @@ pub spec fn connects(edges: [Edge], node_count: Int) -> Bool {
 
 pub spec fn no_edge_joins_sides(edges: [Edge], sides: [Int]) -> Bool {
   every (a, b) in edges { sides.get(a) == sides.get(b) }
+}
+
+// A graph in which each of the edges runs both ways.
+pub fn graph_of(node_count: Size, edges: [Edge]) -> Graph {
+  both_ways = edges.map(((a, b)) => (Int(a), Int(b))) + edges.map(((a, b)) => (Int(b), Int(a)))
+  Graph.from_edges(node_count, both_ways) else panic("an edge joins two of the nodes")
 }
 
 // A rooted tree on the nodes from 0 up. A node's subtree is the node and all that's below it.

@@ -2,7 +2,7 @@
 // took.
 
 import random
-import territories { Ensemble, Problem, find_start }
+import territories { Ensemble, Home, Problem, find_start }
 
 fn grid(width: Int, height: Int, part_count: Int) -> Problem {
   var rng = random.new(1), weights = List<Int>(), borders = List<(Int, Int)>()
@@ -41,6 +41,19 @@ fn depot() -> Problem {
   Problem.new(square.weights + [1], square.borders + spokes, 100, 0.02)
 }
 
+// Part 0's home is the first of these places, and so on.
+fn with_homes(problem: Problem, places: [Int]) -> Problem {
+  homes = List.filled_by(places.size, part => Home { part, place: places[part] })
+  Problem.new(problem.weights, problem.borders, problem.part_count, problem.tolerance, homes: homes)
+}
+
+// Each home is a random place of one part of a division.
+fn homes_anywhere() -> Problem {
+  var rng = random.new(1)
+  square = grid(300, 300, 100)
+  with_homes(square, find_start(square, 2).members().map(places => places[rng.below(places.size)]))
+}
+
 fn run(name: Str, problem: Problem) {
   began = Clock.monotonic()
   start = find_start(problem, 1)
@@ -61,4 +74,10 @@ fn main() {
   run("10,000 islands", islands(10_000))
   run("a group of 3,300 scattered places", scattered_group())
   run("a depot that borders 90,000 places", depot())
+  run("100 homes anywhere in their parts", homes_anywhere())
+
+  // The walk seldom moves between homes this close, so a few steps would show nothing.
+  began = Clock.monotonic()
+  _ = find_start(with_homes(grid(300, 300, 4), [30_100, 30_101, 30_400, 30_401]), 1)
+  Console.print("a start for 4 homes side by side: {Clock.monotonic() - began}")
 }
