@@ -142,6 +142,7 @@ pub fn Region.cuts(self, tree: Tree) -> List<Cut> {
   separates = tree.separates(@ties)
   home_counts = @home_counts(tree)
   var cuts = List<Cut>()
+  cuts.reserve(tree.bottom_up.size)
   for top in tree.bottom_up {
     if separates[top] { continue }
     home_count = if @homes.is_empty() { 0 } else { home_counts[top] }
