@@ -6,12 +6,12 @@ part proofs/drafting
 import graph { Graph, UnionFind }
 import ./hubs { max_ordinary_neighbors }
 import ./pieces {
-  are_members, are_on_one_side, groups_go_by_parts, hangs_together, holds_groups_whole, is_piece,
-  is_shared_out, no_inner_border_joins_sides, touch,
+  are_members, are_on_one_side, groups_go_by_parts, hangs_together, has_one_home_at_most, is_part,
+  holds_groups_whole, is_piece, is_shared_out, no_inner_border_joins_sides, touch,
 }
 import ./problem { Problem }
-import ./region { Region }
-import ./rules { keeps_groups }
+import ./region { Region, are_home_nodes }
+import ./rules { keeps_groups, keeps_homes }
 import ./tree { Edge, connects, no_edge_joins_sides }
 
 pub type Draft {
@@ -136,7 +136,7 @@ spec fn follows_leaders(leaders: [Size], places: [Int]) -> Bool {
   every place, leader in leaders { places.has(place) == places.has(leader) }
 }
 
-fn home_flags(problem: Problem) -> List<Bool> {
+pub fn home_flags(problem: Problem) -> List<Bool> {
   claim are_home_flags(problem, result)
 
   var flags = List.filled(problem.place_count(), false)
@@ -145,7 +145,7 @@ fn home_flags(problem: Problem) -> List<Bool> {
   flags
 }
 
-spec fn are_home_flags(problem: Problem, flags: [Bool]) -> Bool {
+pub spec fn are_home_flags(problem: Problem, flags: [Bool]) -> Bool {
   flags.size == problem.weights.size
     and every place, flag in flags { flag == problem.is_home(place) }
 }
@@ -235,6 +235,8 @@ pub fn Draft.region(edit self, chosen: [Int]) -> Region {
 
 // The positions of those places that are homes.
 fn Draft.homes_among(self, places: [Int]) -> List<Int> {
+  claim are_home_nodes(@problem.value, places, result)
+
   if @problem.homes.is_empty() { return [] }
   List.filled_by(places.size, node => Int(node)).filter(node => @is_home[places[node]])
 }
@@ -257,9 +259,22 @@ pub fn Draft.reassign(
   @members[second] = those
 }
 
-// Renumbers the parts so that each home is in its own. No part may hold two homes.
+// Whether the parts obey every rule, apart from which has which number.
+pub spec fn Draft.is_finished(self) -> Bool {
+  every places in @members {
+    is_part(@problem.value, places) and has_one_home_at_most(@problem.value, places)
+  }
+}
+
+// Renumbers the parts so that each home is in its own.
 pub fn Draft.number_by_homes(edit self) {
-  for home in copy @problem.homes {
+  proved require @is_finished()
+  claim @is_finished() and keeps_homes(@problem.value, @parts)
+
+  for done, home in copy @problem.homes {
+    invariant @is_finished() and identical(@problem, old @problem)
+    invariant every earlier in @problem.homes[..done] { @parts[earlier.place] == earlier.part }
+
     holder = @parts[home.place]
     if holder != home.part {
       @reassign(home.part, @members[holder], holder, @members[home.part])

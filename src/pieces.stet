@@ -4,8 +4,8 @@
 
 import ./problem { Problem }
 import ./rules {
-  covers_places, is_balanced, is_connected, is_division, keeps_groups, no_border_joins_sides,
-  no_part_is_split, uses_every_part, weight_of,
+  covers_places, is_balanced, is_connected, keeps_groups, keeps_homes, obeys_all_but_homes,
+  no_border_joins_sides, no_part_is_split, uses_every_part, weight_of,
 }
 
 part proofs/parts
@@ -18,7 +18,7 @@ pub spec fn are_members(parts: [Int], members: [List<Int>]) -> Bool {
     }
 }
 
-// These places could be one part of a division.
+// These places could be one part of a division, homes aside.
 pub spec fn is_part(problem: Problem, places: [Int]) -> Bool {
   places.size > 0 and is_piece(problem, places) and is_allowed(problem, weight_in(problem, places))
 }
@@ -58,6 +58,16 @@ pub spec fn weight_in(problem: Problem, places: [Int]) -> Int {
   places.sum(place => problem.weights.get(place) else 0)
 }
 
+pub spec fn homes_in(problem: Problem, places: [Int]) -> Int {
+  places.count(place => problem.is_home(place))
+}
+
+pub spec fn has_one_home_at_most(problem: Problem, places: [Int]) -> Bool {
+  every a in places {
+    every b in places { a == b or not problem.is_home(a) or not problem.is_home(b) }
+  }
+}
+
 pub spec fn is_allowed(problem: Problem, weight: Int) -> Bool {
   problem.allowed.lightest <= weight <= problem.allowed.heaviest
 }
@@ -81,7 +91,9 @@ pub proof fn division_is_its_parts(problem: Problem, parts: [Int], members: [Lis
   require parts.size == problem.weights.size,
     members.size == problem.part_count,
     are_members(parts, members)
-  claim is_division(problem, parts) == every places in members { is_part(problem, places) }
+  claim obeys_all_but_homes(problem, parts) == every places in members { is_part(problem, places) }
+  claim keeps_homes(problem, parts)
+    == every home in problem.homes { members[home.part].has(home.place) }
 
   prove uses_every_part(problem, parts) == every places in members { places.size > 0 }
 

@@ -244,7 +244,15 @@ fn check_homes(homes: [Home], place_count: Size, part_count: Int, together: [Lis
 }
 
 // They're sorted so that the order of the caller's list has no effect on anything.
-fn distinct_homes(homes: [Home]) -> List<Home> { Set.of(homes).keys().sorted_by(home => home.part) }
+fn distinct_homes(homes: [Home]) -> List<Home> {
+  proved require every a in homes {
+    every b in homes { (a.part == b.part) == (a.place == b.place) }
+  }
+
+  claim has_same_homes(result, homes) and are_in_order(result)
+
+  Set.of(homes).keys().sorted_by(home => home.part)
+}
 
 spec fn has_same_homes(kept: [Home], given: [Home]) -> Bool {
   (every home in kept { given.has(home) }) and every home in given { kept.has(home) }

@@ -8,8 +8,8 @@ import ./catchments
 import ./corridors
 import ./hubs
 import ./pieces {
-  are_on_one_side, hangs_together, holds_groups_whole, is_shared_out, no_inner_border_joins_sides,
-  touch, weight_in,
+  are_on_one_side, hangs_together, holds_groups_whole, homes_in, is_shared_out,
+  no_inner_border_joins_sides, touch, weight_in,
 }
 import ./problem { Problem }
 import ./tree {
@@ -36,11 +36,12 @@ pub spec fn Region.is_sound(self) -> Bool {
     and connects(@borders, @places.size)
 }
 
-// Whether the region's weights, borders and ties are true to the problem.
+// Whether the region's weights, homes, borders and ties are true to the problem.
 pub spec fn Region.lies_in(self, problem: Problem) -> Bool {
   @is_sound()
     and @places.all_distinct(place => place)
     and @has_weights_of(problem)
+    and are_home_nodes(problem, @places, @homes)
     and (every (a, b) in @borders { problem.borders.has((@places[a], @places[b])) })
     and every side: [Int] {
       if every place in side { @places.has(place) } {
@@ -52,6 +53,12 @@ pub spec fn Region.lies_in(self, problem: Problem) -> Bool {
 pub spec fn Region.has_weights_of(self, problem: Problem) -> Bool {
   @weights.size == @places.size
     and every node, place in @places { problem.weights.get(place) == @weights[node] }
+}
+
+pub spec fn are_home_nodes(problem: Problem, places: [Int], nodes: [Int]) -> Bool {
+  nodes.size == homes_in(problem, places)
+    and (every node in nodes { 0 <= node < places.size })
+    and every node, place in places { nodes.has(node) == problem.is_home(place) }
 }
 
 pub spec fn Region.has_ties_within(self, side: [Int]) -> Bool {
@@ -75,6 +82,11 @@ pub spec fn Region.weight_below(self, tree: Tree, top: Int) -> Int {
     .sum(node => if tree.is_below(top, node) { @weights[node] } else { 0 })
 }
 
+pub spec fn Region.homes_below(self, tree: Tree, top: Int) -> Int {
+  range_list(0, @places.size)
+    .sum(node => if tree.is_below(top, node) and @homes.has(node) { 1 } else { 0 })
+}
+
 pub spec fn Region.keeps_ties(self, tree: Tree, top: Int) -> Bool {
   every (a, b) in @ties { tree.is_below(top, a) == tree.is_below(top, b) }
 }
@@ -86,6 +98,7 @@ pub spec fn Region.is_cut(self, tree: Tree, cut: Cut) -> Bool {
   (any top in tree.bottom_up { top == cut.top })
     and @keeps_ties(tree, cut.top)
     and cut.weight == @weight_below(tree, cut.top)
+    and cut.home_count == @homes_below(tree, cut.top)
 }
 
 // A group's own borders go in first, so that few of the tree's other edges would separate it. Any
@@ -154,10 +167,17 @@ pub fn Region.cuts(self, tree: Tree) -> List<Cut> {
 
 // How many homes each subtree has. A region with none skips the pass, and gets an empty list.
 fn Region.home_counts(self, tree: Tree) -> List<Int> {
+  claim if not @homes.is_empty() { result.size == @places.size }
+  claim every top, count in result { count == @homes_below(tree, top) }
+
   if @homes.is_empty() { return [] }
 
   var counts = List.filled(@places.size, 0)
   for node in @homes { counts[node] = 1 }
+
+  prove every node, count in counts {
+    count == if @homes.has(node) { 1 } else { 0 }
+  }
 
   tree.subtree_sums(counts)
 }

@@ -3,9 +3,12 @@
 import random { Rng }
 import ./division { Division }
 import ./draft { Draft }
-import ./pieces { division_is_its_parts, is_allowed, is_part, touching_pieces_merge }
+import ./pieces {
+  division_is_its_parts, has_one_home_at_most, homes_are_counted, homes_stay, is_allowed, is_part,
+  touching_pieces_merge,
+}
 import ./problem { Problem }
-import ./region { Cut, Region, cut_leaves_two_sides, side_is_first_part }
+import ./region { Cut, Region, cut_leaves_two_sides, side_follows_anchor, side_is_first_part }
 import ./rules { is_division }
 import ./tree { Tree }
 
@@ -70,7 +73,11 @@ spec fn has_cut_border(borders: [(Int, Int)], parts: [Int]) -> Bool {
 
 // Whether cutting the edge above `top` would leave two parts that obey every rule.
 spec fn is_balanced_cut(problem: Problem, region: Region, tree: Tree, top: Int) -> Bool {
-  is_part(problem, region.side(tree, top, true)) and is_part(problem, region.side(tree, top, false))
+  (taken, left) = (region.side(tree, top, true), region.side(tree, top, false))
+  is_part(problem, taken)
+    and is_part(problem, left)
+    and has_one_home_at_most(problem, taken)
+    and has_one_home_at_most(problem, left)
 }
 
 // Returns the division that the walk has reached. Like any other, it's checked as it's made, which
@@ -148,9 +155,29 @@ pub fn Sampler.step(edit self) -> Step {
   )
   if kept == @draft.members[first] { return :same_split }
 
+  proof side_follows_anchor(
+    region,
+    tree,
+    cut.top,
+    anchor,
+    @draft.members[first],
+    @draft.members[second],
+  )
+  proof homes_stay(
+    problem,
+    @draft.parts,
+    @draft.members,
+    first,
+    second,
+    kept,
+    rest,
+    region.places[anchor],
+  )
   @draft.reassign(first, kept, second, rest)
+  prove every home in problem.homes { @draft.members[home.part].has(home.place) }
   prove every places in @draft.members { is_part(problem, places) }
   proof division_is_its_parts(problem, @draft.parts, @draft.members)
+  prove is_division(problem, @draft.parts)
   prove has_cut_border(problem.borders, @draft.parts)
   prove @draft.parts != before.parts
   :changed
@@ -172,9 +199,13 @@ fn balanced_cuts(problem: Problem, region: Region, tree: Tree) -> List<Cut> {
     is_balanced_cut(problem, region, tree, top)
       == (region.keeps_ties(tree, top)
         and is_allowed(problem, region.weight_below(tree, top))
-        and is_allowed(problem, region.weights.sum() - region.weight_below(tree, top)))
+        and is_allowed(problem, region.weights.sum() - region.weight_below(tree, top))
+        and region.homes_below(tree, top) <= 1
+        and region.homes.size - region.homes_below(tree, top) <= 1)
   } by {
     cut_leaves_two_sides(problem, region, tree, top)
+    homes_are_counted(problem, region.side(tree, top, true))
+    homes_are_counted(problem, region.side(tree, top, false))
   }
 
   total = region.weights.sum()

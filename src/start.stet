@@ -7,16 +7,15 @@ import graph
 import random { Rng }
 import ./balance { WeightRange }
 import ./division { Division }
-import ./draft { Draft, members_of }
+import ./draft { Draft, are_home_flags, home_flags, members_of }
 import ./islands { Islands }
 import ./pieces {
-  connected_part_hangs_together, division_is_its_parts, is_part, is_piece, touching_pieces_merge,
-  weight_in,
+  connected_part_hangs_together, division_is_its_parts, has_one_home_at_most, homes_are_counted,
+  homes_in, is_part, is_piece, touching_pieces_merge, weight_in,
 }
 import ./problem { Problem }
 import ./quotas { Choice, Piece, fits, share_among }
 import ./region { Cut, Region, cut_leaves_two_sides }
-import ./rules { is_division }
 
 // An attempt's effort multiplies both of these.
 const trees_per_piece = 4    // The most trees to try on a piece, before merging it with a neighbor.
@@ -60,6 +59,7 @@ pub fn find(problem: Problem, seed: Int, attempts: Size) -> Division fails Start
     if search.run(edit rng) {
       var draft = take search.draft
       draft.number_by_homes()
+      proof division_is_its_parts(problem, draft.parts, draft.members)
       return Division.new(problem, draft.parts) catch flaw {
         panic("the search broke a rule: {flaw}")
       }
@@ -94,6 +94,7 @@ spec fn can_become(problem: Problem, places: [Int], quota: Int) -> Bool {
   places.size > 0
     and is_piece(problem, places)
     and fits(weight_in(problem, places), quota, problem.allowed)
+    and homes_in(problem, places) <= quota
 }
 
 // Whether each piece that still has to be cut is pending, apart from the one that's in hand.
@@ -117,11 +118,11 @@ fn Search.new(
     identical(search.draft.problem.value, problem) and search.has_forgotten_none(none)
   }
 
-  home_places = Set.of(problem.homes.map(home => home.place))
+  is_home = home_flags(problem)
   pieces = members_of(islands.numbers, islands.count).map(places => Piece {
     weight: places.sum(place => problem.weights[place]),
     place_count: places.size,
-    home_count: places.count(place => home_places.has(place)),
+    home_count: count_homes(problem, is_home, places),
   })
 
   allowed = reachable_weights(problem)
@@ -136,6 +137,7 @@ fn Search.new(
   prove every piece in 0..islands.count {
     draft.members[piece].size > 0
       and pieces[piece].weight == weight_in(problem, draft.members[piece])
+      and pieces[piece].home_count == homes_in(problem, draft.members[piece])
   }
 
   prove every piece, places in draft.members { is_piece(problem, places) } by {
@@ -154,6 +156,13 @@ fn Search.new(
     unused: List.filled_by(problem.part_count - islands.count, at => islands.count + at),
     pending: List.filled_by(islands.count, piece => (Int(piece), Choice.most_even)),
   }
+}
+
+fn count_homes(problem: Problem, is_home: [Bool], places: [Int]) -> Int {
+  proved require are_home_flags(problem, is_home)
+  claim result == homes_in(problem, places)
+
+  places.count(place => is_home[place])
 }
 
 // If every place weighs a multiple of 100, so does every part. A search that counted on a part of
@@ -178,7 +187,7 @@ spec fn is_within(inner: WeightRange, outer: WeightRange) -> Bool {
 // Returns false if the budget runs out.
 fn Search.run(edit self, edit rng: Rng) -> Bool {
   proved require @has_forgotten_none(none)
-  claim if result { is_division(@draft.problem.value, @draft.parts) }
+  claim if result { @draft.is_finished() }
 
   while @pending.pop() is some((piece, choice)) {
     // So once nothing is pending, no quota is above 1.
@@ -191,7 +200,10 @@ fn Search.run(edit self, edit rng: Rng) -> Bool {
 
   proof all_are_one(@quotas)
   prove every places in @draft.members { is_part(@draft.problem.value, places) }
-  proof division_is_its_parts(@draft.problem.value, @draft.parts, @draft.members)
+  prove every places in @draft.members { has_one_home_at_most(@draft.problem.value, places) } by {
+    homes_are_counted(@draft.problem.value, places)
+  }
+
   true
 }
 
@@ -308,7 +320,10 @@ fn Split.cost(self, whole: Piece, quota: Int, allowed: WeightRange) -> (F64, Int
 }
 
 spec fn Split.suits(self, whole: Piece, quota: Int, allowed: WeightRange) -> Bool {
-  fits(@cut.weight, @quota, allowed) and fits(whole.weight - @cut.weight, quota - @quota, allowed)
+  fits(@cut.weight, @quota, allowed)
+    and fits(whole.weight - @cut.weight, quota - @quota, allowed)
+    and @cut.home_count <= @quota
+    and whole.home_count - @cut.home_count <= quota - @quota
 }
 
 // Shares a quota between a cut's sides by their weights, or returns none if no share suits both.

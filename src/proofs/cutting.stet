@@ -13,6 +13,8 @@ pub proof fn cut_leaves_two_sides(problem: Problem, region: Region, tree: Tree, 
   claim touch(problem, taken, left) and taken.size > 0 and left.size > 0
   claim weight_in(problem, taken) == region.weight_below(tree, top)
   claim weight_in(problem, left) == region.weights.sum() - region.weight_below(tree, top)
+  claim homes_in(problem, taken) == region.homes_below(tree, top)
+  claim homes_in(problem, left) == region.homes.size - region.homes_below(tree, top)
   claim holds_groups_whole(problem, taken) == region.keeps_ties(tree, top)
   claim holds_groups_whole(problem, left) == region.keeps_ties(tree, top)
 
@@ -24,6 +26,7 @@ pub proof fn cut_leaves_two_sides(problem: Problem, region: Region, tree: Tree, 
   side_keeps_ties(problem, region, tree, top, true)
   side_keeps_ties(problem, region, tree, top, false)  // Here too.
   sides_share_weight(problem, region, tree, top, region.places.size)
+  sides_share_homes(problem, region, tree, top, region.places.size)
 
   parent = tree.parent(top)
   prove taken.has(region.places[top]) and left.has(region.places[parent])
@@ -104,6 +107,19 @@ proof fn sides_share_weight(problem: Problem, region: Region, tree: Tree, top: u
   if count > 0 { sides_share_weight(problem, region, tree, top, count - 1) }
 }
 
+proof fn sides_share_homes(problem: Problem, region: Region, tree: Tree, top: u32, count: Int) {
+  require are_home_nodes(problem, region.places, region.homes), 0 <= count <= region.places.size
+
+  spec taken = homes_in(problem, first_of_side(region, tree, top, true, count))
+  claim taken
+    == range_list(0, count)
+      .sum(node => if tree.is_below(top, node) and region.homes.has(node) { 1 } else { 0 })
+  claim taken + homes_in(problem, first_of_side(region, tree, top, false, count))
+    == homes_in(problem, region.places[..count])
+
+  if count > 0 { sides_share_homes(problem, region, tree, top, count - 1) }
+}
+
 // A side keeps the region's order, so if it has the same places as the first of two merged parts,
 // it's the same list, and the other side is the second part's.
 pub proof fn side_is_first_part(
@@ -148,4 +164,23 @@ proof fn sides_are_runs(
   if count > 0 {
     sides_are_runs(region, tree, top, is_taken, middle, count - 1)
   }
+}
+
+// The side that's chosen for the first of two merged parts has the anchor if that part does.
+pub proof fn side_follows_anchor(
+  region: Region,
+  tree: Tree,
+  top: Int,
+  anchor: Int,
+  these: [Int],
+  those: [Int],
+) {
+  require region.places == these + those, region.places.all_distinct(place => place)
+  require 0 <= anchor < region.places.size
+
+  spec is_taken = tree.is_below(top, anchor) == (anchor < these.size)
+  claim region.side(tree, top, is_taken).has(region.places[anchor])
+    == these.has(region.places[anchor])
+
+  side_has_its_nodes(region, tree, top, is_taken)
 }

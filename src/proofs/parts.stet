@@ -72,3 +72,38 @@ pub proof fn connected_part_hangs_together(
     prove no_part_is_split(parts, strays)
   }
 }
+
+pub proof fn homes_are_counted(problem: Problem, places: [Int]) {
+  require places.all_distinct(place => place)
+  claim (homes_in(problem, places) == 0) == every place in places { not problem.is_home(place) }
+  claim (homes_in(problem, places) <= 1) == has_one_home_at_most(problem, places)
+
+  if places.size > 0 { homes_are_counted(problem, places[..places.size - 1]) }
+}
+
+// If two parts are shared out again with no two homes on one side, and one home stays in its part,
+// so does any other.
+pub proof fn homes_stay(
+  problem: Problem,
+  parts: [Int],
+  members: [List<Int>],
+  first: Int,
+  second: Int,
+  these: [Int],
+  those: [Int],
+  anchor: Int,
+) {
+  require are_members(parts, members), keeps_homes(problem, parts)
+  require 0 <= first < members.size, 0 <= second < members.size, first != second
+
+  spec places = members[first] + members[second]
+
+  require is_shared_out(places, these, those)
+  require has_one_home_at_most(problem, these), has_one_home_at_most(problem, those)
+  require places.has(anchor), these.has(anchor) == members[first].has(anchor)
+  require problem.is_home(anchor) or every place in places { not problem.is_home(place) }
+
+  claim every home in problem.homes {
+    these.has(home.place) == (home.part == first) and those.has(home.place) == (home.part == second)
+  }
+}
