@@ -35,7 +35,7 @@ demo/main.stet is a longer example, which prints maps. Run it with `stet run dem
 
 | Call | What it does |
 |-|-|
-| `Problem.new(weights, borders, part_count, tolerance, together)` | States the problem, or fails with `InvalidProblem`. The graph may have islands, and places that stay together needn't be neighbors. |
+| `Problem.new(weights, borders, part_count, tolerance, together, homes)` | States the problem, or fails with `InvalidProblem`. The graph may have islands, and places that stay together needn't be neighbors. You can leave out `together` and `homes`. |
 | `Division.new(problem, parts)` | Checks a division of your own, or fails with its `Flaw`. A division has `parts`, `members()`, `part_weights()` and `cut_border_count()`. |
 | `find_start(problem, seed, attempts = 10)` | Searches for a division. `StartNotFound` means only that it gave up, and one may still exist. |
 | `Ensemble.draw(start, count, seed, warm_up_rounds = 100, rounds_between = 3)` | Walks from any division, and keeps `count` of them in `divisions`. A round is one step for each part. |
@@ -48,13 +48,57 @@ demo/main.stet is a longer example, which prints maps. Run it with `stet run dem
 ## Reading the results
 A rank compares your division with those that the sampler reached, and isn't a p-value. The walk favors compact parts, each draw depends on the one before, and some divisions may be out of its reach, most of all with a narrow tolerance or many groups. Before you trust a rank, see that `ensemble.change_count` is a fair share of `step_count`, and that another start and seed give a similar answer.
 
-The division that you rank must be of the draws' map, in as many parts. Otherwise the `Mismatch` names the first of these that differs: `:place_count`, `:weights`, `:borders` or `:part_count`. You can state the problem again, and list its borders in any order or direction, or with repeats. Its tolerance and groups may differ, so you can rank a division that has drifted out of balance.
+The division that you rank must be of the draws' map, in as many parts. Otherwise the `Mismatch` names the first of these that differs: `:place_count`, `:weights`, `:borders` or `:part_count`. After those comes `:homes`, if a home of the draws' problem isn't in its own part in your division. You can state the problem again, and list its borders in any order or direction, or with repeats. Its tolerance, groups and homes may differ, so you can rank a division that has drifted out of balance.
 
-The walk numbers parts arbitrarily, so a score shouldn't depend on which part has which number. Scores are compared exactly, and floats that are added in another order can differ in their last digit. If different divisions should often tie, work the score out in whole numbers, or round it.
+The walk numbers the parts that have no home arbitrarily, so a score shouldn't depend on their numbers. Scores are compared exactly, and floats that are added in another order can differ in their last digit. If different divisions should often tie, work the score out in whole numbers, or round it.
 
 Some maps suit the method badly. If the search gives up, you can still start from a division of your own.
 - The search may give up if many islands could each take more parts by weight than their shapes or groups allow.
 - It may also give up on hundreds of parts if the places weigh nearly the same, but not exactly, and the tolerance is less than one place's weight.
+
+## Homes
+Any part can have a home, such as its depot. That's one place which must be in the part with that number, so a score can use the number.
+
+```stet
+import local/territories { Division, Ensemble, Home, Problem, find_start }
+
+// How far each place is from its part's depot, added up. The map is 4 places wide.
+fn travel(division: Division, depots: [Home]) -> F64 {
+  members = division.members()
+  F64(depots.sum(depot => members[depot.part].sum(place => distance(place, depot.place))))
+}
+
+fn distance(a: Int, b: Int) -> Int { (a / 4 - b / 4).abs() + (a % 4 - b % 4).abs() }
+
+fn main() {
+  // 0 - 1 - 2 - 3
+  // |   |   |   |
+  // 4 - 5 - 6 - 7
+  problem = Problem.new(
+    weights: [1, 1, 1, 1, 1, 1, 1, 1],
+    borders: [(0, 1), (1, 2), (2, 3), (4, 5), (5, 6), (6, 7), (0, 4), (1, 5), (2, 6), (3, 7)],
+    part_count: 2,
+    tolerance: 0,
+    homes: [Home { part: 0, place: 3 }, Home { part: 1, place: 0 }],
+  )
+
+  ensemble = Ensemble.draw(find_start(problem, seed: 1), count: 1000, seed: 2)
+  mine = Division.new(copy problem, [1, 0, 0, 0, 1, 1, 1, 0])
+  rank = ensemble.rank(mine, division => travel(division, problem.homes))
+  Console.print("My travel is {rank.score}, and {rank.below} of the draws need less.")
+}
+```
+
+Have a score take its homes from the draws' problem, as this one does, and not from `division.problem`. The division that you rank may be of a problem with other homes, or none.
+
+`problem.homes` lists each home once, in the order of the parts. `Problem.new` refuses a home whose part or place doesn't exist, a part with two homes, a place that's the home of two parts, and two homes that must stay together. It accepts any others, even if no division fits them. `Division.new` never renumbers your parts, and fails with `:part_lacks_home` for the lowest one whose home is elsewhere.
+
+**Where the search gives up.** It copes with homes that are spread out, that lie anywhere in the parts of an ordinary division, or that are a few next door to each other. If it gives up, start from a division of your own. It may do so if:
+- many homes are crowded where they have little room, such as ten in a row from a corner. A home that others surround has no division at all, unless it's heavy enough to be a part by itself.
+- the homes only fit long, thin parts. It gave up on about 1 in 100 random choices of homes for a wheel in 20 parts, and for a 40 by 40 grid in 10 stripes.
+- there are thousands of homes, and hardly any slack. On 90,000 places, it placed 2,000 random homes in about 6 s, but gave up on 9,000 whose parts each had to have exactly ten places.
+
+**Where the walk is slow.** A step can only cut its tree on the path between the two homes, and if they're close, that path seldom has a balanced edge. On a square grid in 4 parts with a 5% tolerance, over half of the steps change the division, whether there are no homes or they're spread out. With the four homes side by side, 7% do on 400 places, and 1% on 10,000. So if homes are close, compare `change_count` with `step_count`, and raise `warm_up_rounds` and `rounds_between` to match. Those counts are for the whole map, so the boundary between two close homes can be slow while they look healthy. Check that another start gives similar sharing rates there.
 
 ## Maps with a hub
 A hub is a place such as a depot or a sea. Among the places that a tree spans, it has more than eight neighbors, and more than twice the mean number. A random tree would hang most places from it, and leave no balanced cut. So three trees in four of the walk use only as many of a hub's borders as they need to connect the places, picked at random, and the fourth may use any. The search's attempts take turns to draw all, half and none of their trees in the first way.
@@ -73,21 +117,21 @@ These times are for square grids with a 2% tolerance, on one core. An ensemble t
 | 10,000 | 10 or 50 | 0.01 s | 5 s for 1,000 divisions |
 | 1,000,000 | 100 | 1 s | 40 s for 30 divisions |
 
-A search that finds nothing can take 5 to 15 s for every 10,000 places. With `attempts: 3` it gives up about 25 times sooner.
+With a home at a random place in each of those 100 parts, finding a start took 16 s. A search that finds nothing can take 5 to 15 s for every 10,000 places. With `attempts: 3` it gives up about 25 times sooner.
 
 A group whose places aren't neighbors has to be linked by a path, which can take a pass over the two parts for each such group in a step. The search counts that work against its attempts, so with hundreds of scattered groups it may need more than 10.
 
 ## What's proved, and what isn't
 **Proved:**
-- In every `Division`, each place is in exactly one part, each part is nonempty, connected and within the tolerance, and places that must stay together do. `Division.new` checks those rules, and accepts exactly the divisions that obey them.
+- In every `Division`, each place is in exactly one part, each part is nonempty, connected and within the tolerance, places that must stay together do, and each home is in its own part. `Division.new` checks those rules, and accepts exactly the divisions that obey them. It blames a home only if nothing else is wrong, and then names the lowest part that lacks its own.
 - Every step keeps those rules, and whatever the search finds obeys them. Their divisions still go through the check, which never refuses one.
-- If any two parts are neighbors, a step draws one spanning tree over two such parts, and moves no other place. It reports no balanced cut only if none of that tree's edges would leave two parts that obey the rules. Otherwise the two parts become the two sides of an edge.
+- If any two parts are neighbors, a step draws one spanning tree over two such parts, and moves no other place. It reports no balanced cut only if none of that tree's edges would leave two parts that obey the rules, with at most one home each. Otherwise the two parts become the two sides of an edge.
 - A step reports `changed` exactly when some place's part has changed, so one with no balanced cut leaves the division as it was.
-- `Problem.new` refuses a problem only if its part count isn't from 1 to the number of places, a weight or the tolerance is negative, the total weight doesn't fit in an Int, or it names a place that doesn't exist. It refuses all of those. A `Problem` keeps what you gave it, with each border once, and the divisions that are found or drawn belong to it.
+- `Problem.new` refuses a problem only if its part count isn't from 1 to the number of places, a weight or the tolerance is negative, the total weight doesn't fit in an Int, it names a place that doesn't exist, or its homes have one of the four faults above. It refuses all of those. A `Problem` keeps what you gave it, with each border and home once, and the divisions that are found or drawn belong to it.
 - `members()`, `part_weights()` and `cut_border_count()` are exact.
 - An ensemble has as many divisions as you asked for, and its `step_count` and `change_count` are those of its walk. `distinct()` has exactly one of each, however their parts are numbered.
 - A sharing count counts each drawn division once. A rank has the given division's score, and the exact numbers of lower, equal and higher ones. A draw that's the given division always ties with it, however its parts are numbered.
-- `ensemble.rank` refuses a division with a `Mismatch` exactly when its problem differs from the draws' in its places, weights, borders or number of parts, and names the first of those that does. How the borders were listed makes no difference. Any other rank is refused only if a score isn't a number, or there are none to compare with.
+- `ensemble.rank` refuses a division with a `Mismatch` exactly when its problem differs from the draws' in its places, weights, borders or number of parts, or one of the draws' homes isn't in its own part in it, and names the first of those that applies. How the borders were listed makes no difference. Any other rank is refused only if a score isn't a number, or there are none to compare with.
 - Sharing rates and a rank's fractions are those counts over the total, apart from rounding. A tie counts in both fractions, so it keeps each above 0, and if no score is higher, `fraction_as_low()` is exactly 1, as `fraction_as_high()` is if none is lower.
 
 **Where the proofs stop:**
@@ -100,8 +144,9 @@ A group whose places aren't neighbors has to be linked by a path, which can take
 - Calls end without a panic. The sampler and the search are run against a slow model on hundreds of problems, of up to 228 places and 20 parts, and a script runs maps of up to 100,000 places.
 - The walk reaches every division of some small grids, and visits a 4 by 4 grid's at the rates that an exact calculation gives. A tree uses a group's own borders first.
 - The search finds starts on wheels, on grids with up to three hubs, and where a hub is all that connects its part. The walk redraws a hub's part, and reaches every division of a star and of a small wheel.
+- The search finds starts for homes that are spread out, anywhere in a division's parts, side by side, on islands or at a hub. On small grids the walk reaches just the divisions that keep the homes, and on a road it's as likely to cut each balanced edge between two. The order in which homes are listed has no effect.
 - The search finds a start for each of the model's problems that has one. Its only failure is `StartNotFound`, whose text never says that none exists.
 - A road of equal places is divided at the first attempt, and scaling every weight by 64 doesn't change a start. Scattered groups don't hold up a search that finds nothing, and parts with no neighbors don't slow a step. Any cut border can be picked for the next step.
 - A seed repeats its start and its draws, and another seed gives others. On some maps where no place has more than eight neighbors, they're compared with recorded ones. The draws come after the warm-up and at even intervals, and the defaults are those in the table above.
-- The reasons that failures give, other than which `Mismatch` it is.
-- A new program can add the package, and prove and release the example above, which prints what was recorded.
+- The reasons that failures give, other than which `Mismatch` it is and which part lacks its home.
+- A new program can add the package, and prove and release the first example above, and run the one with homes. Both print what was recorded.

@@ -1,6 +1,7 @@
 #!/bin/sh
 # Follows README.md as a new user would: adds the package to an empty program, and releases and runs
-# the example. That program proves the package's claims for itself, without the hints in proofs/.
+# the first example. That program proves the package's claims for itself, without the hints in
+# proofs/. Then it runs the example with homes.
 set -eu
 
 package=$PWD
@@ -11,7 +12,15 @@ cd "$program"
 stet new example tool empty
 cd example
 stet add "$package" local/territories
-awk '/^```/ { is_code = ($0 == "```stet"); next } is_code' "$package/README.md" > src/main.stet
+
+use_example() {
+  awk -v wanted="$1" '
+    /^```/ { is_code = ($0 == "```stet" && ++seen == wanted); next }
+    is_code
+  ' "$package/README.md" > src/main.stet
+}
+
+use_example 1
 stet prove
 stet release
 out/main > printed
@@ -21,4 +30,10 @@ diff - printed <<'END'
 [[3, 5, 6, 7], [0, 1, 2, 4]]
 Places 0 and 4 share a part at a rate of 0.894.
 0.212 of the draws cut at least as many borders as mine.
+END
+
+use_example 2
+stet run > printed
+diff - printed <<'END'
+My travel is 10, and 845 of the draws need less.
 END
