@@ -181,6 +181,4 @@ pub proof fn side_follows_anchor(
   spec is_taken = tree.is_below(top, anchor) == (anchor < these.size)
   claim region.side(tree, top, is_taken).has(region.places[anchor])
     == these.has(region.places[anchor])
-
-  side_has_its_nodes(region, tree, top, is_taken)
 }
