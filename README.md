@@ -117,7 +117,9 @@ These times are for square grids with a 2% tolerance, on one core. An ensemble t
 | 10,000 | 10 or 50 | 0.01 s | 5 s for 1,000 divisions |
 | 1,000,000 | 100 | 1 s | 40 s for 30 divisions |
 
-With a home at a random place in each of those 100 parts, finding a start took 16 s. A search that finds nothing can take 5 to 15 s for every 10,000 places. With `attempts: 3` it gives up about 25 times sooner.
+With a home at a random place in each part, a start for the larger map took 16 s.
+
+A search that finds nothing can take 5 to 15 s for every 10,000 places. With `attempts: 3` it gives up about 25 times sooner.
 
 A group whose places aren't neighbors has to be linked by a path, which can take a pass over the two parts for each such group in a step. The search counts that work against its attempts, so with hundreds of scattered groups it may need more than 10.
 
