@@ -17,7 +17,7 @@ import ./problem { Problem }
 import ./quotas { Choice, Piece, fits, share_among }
 import ./region { Cut, Region, cut_leaves_two_sides }
 
-// An attempt's effort multiplies both of these.
+// An attempt's effort multiplies both of these, except the trees of a piece with several homes.
 const trees_per_piece = 4    // The most trees to try on a piece, before merging it with a neighbor.
 const visits_per_place = 25  // How often the attempt may visit each place, on average.
 
