@@ -1,8 +1,7 @@
 # Notes
 
 ## Open questions about the spec
-1. Programs without homes should need no change, but the reasons for refusing a home are new cases of `InvalidProblem`, `Flaw` and `Mismatch`. A program that matches every case of one of those, with no `else`, needs an arm for each new one. A new type of failure would break more callers. Is that acceptable?
-2. When a division is ranked, its own problem may state other homes, or none. The score is passed that division as it is, so a score that reads `division.problem.homes` would use other homes for it than for the draws. README.md says to take the homes from the draws' problem. Should `rank` swap them in instead?
+None.
 
 ## Rules that must always hold
 These hold with or without a hub, and with or without homes.
@@ -34,6 +33,8 @@ These hold with or without a hub, and with or without homes.
 - The walk never changes how many parts an island has. The start decides that, and gives it at least as many as it has homes.
 - A division keeps the part numbers that it was given, and a step renumbers nothing outside its two parts. A side with a home takes the number of that home's part.
 - An ensemble keeps repeated divisions, and doesn't add its start or the ranked division to them.
+- A ranked division is passed to the score as it is, with its own problem's homes.
+- A new reason to refuse something may be a new case of `InvalidProblem`, `Flaw` or `Mismatch`, though a caller that matches every case then needs another arm.
 - A division of the wrong problem is refused before anything is scored. A score that isn't a number is refused too. A draw that's the ranked division isn't scored again.
 - The same input and seed give the same results. Where no place has more than eight neighbors, the rule for hubs has no effect on them, or on speed. Nor do the rules for homes, on a problem that has none.
 - It's the caller's mistake, and panics, to draw no divisions, to leave no rounds between them, or to ask about the sharing of a place that doesn't exist.
