@@ -1,6 +1,9 @@
-// What a caller relies on for seeds and defaults.
+// What a caller relies on for seeds, defaults and depots.
 
-import ./src/helpers { diagonal_grid_borders, grid, shape_of, strip, wheel_borders, with_homes }
+import ./src/helpers {
+  Town, diagonal_grid_borders, grid, grid_borders, obeys_rules, shape_of, spread_homes, strip,
+  town_weights, wheel_borders, with_homes,
+}
 
 // Long, thin parts, which cut every border between two rows.
 fn stripes() -> Division {
@@ -87,4 +90,86 @@ test "with depots that are spread out, nearly all of the draws are distinct" {
   expect drawn.divisions.all(
     division => homes.all(((part, place)) => division.parts[place] == part)
   )
+}
+
+// A square grid with a part for each of its evenly spread depots.
+fn county(width: Int, depots_across: Int, towns: [Town]) -> Problem {
+  homes = spread_homes(width, depots_across)
+  Problem.new(town_weights(width, towns), grid_borders(width, width), homes.size, 0.05, [], homes)
+}
+
+// The depots are in rows and columns 2, 7, 12 and 17.
+fn small_county() -> Problem {
+  county(20, 4, [Town { row: 0, column: 0, width: 8, weight: 5 }])
+}
+
+test "a division whose parts reach into a town is accepted" {
+  rows = """
+    aaabbccccccccddddddd
+    aaabbccccccccddddddd
+    aiaebbbbhhhccddddddd
+    iieeehhhhhhhhddddddd
+    miejffghhggghddddddd
+    miejffgggggghhhddddd
+    miejjffgggggghhhdhll
+    miejkkffggggghhhhhll
+    mijjkkkkkkggglllllll
+    mijjjkkkkkkkklllllll
+    mijjjjkkkkkkklllllll
+    miijjjjkkkkkklllllll
+    mmijjjjjkkkkklllllll
+    mmmnnnnnkooopppppppp
+    mmmnnnnnoooooopppppp
+    mmmnnnnnoooooopppppp
+    mmmnnnnnoooooopppppp
+    mmmnnnnnoooooooppppp
+    nnnnnnnnoooooooppppp
+    nnnnnnnnoooooooppppp
+    """
+  parts = rows.replace("\n", "").bytes.map(letter => Int(letter - 'a'))
+  expect small_county().allowed == WeightRange { lightest: 39, heaviest: 43 }
+  expect Division.new(small_county(), parts) succeeds
+}
+
+test "with a town in a corner, a start is found, and nearly all of its draws are distinct" {
+  seed = each(1..=5)
+  start = find_start(small_county(), seed)
+  expect obeys_rules(small_county(), start.parts)
+  expect Ensemble.draw(start, 1000, seed).distinct().size >= 900
+}
+
+test "a start is found for larger counties, with one town or two" {
+  problem = each(
+    county(48, 6, [Town { row: 0, column: 0, width: 24, weight: 2 }]),
+    county(48, 6, [
+      Town { row: 4, column: 4, width: 12, weight: 5 },
+      Town { row: 8, column: 28, width: 12, weight: 5 },
+    ]),
+    county(100, 5, [Town { row: 0, column: 0, width: 40, weight: 4 }]),
+  )
+  expect find_start(problem, each(1..=5)) succeeds
+}
+
+test "a start is found for a county with places that must stay together" {
+  plain = small_county()
+  problem = Problem.new(plain.weights, plain.borders, 16, 0.05, [[0, 1], [398, 399]], plain.homes)
+  expect obeys_rules(problem, find_start(problem, each(1..=5)).parts)
+}
+
+test "a start is found for a county with a part that has no depot" {
+  plain = small_county()
+  problem = Problem.new(plain.weights, plain.borders, 16, 0.05, [], plain.homes[..15])
+  expect obeys_rules(problem, find_start(problem, each(1..=5)).parts)
+}
+
+test "the search gives up as usual on a county with a place that's too heavy for any part" {
+  plain = small_county()
+  problem = Problem.new([100] + plain.weights[1..], plain.borders, 16, 0.05, [], plain.homes)
+  expect find_start(problem, 1) fails StartNotFound { attempts: 10 }
+}
+
+test "a seed repeats its start for a county, and each other seed gives another" {
+  starts = [1, 2, 3].map(seed => find_start(small_county(), seed).parts)
+  expect [1, 2, 3].map(seed => find_start(small_county(), seed).parts) == starts
+  expect Set.of(starts).size == 3
 }

@@ -86,6 +86,32 @@ pub fn grid_with_hub(width: Int, neighbors: [Int], part_count: Int) -> Problem {
   Problem.new(List.filled(hub + 1, 1), borders, part_count, 0.05)
 }
 
+// A square of places that each have this weight.
+pub data Town { row: Int, column: Int, width: Int, weight: Int }
+
+// The weights of a square grid, whose places outside the towns weigh 1.
+pub fn town_weights(width: Int, towns: [Town]) -> List<Int> {
+  var weights = List.filled(width * width, 1)
+  for town in towns {
+    for row in town.row..town.row + town.width {
+      for column in town.column..town.column + town.width {
+        weights[row * width + column] = town.weight
+      }
+    }
+  }
+
+  weights
+}
+
+// Puts a home in the middle of each cell of a square grid that's `across` cells wide.
+pub fn spread_homes(width: Int, across: Int) -> List<Home> {
+  lines = List.filled_by(across, at => (2 * at + 1) * width / (2 * across))
+  List.filled_by(
+    across * across,
+    part => Home { part, place: lines[part / across] * width + lines[part % across] },
+  )
+}
+
 // A problem that's small enough to solve by trying everything. It may have islands, weightless
 // places, and groups that overlap or are scattered, and it may have no division.
 pub fn small_problem(seed: Int) -> Problem {
