@@ -1,6 +1,6 @@
 // Small graphs for the tests, and a slow model of the rules that's written from the spec's words.
 
-import random
+import random { Rng }
 import ./balance { Tolerance }
 import ./homes { Home }
 import ./problem { Problem }
@@ -110,6 +110,74 @@ pub fn spread_homes(width: Int, across: Int) -> List<Home> {
     across * across,
     part => Home { part, place: lines[part / across] * width + lines[part % across] },
   )
+}
+
+// What a county has besides its towns and depots.
+pub type Feature =
+  | nothing
+  | diagonal_borders
+  | dead_ends
+  | sea
+  | second_county
+  | parts_without_homes
+  | pairs_next_door
+  | pairs_apart
+  | narrow_tolerance
+
+// A grid of uneven weights, which rise toward three towns. Its depots are spread evenly, so some
+// parts have to reach a long way for their share.
+pub fn county_problem(seed: Int, feature: Feature) -> Problem {
+  var rng = random.new(seed)
+  across = rng.between(4, 5)
+  width = across * rng.between(6, 8)
+  size = width * width
+  var weights = county_weights(width, edit rng), borders = grid_borders(width, width)
+  var homes = spread_homes(width, across), part_count = across * across
+  var together = List<List<Int>>(), tolerance: Tolerance = 0.05
+
+  match feature {
+    :nothing => {}
+    :diagonal_borders => borders = diagonal_grid_borders(width)
+    :dead_ends => {
+      for place in 0..size by 7 {
+        borders.push((place, weights.size))
+        weights.push(weights[place])
+      }
+    }
+    :sea => {
+      borders += rim_of(width).map(place => (size, place))
+      weights.push(0)
+    }
+    :second_county => {
+      borders += borders.map(((a, b)) => (size + a, size + b))
+      weights += weights.reversed()
+      homes += homes.map(home => Home { part: part_count + home.part, place: size + home.place })
+      part_count *= 2
+    }
+    :parts_without_homes => homes = rng.sample(homes, part_count - 2)
+    :pairs_next_door => together = rng.sample(borders, 30).map(((a, b)) => [a, b])
+    :pairs_apart =>
+      together = rng
+        .sample(borders.filter(((a, b)) => b == a + 1 and b + 2 * width < size), 6)
+        .map(((a, b)) => [a, b + 2 * width])
+    :narrow_tolerance => tolerance = 0.005
+  }
+
+  Problem.new(weights, borders, part_count, tolerance, together, homes)
+}
+
+// The middle of a town is five to eight times as heavy as the countryside.
+fn county_weights(width: Int, edit rng: Rng) -> List<Int> {
+  var densities = List.filled(width * width, 1.0)
+  for _ in 0..3 {
+    (row, column, peak) = (rng.below(width), rng.below(width), F64(rng.between(4, 7)))
+    for place, edit density in densities {
+      distance_squared = (place / width - row).pow(2) + (place % width - column).pow(2)
+      density += peak * (-50.0 * F64(distance_squared) / F64(width * width)).exp()
+    }
+  }
+
+  densities.map(density => (density * F64(rng.between(5, 15))).to_int() else panic("it's small"))
 }
 
 // A problem that's small enough to solve by trying everything. It may have islands, weightless

@@ -1,8 +1,8 @@
 import ./balance { Tolerance }
 import ./helpers {
-  all_assignments, grid, grid_borders, grid_with_hub, hub_problem, obeys_rules, planted_problem,
-  rim_of, small_problem, small_problem_with_homes, strip, wheel_borders, with_homes,
-  with_homes_from,
+  Feature, all_assignments, county_problem, grid, grid_borders, grid_with_hub, hub_problem,
+  obeys_rules, planted_problem, rim_of, small_problem, small_problem_with_homes, strip,
+  wheel_borders, with_homes, with_homes_from,
 }
 
 test "on small problems, a start is found whenever trying everything finds one" {
@@ -235,5 +235,12 @@ test "so is one on a grid with hubs" {
   seed = each(0..100)
   (plain, parts) = hub_problem(seed)
   problem = with_homes_from(plain, parts, 1.0, seed)
+  expect obeys_rules(problem, find(problem, seed, 10).parts)
+}
+
+// Each of these has a division, as the start that's found shows.
+test "a start is found for spread depots, wherever the towns are and whatever else a county has" {
+  seed = each(0..12)
+  problem = county_problem(seed, each(Feature.all))
   expect obeys_rules(problem, find(problem, seed, 10).parts)
 }
