@@ -1,15 +1,14 @@
-// The places around each home, for the search to build its trees on.
+// The places around each home, for the search to build its trees on, or to start trading from.
 //
 // Two homes can only be parted on the tree's path between them. In a random tree, nearly all the
 // weight hangs from one point of that path if the homes are close, so no cut of it is balanced. A
 // tree that spans each home's catchment first gives every home weight of its own.
 
+import graph { Graph }
 import random { Rng }
 import ./tree { Edge, graph_of }
 
-// Grows a catchment from each home until it weighs `target`, or is hemmed in. The lightest always
-// goes next, and takes a free node beside it at random. Returns the borders that leave no
-// catchment.
+// Returns the borders that leave no catchment.
 pub fn draw(
   weights: [Int],
   borders: [Edge],
@@ -19,7 +18,22 @@ pub fn draw(
 ) -> List<Edge> {
   claim every border in result { borders.has(border) }
 
-  neighbors = graph_of(weights.size, borders)
+  owners = grow(weights, graph_of(weights.size, borders), homes, target, edit rng)
+
+  // The free nodes are joined among themselves too, so that they hang from few of the catchments.
+  borders.filter(((a, b)) => owners[a] == owners[b])
+}
+
+// Grows a catchment from each home until it's hemmed in, or weighs `target` if there is one. The
+// lightest always goes next, and takes a free node beside it at random. Returns each node's
+// catchment, if it has one.
+pub fn grow(
+  weights: [Int],
+  neighbors: Graph,
+  homes: [Int],
+  target: Int?,
+  edit rng: Rng,
+) -> List<u32?> {
   var owners = List<u32?>.filled(weights.size, none)
   var frontiers = List<List<u32>>(), turns = Heap<(Int, Int)>()
   for owner, home in homes {
@@ -28,15 +42,15 @@ pub fn draw(
     turns.push((weights[home], owner), is_lighter)
   }
 
-  while turns.pop(is_lighter) is some((weight, owner)) and weight < target {
+  while turns.pop(is_lighter) is some((weight, owner)) {
+    if target is some(enough) and weight >= enough { break }
     node = take_free_node(edit frontiers[owner], owners, edit rng) else continue
     owners[node] = u32(owner)
     frontiers[owner].extend(neighbors.successors(node))
     turns.push((weight + weights[node], owner), is_lighter)
   }
 
-  // The free nodes are joined among themselves too, so that they hang from few of the catchments.
-  borders.filter(((a, b)) => owners[a] == owners[b])
+  owners
 }
 
 // A turn is a catchment's weight, and then its number.

@@ -1,9 +1,11 @@
 // Small graphs for the tests, and a slow model of the rules that's written from the spec's words.
 
+import graph { Graph }
 import random { Rng }
 import ./balance { Tolerance }
 import ./homes { Home }
 import ./problem { Problem }
+import ./tree { graph_of }
 
 // Places are numbered row by row.
 pub fn grid_borders(width: Int, height: Int) -> List<(Int, Int)> {
@@ -14,6 +16,10 @@ pub fn grid_borders(width: Int, height: Int) -> List<(Int, Int)> {
   }
 
   borders
+}
+
+pub fn graph_from(node_count: Size, borders: [(Int, Int)]) -> Graph {
+  graph_of(node_count, borders.map(((a, b)) => (u32(a), u32(b))))
 }
 
 // A grid whose places each weigh 1.

@@ -1,0 +1,168 @@
+// Evens out the parts around some homes, by having neighbors trade the nodes on their boundaries.
+//
+// If the weight is bunched in a town, the parts near it have to reach in between other homes, and
+// those beyond have to move up behind them. A cut that goes by totals can't foresee that, but small
+// trades get there. Each part has a price for holding weight, which rises while the part is heavy
+// and falls while it's light, so weight keeps flowing from the town even through parts that have
+// their share. A trade is made if it lowers the cost, and otherwise by chance, as in annealing.
+
+import graph { Graph }
+import random { Rng }
+import ./balance { WeightRange }
+import ./catchments
+import ./limbs { LimbFinder }
+
+// A trade that adds c to the cost is made with a chance of e^-c. Weights are measured in mean
+// nodes. These numbers were tuned on counties, and none is critical to within a factor of two.
+const border_cost = 2.0     // For each cut border. It keeps the parts compact, and so free to move.
+const excess_cost = 0.5     // For the square of a part's distance from the mean part.
+const misfit_cost = 4.0     // For each part that's outside the allowed range.
+const max_price_step = 0.3  // How far a price can move in one round.
+
+// Divides connected nodes into connected parts of allowed weights, and returns each node's part.
+// The homes are in the first parts, in order. It gives up after looking at `budget` borders.
+pub fn divide(
+  weights: [Int],
+  neighbors: Graph,
+  homes: [Int],
+  part_count: Int,
+  allowed: WeightRange,
+  budget: Int,
+  edit rng: Rng,
+) -> List<Int>? {
+  require 2 <= homes.size <= part_count <= weights.size
+
+  var market = Market.new(weights, neighbors, homes, part_count, allowed, edit rng)
+  while market.misfit_count > 0 {
+    for node in replace(edit market.offers, []) {
+      if market.visits >= budget { return none }
+      market.offer(node, edit rng)
+      if market.misfit_count == 0 { break }
+    }
+
+    market.adjust_prices()
+  }
+
+  take market.parts
+}
+
+// Every part is always connected, and keeps its home if it has one.
+type Market {
+  weights: [Int],
+  neighbors: read Graph,
+  is_home: List<Bool>,
+  allowed: WeightRange,
+  mean_node: F64,
+  mean_part: F64,
+  parts: List<Int>,
+  loads: List<Int>,  // The weight of each part.
+  prices: List<F64>,
+  misfit_count: Int,
+  offers: List<u32>,  // The nodes to offer in the next round. All those on a boundary are here.
+  is_offered: List<Bool>,
+  limbs: LimbFinder,
+  visits: Int = 0,
+}
+
+// The parts begin as catchments. One that has no home grows from a random node, and can drift.
+fn Market.new(
+  weights: [Int],
+  neighbors: Graph,
+  homes: [Int],
+  part_count: Int,
+  allowed: WeightRange,
+  edit rng: Rng,
+) -> Market {
+  var is_home = List.filled(weights.size, false)
+  for home in homes { is_home[home] = true }
+
+  nodes = List.filled_by(weights.size, node => Int(node))
+  roots = homes + rng.sample(nodes.filter(node => not is_home[node]), part_count - homes.size)
+  parts = catchments.grow(weights, neighbors, roots, none, edit rng)
+    .map(owner => Int(owner else panic("the nodes are connected")))
+
+  var loads = List.filled(part_count, 0)
+  for node, part in parts { loads[part] += weights[node] }
+
+  total = F64(loads.sum())
+  Market {
+    weights,
+    neighbors,
+    is_home,
+    allowed,
+    mean_node: total / F64(weights.size),
+    mean_part: total / F64(part_count),
+    parts,
+    misfit_count: loads.count(load => not allowed.has(load)),
+    loads,
+    prices: List.filled(part_count, 0.0),
+    offers: nodes.map(node => u32(node)),
+    is_offered: List.filled(weights.size, true),
+    limbs: LimbFinder.new(neighbors),
+  }
+}
+
+// Offers a node to a part beside it.
+fn Market.offer(edit self, node: u32, edit rng: Rng) {
+  around = @neighbors.successors(node)
+  @visits += 1 + around.size
+  seller = @parts[node]
+  buyer = @pick_buyer(node, edit rng) else {
+    @is_offered[node] = false
+    return
+  }
+
+  @offers.push(node)
+  newly_cut = around.sum(next => Int(@parts[next] == seller) - Int(@parts[next] == buyer))
+  allowance = -rng.float().ln() - border_cost * F64(newly_cut)
+
+  // Most limbs are the node alone, so most offers can be turned down without a search.
+  if @trade_cost(seller, buyer, @weights[node]) > allowance { return }
+  limb = @limbs.find(node, @neighbors, @parts, @is_home, edit rng, edit @visits) else return
+  weight = limb.sum(member => @weights[member])
+  if @trade_cost(seller, buyer, weight) > allowance { return }
+
+  @add_load(seller, -weight)
+  @add_load(buyer, weight)
+  for member in limb { @parts[member] = buyer }
+  for next in around {
+    if not replace(edit @is_offered[next], true) { @offers.push(next) }
+  }
+}
+
+// The part across a random one of the node's cut borders, if it has any.
+fn Market.pick_buyer(self, node: u32, edit rng: Rng) -> Int? {
+  var buyer: Int? = none, count = 0
+  for next in @neighbors.successors(node) {
+    if @parts[next] == @parts[node] { continue }
+    count += 1
+    if rng.below(count) == 0 { buyer = @parts[next] }
+  }
+
+  buyer
+}
+
+fn Market.trade_cost(self, seller: Int, buyer: Int, weight: Int) -> F64 {
+  (@cost(seller, @loads[seller] - weight) - @cost(seller, @loads[seller]))
+    + (@cost(buyer, @loads[buyer] + weight) - @cost(buyer, @loads[buyer]))
+}
+
+// What it would cost for a part to have this weight.
+fn Market.cost(self, part: Int, load: Int) -> F64 {
+  excess = @excess(load)
+  (excess_cost * excess + @prices[part]) * excess
+    + if @allowed.has(load) { 0.0 } else { misfit_cost }
+}
+
+fn Market.excess(self, load: Int) -> F64 { (F64(load) - @mean_part) / @mean_node }
+
+fn Market.add_load(edit self, part: Int, weight: Int) {
+  @misfit_count += Int(@allowed.has(@loads[part])) - Int(@allowed.has(@loads[part] + weight))
+  @loads[part] += weight
+}
+
+fn Market.adjust_prices(edit self) {
+  for part in 0..@loads.size {
+    @prices[part] += max_price_step * @excess(@loads[part]).clamp(-1.0, 1.0)
+  }
+}
