@@ -112,10 +112,10 @@ pub fn town_weights(width: Int, towns: [Town]) -> List<Int> {
 // Puts a home in the middle of each cell of a square grid that's `across` cells wide.
 pub fn spread_homes(width: Int, across: Int) -> List<Home> {
   lines = List.filled_by(across, at => (2 * at + 1) * width / (2 * across))
-  List.filled_by(
-    across * across,
-    part => Home { part, place: lines[part / across] * width + lines[part % across] },
-  )
+  List.filled_by(across * across, part => Home {
+    part,
+    place: lines[part / across] * width + lines[part % across],
+  })
 }
 
 // What a county has besides its towns and depots.
@@ -162,10 +162,10 @@ pub fn county_problem(seed: Int, feature: Feature) -> Problem {
     }
     :parts_without_homes => homes = rng.sample(homes, part_count - 2)
     :pairs_next_door => together = rng.sample(borders, 30).map(((a, b)) => [a, b])
-    :pairs_apart =>
-      together = rng
-        .sample(borders.filter(((a, b)) => b == a + 1 and b + 2 * width < size), 6)
-        .map(((a, b)) => [a, b + 2 * width])
+    :pairs_apart => together = rng.sample(
+      borders.filter(((a, b)) => b == a + 1 and b + 2 * width < size),
+      6,
+    ).map(((a, b)) => [a, b + 2 * width])
     :narrow_tolerance => tolerance = 0.005
   }
 

@@ -1,4 +1,4 @@
-// The pieces that a map is in before anything is cut.
+// The pieces that a map is in before any tree is cut.
 
 import graph { UnionFind }
 import ./problem { Problem }
@@ -19,7 +19,18 @@ pub fn Islands.of(problem: Problem) -> Islands {
   claim result.divide(problem)
   claim every (a, b) in problem.borders { result.numbers[a] == result.numbers[b] }
 
-  lowest = lowest_reachable(problem)
+  Islands.within(problem, List.filled(problem.place_count(), 0))
+}
+
+// The islands that there would be with no borders between these zones.
+pub fn Islands.within(problem: Problem, zones: [Int]) -> Islands {
+  require zones.size == problem.weights.size
+  claim result.divide(problem)
+  claim every (a, b) in problem.borders {
+    if zones[a] == zones[b] { result.numbers[a] == result.numbers[b] }
+  }
+
+  lowest = lowest_reachable(problem, zones)
   var numbers = List<Int>(), count: Size = 0
   for place, first in lowest {
     invariant numbers.size == place and every number in numbers { 0 <= number < count }
@@ -38,17 +49,17 @@ pub fn Islands.of(problem: Problem) -> Islands {
   Islands { count, numbers }
 }
 
-spec fn no_border_crosses(problem: Problem, sides: [Int]) -> Bool {
-  every (a, b) in problem.borders { sides.get(a) == sides.get(b) }
-}
-
-// The lowest place that can be reached from each place.
-fn lowest_reachable(problem: Problem) -> List<Size> {
+// The lowest place that can be reached from each place without leaving its zone.
+fn lowest_reachable(problem: Problem, zones: [Int]) -> List<Size> {
+  proved require zones.size == problem.weights.size
   claim result.size == problem.weights.size
   claim every place, lowest in result { lowest <= place and result[lowest] == lowest }
-  claim every (a, b) in problem.borders { result[a] == result[b] }
+  claim every (a, b) in problem.borders {
+    if zones[a] == zones[b] { result[a] == result[b] }
+  }
+
   claim every sides: [Int] {
-    if no_border_crosses(problem, sides) {
+    if no_border_joins_sides(problem.borders, zones, sides) {
       every place, lowest in result { sides.get(place) == sides.get(lowest) }
     }
   }
@@ -56,14 +67,14 @@ fn lowest_reachable(problem: Problem) -> List<Size> {
   var joined = UnionFind.new()
   for (a, b) in problem.borders {
     invariant every sides: [Int] {
-      if no_border_crosses(problem, sides) {
+      if no_border_joins_sides(problem.borders, zones, sides) {
         every place in 0..problem.weights.size {
           sides.get(place) == sides.get(joined.smallest_in_set(place))
         }
       }
     }
 
-    _ = joined.union(a, b)
+    if zones[a] == zones[b] { _ = joined.union(a, b) }
   }
 
   joined.labels(problem.place_count())

@@ -2,6 +2,9 @@
 //
 // Every piece is connected, holds its groups whole, and has a quota that its weight and its homes
 // allow. The search ends when every quota is 1, and the pieces then take their homes' numbers.
+//
+// The first pieces are the islands, except that one with several homes is already in its parts if
+// trading could find them.
 
 import graph
 import random { Rng }
@@ -16,10 +19,16 @@ import ./pieces {
 import ./problem { Problem }
 import ./quotas { Choice, Piece, fits, share_among }
 import ./region { Cut, Region, cut_leaves_two_sides }
+import ./trading
+import ./tree { graph_of }
 
 // An attempt's effort multiplies both of these, except the trees of a piece with several homes.
 const trees_per_piece = 4    // The most trees to try on a piece, before merging it with a neighbor.
 const visits_per_place = 25  // How often the attempt may visit each place, on average.
+
+// How many borders trading may look at for each place, which the effort multiplies too. That takes
+// less time than the trees' visits, so a search with homes gives up in under twice the trees' time.
+const trading_visits_per_place = 100
 
 // The attempts take turns to thin a hub's borders in all of their trees, half, and none. Most maps
 // need the first, but a hub that has to hold its part together needs its borders.
@@ -54,8 +63,15 @@ pub fn find(problem: Problem, seed: Int, attempts: Size) -> Division fails Start
   for attempt in 1..=attempts {
     choice: Choice = if attempt == 1 { :most_even } else { :at_random }
     thinning_chance = thinning_chances[(attempt - 1) % thinning_chances.size]
-    var search = Search.new(problem, islands, attempt * attempt, choice, thinning_chance, edit rng)
-      else continue
+    effort = attempt * attempt
+    var search =
+      Search.new(problem, islands, effort, choice, thinning_chance, edit rng) else continue
+    if problem.homes.size >= 2 {
+      pieces = Islands.within(problem, search.trade(edit rng))
+      search = Search.new(problem, pieces, effort, choice, thinning_chance, edit rng)
+        else panic("trading broke a rule")
+    }
+
     if search.run(edit rng) {
       var draft = take search.draft
       draft.number_by_homes()
@@ -182,6 +198,34 @@ fn reachable_weights(problem: Problem) -> WeightRange {
 
 spec fn is_within(inner: WeightRange, outer: WeightRange) -> Bool {
   outer.lightest <= inner.lightest and inner.heaviest <= outer.heaviest
+}
+
+// Tries to divide each piece that has several homes by trading. Returns each place's part within
+// its piece, which is 0 throughout a piece that's left for the trees.
+fn Search.trade(edit self, edit rng: Rng) -> List<Int> {
+  claim result.size == @draft.parts.size
+
+  var zones = List.filled(@draft.parts.size, 0)
+  for piece in 0..@quotas.size {
+    if @quotas[piece] < 2 { continue }
+    region = @draft.region([piece])
+    if region.homes.size < 2 or not region.ties.is_empty() { continue }
+
+    budget = @effort * trading_visits_per_place * region.places.size
+    neighbors = graph_of(region.places.size, region.borders)
+    parts = trading.divide(
+      region.weights,
+      neighbors,
+      region.homes,
+      @quotas[piece],
+      @allowed,
+      budget,
+      edit rng,
+    ) else continue
+    for node, place in region.places { zones[place] = parts[node] }
+  }
+
+  zones
 }
 
 // Returns false if the budget runs out.
