@@ -1,11 +1,11 @@
 // Small graphs for the tests, and a slow model of the rules that's written from the spec's words.
 
-import graph { Graph }
 import random { Rng }
 import ./balance { Tolerance }
+import ./draft { Draft }
 import ./homes { Home }
 import ./problem { Problem }
-import ./tree { graph_of }
+import ./region { Region }
 
 // Places are numbered row by row.
 pub fn grid_borders(width: Int, height: Int) -> List<(Int, Int)> {
@@ -18,8 +18,10 @@ pub fn grid_borders(width: Int, height: Int) -> List<(Int, Int)> {
   borders
 }
 
-pub fn graph_from(node_count: Size, borders: [(Int, Int)]) -> Graph {
-  graph_of(node_count, borders.map(((a, b)) => (u32(a), u32(b))))
+// The map must be one island. Its nodes have the numbers of their places.
+pub fn whole_region(problem: Problem) -> Region {
+  var draft = Draft.new(Frozen.of(problem), List.filled(problem.place_count(), 0))
+  draft.region([0])
 }
 
 // A grid whose places each weigh 1.

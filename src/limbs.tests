@@ -1,4 +1,9 @@
-import ./helpers { graph_from, grid_borders, is_one_piece, planted_problem }
+import ./helpers { grid_borders, is_one_piece, planted_problem }
+import ./tree { graph_of }
+
+fn graph_from(node_count: Size, borders: [(Int, Int)]) -> Graph {
+  graph_of(node_count, borders.map(((a, b)) => (u32(a), u32(b))))
+}
 
 // What 30 searches find for a node of a map that's all one part, with its home at node 0.
 fn limbs_of(node: u32, neighbors: Graph) -> Set<List<u32>> {

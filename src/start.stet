@@ -20,15 +20,10 @@ import ./problem { Problem }
 import ./quotas { Choice, Piece, fits, share_among }
 import ./region { Cut, Region, cut_leaves_two_sides }
 import ./trading
-import ./tree { graph_of }
 
 // An attempt's effort multiplies both of these, except the trees of a piece with several homes.
 const trees_per_piece = 4    // The most trees to try on a piece, before merging it with a neighbor.
 const visits_per_place = 25  // How often the attempt may visit each place, on average.
-
-// How many borders trading may look at for each place, which the effort multiplies too. That takes
-// less time than the trees' visits, so a search with homes gives up in under twice the trees' time.
-const trading_visits_per_place = 100
 
 // The attempts take turns to thin a hub's borders in all of their trees, half, and none. Most maps
 // need the first, but a hub that has to hold its part together needs its borders.
@@ -209,19 +204,11 @@ fn Search.trade(edit self, edit rng: Rng) -> List<Int> {
   for piece in 0..@quotas.size {
     if @quotas[piece] < 2 { continue }
     region = @draft.region([piece])
-    if region.homes.size < 2 or not region.ties.is_empty() { continue }
+    if region.homes.size < 2 { continue }
 
-    budget = @effort * trading_visits_per_place * region.places.size
-    neighbors = graph_of(region.places.size, region.borders)
-    parts = trading.divide(
-      region.weights,
-      neighbors,
-      region.homes,
-      @quotas[piece],
-      @allowed,
-      budget,
-      edit rng,
-    ) else continue
+    // Trading has a budget of its own, so the trees lose nothing if it gives up.
+    budget = @effort * visits_per_place * region.places.size
+    parts = trading.divide(region, @quotas[piece], @allowed, budget, edit rng) else continue
     for node, place in region.places { zones[place] = parts[node] }
   }
 

@@ -9,8 +9,10 @@
 import graph { Graph }
 import random { Rng }
 import ./balance { WeightRange }
+import ./blocks { Blocks }
 import ./catchments
 import ./limbs { LimbFinder }
+import ./region { Region }
 
 // A trade that adds c to the cost is made with a chance of e^-c. Weights are measured in mean
 // nodes. These numbers were tuned on counties, and none is critical to within a factor of two.
@@ -19,23 +21,29 @@ const excess_cost = 0.5     // For the square of a part's distance from the mean
 const misfit_cost = 4.0     // For each part that's outside the allowed range.
 const max_price_step = 0.3  // How far a price can move in one round.
 
-// Divides connected nodes into connected parts of allowed weights, and returns each node's part.
-// The homes are in the first parts, in order. It gives up after looking at `budget` borders.
+// Trading looks at this many borders in less time than a tree over homes takes to visit one node.
+const borders_per_visit = 8
+
+// Divides a region into parts that obey every rule, apart from which has which number, and returns
+// each node's part. It gives up after about as long as trees would take to visit `budget` nodes.
 pub fn divide(
-  weights: [Int],
-  neighbors: Graph,
-  homes: [Int],
+  region: Region,
   part_count: Int,
   allowed: WeightRange,
   budget: Int,
   edit rng: Rng,
 ) -> List<Int>? {
-  require 2 <= homes.size <= part_count <= weights.size
+  require 2 <= region.homes.size <= part_count
 
-  var market = Market.new(weights, neighbors, homes, part_count, allowed, edit rng)
+  var corridor_visits = 0
+  blocks = try Blocks.of(region, edit rng, edit corridor_visits)
+  if blocks.weights.size < part_count { return none }
+
+  border_budget = (budget - corridor_visits) * borders_per_visit
+  var market = Market.new(blocks, part_count, allowed, edit rng)
   while market.misfit_count > 0 {
     for node in replace(edit market.offers, []) {
-      if market.visits >= budget { return none }
+      if market.visits >= border_budget { return none }
       market.offer(node, edit rng)
       if market.misfit_count == 0 { break }
     }
@@ -43,10 +51,10 @@ pub fn divide(
     market.adjust_prices()
   }
 
-  take market.parts
+  blocks.numbers.map(block => market.parts[block])
 }
 
-// Every part is always connected, and keeps its home if it has one.
+// Its nodes are the blocks. Every part is always connected, and keeps its home if it has one.
 type Market {
   weights: [Int],
   neighbors: read Graph,
@@ -61,18 +69,12 @@ type Market {
   offers: List<u32>,  // The nodes to offer in the next round. All those on a boundary are here.
   is_offered: List<Bool>,
   limbs: LimbFinder,
-  visits: Int = 0,
+  visits: Int = 0,  // How many borders have been looked at.
 }
 
 // The parts begin as catchments. One that has no home grows from a random node, and can drift.
-fn Market.new(
-  weights: [Int],
-  neighbors: Graph,
-  homes: [Int],
-  part_count: Int,
-  allowed: WeightRange,
-  edit rng: Rng,
-) -> Market {
+fn Market.new(blocks: Blocks, part_count: Int, allowed: WeightRange, edit rng: Rng) -> Market {
+  Blocks { weights, neighbors, homes, .. } = blocks
   var is_home = List.filled(weights.size, false)
   for home in homes { is_home[home] = true }
 

@@ -1,17 +1,19 @@
-import ./helpers { county_problem, graph_from, grid, obeys_rules, with_homes }
+import ./helpers { county_problem, grid, obeys_rules, whole_region, with_homes }
 import ./problem { Problem }
 
-// The problem must be one island with no groups, whose homes are those of its first parts.
-fn traded(problem: Problem, seed: Int, budget: Int = 10_000_000) -> List<Int>? {
+// The problem must be one island, whose homes are those of its first parts in the order of their
+// places.
+fn traded(problem: Problem, seed: Int, budget: Int = 1_000_000) -> List<Int>? {
   var rng = random.new(seed)
-  neighbors = graph_from(problem.place_count(), problem.borders)
-  homes = problem.homes.map(home => home.place)
-  divide(problem.weights, neighbors, homes, problem.part_count, problem.allowed, budget, edit rng)
+  divide(whole_region(problem), problem.part_count, problem.allowed, budget, edit rng)
 }
 
 test "trading divides a county" {
   seed = each(0..4)
-  problem = county_problem(seed, each(:nothing, :dead_ends, :narrow_tolerance))
+  problem = county_problem(
+    seed,
+    each(:nothing, :dead_ends, :pairs_next_door, :pairs_apart, :narrow_tolerance),
+  )
   expect traded(problem, seed) is some(parts) and obeys_rules(problem, parts)
 }
 
@@ -25,6 +27,10 @@ test "trading gives up when its budget is spent" {
 
   // No trade is possible here.
   expect traded(with_homes(grid(4, 1, 2, 0), [(0, 0), (1, 1)]), 1, budget: 1000) is none
+}
+
+test "trading gives up if the groups leave too few blocks for the parts" {
+  expect traded(with_homes(grid(4, 1, 3, 5, [[1, 3]]), [(0, 0), (1, 1)]), 1) is none
 }
 
 test "weights of nothing, and the largest weights, can be traded" (seed: Int) {
