@@ -3,8 +3,8 @@
 // Every piece is connected, holds its groups whole, and has a quota that its weight and its homes
 // allow. The search ends when every quota is 1, and the pieces then take their homes' numbers.
 //
-// The first pieces are the islands, except that one with several homes is already in its parts if
-// trading could find them.
+// The first pieces are the islands. After the first attempt, one with several homes is already in
+// its parts if trading could find them.
 
 import graph
 import random { Rng }
@@ -61,7 +61,9 @@ pub fn find(problem: Problem, seed: Int, attempts: Size) -> Division fails Start
     effort = attempt * attempt
     var search =
       Search.new(problem, islands, effort, choice, thinning_chance, edit rng) else continue
-    if problem.homes.size >= 2 {
+
+    // If trees alone can do it at the first attempt, they're usually quicker.
+    if attempt > 1 and problem.homes.size >= 2 {
       pieces = Islands.within(problem, search.trade(edit rng))
       search = Search.new(problem, pieces, effort, choice, thinning_chance, edit rng)
         else panic("trading broke a rule")

@@ -22,7 +22,9 @@ const misfit_cost = 4.0     // For each part that's outside the allowed range.
 const max_price_step = 0.3  // How far a price can move in one round.
 
 // Trading looks at this many borders in less time than a tree over homes takes to visit one node.
-const borders_per_visit = 8
+// Weighing up an offer takes as long as a few more.
+const borders_per_visit = 6
+const borders_per_offer = 4
 
 // Divides a region into parts that obey every rule, apart from which has which number, and returns
 // each node's part. It gives up after about as long as trees would take to visit `budget` nodes.
@@ -42,8 +44,10 @@ pub fn divide(
   border_budget = (budget - corridor_visits) * borders_per_visit
   var market = Market.new(blocks, part_count, allowed, edit rng)
   while market.misfit_count > 0 {
-    for node in replace(edit market.offers, []) {
+    for _ in 0..market.offers.size {
       if market.visits >= border_budget { return none }
+      node =
+        market.offers.pop_front() else panic("a round only takes the offers that it began with")
       market.offer(node, edit rng)
       if market.misfit_count == 0 { break }
     }
@@ -66,7 +70,7 @@ type Market {
   loads: List<Int>,  // The weight of each part.
   prices: List<F64>,
   misfit_count: Int,
-  offers: List<u32>,  // The nodes to offer in the next round. All those on a boundary are here.
+  offers: Deque<u32>,  // The nodes that wait to be offered. All those on a boundary are here.
   is_offered: List<Bool>,
   limbs: LimbFinder,
   visits: Int = 0,  // How many borders have been looked at.
@@ -86,6 +90,9 @@ fn Market.new(blocks: Blocks, part_count: Int, allowed: WeightRange, edit rng: R
   var loads = List.filled(part_count, 0)
   for node, part in parts { loads[part] += weights[node] }
 
+  var offers = Deque<u32>()
+  for node in nodes { offers.push_back(u32(node)) }
+
   total = F64(loads.sum())
   Market {
     weights,
@@ -98,7 +105,7 @@ fn Market.new(blocks: Blocks, part_count: Int, allowed: WeightRange, edit rng: R
     misfit_count: loads.count(load => not allowed.has(load)),
     loads,
     prices: List.filled(part_count, 0.0),
-    offers: nodes.map(node => u32(node)),
+    offers,
     is_offered: List.filled(weights.size, true),
     limbs: LimbFinder.new(neighbors),
   }
@@ -107,14 +114,14 @@ fn Market.new(blocks: Blocks, part_count: Int, allowed: WeightRange, edit rng: R
 // Offers a node to a part beside it.
 fn Market.offer(edit self, node: u32, edit rng: Rng) {
   around = @neighbors.successors(node)
-  @visits += 1 + around.size
+  @visits += borders_per_offer + around.size
   seller = @parts[node]
   buyer = @pick_buyer(node, edit rng) else {
     @is_offered[node] = false
     return
   }
 
-  @offers.push(node)
+  @offers.push_back(node)
   newly_cut = around.sum(next => Int(@parts[next] == seller) - Int(@parts[next] == buyer))
   allowance = -rng.float().ln() - border_cost * F64(newly_cut)
 
@@ -128,7 +135,7 @@ fn Market.offer(edit self, node: u32, edit rng: Rng) {
   @add_load(buyer, weight)
   for member in limb { @parts[member] = buyer }
   for next in around {
-    if not replace(edit @is_offered[next], true) { @offers.push(next) }
+    if not replace(edit @is_offered[next], true) { @offers.push_back(next) }
   }
 }
 
