@@ -218,6 +218,11 @@ test "a start is found for a few homes that are next door to each other, whereve
   expect find(with_homes(plain, homes), each(1..=5), 10) succeeds
 }
 
+test "a start is found for ten homes in a row from a corner" {
+  problem = with_homes(grid(40, 40, 10, 0.05), block_of_homes(40, 1, 10, 0))
+  expect find(problem, each(1..=5), 10) succeeds
+}
+
 test "a start is found for a wheel with two homes side by side on its rim" {
   wheel = Problem.new(List.filled(200, 1), wheel_borders(199), 4, 0.05)
   problem = with_homes(wheel, [(0, 0), (1, 75), (2, 76)])
@@ -243,4 +248,15 @@ test "a start is found for spread depots, wherever the towns are and whatever el
   seed = each(0..12)
   problem = county_problem(seed, each(Feature.all))
   expect obeys_rules(problem, find(problem, seed, 10).parts)
+}
+
+test "a county is divided along with an island that has no homes" {
+  county = county_problem(1, :nothing)
+  size = county.place_count()
+
+  // Each half of the island weighs about as much as one of the county's parts.
+  weights = county.weights + List.filled(4, county.weights.sum() / county.part_count / 2)
+  borders = county.borders + grid_borders(2, 2).map(((a, b)) => (size + a, size + b))
+  problem = Problem.new(weights, borders, county.part_count + 2, 0.05, [], county.homes)
+  expect obeys_rules(problem, find(problem, each(1..=3), 10).parts)
 }

@@ -1,11 +1,27 @@
-import ./helpers { county_problem, grid, obeys_rules, whole_region, with_homes }
+import ./helpers {
+  county_problem, grid, hub_problem, obeys_rules, planted_problem, small_problem_with_homes,
+  whole_region, with_homes, with_homes_from,
+}
+import ./islands { Islands }
 import ./problem { Problem }
 
-// The problem must be one island, whose homes are those of its first parts in the order of their
-// places.
+// The map must be one island. The parts are renumbered to suit their homes.
 fn traded(problem: Problem, seed: Int, budget: Int = 1_000_000) -> List<Int>? {
   var rng = random.new(seed)
-  divide(whole_region(problem), problem.part_count, problem.allowed, budget, edit rng)
+  var parts =
+    try divide(whole_region(problem), problem.part_count, problem.allowed, budget, edit rng)
+  for home in problem.homes {
+    holder = parts[home.place]
+    parts = parts.map(part => if part == holder {
+      home.part
+    } else if part == home.part {
+      holder
+    } else {
+      part
+    })
+  }
+
+  parts
 }
 
 test "trading divides a county" {
@@ -38,4 +54,27 @@ test "weights of nothing, and the largest weights, can be traded" (seed: Int) {
   weights = List.filled(16, each(0, Int.max_value() / 16))
   problem = Problem.new(weights, plain.borders, 4, 0, [], plain.homes)
   expect traded(problem, seed) is some(parts) and obeys_rules(problem, parts)
+}
+
+fn with_any_homes(planted: (Problem, List<Int>), seed: Int) -> Problem {
+  with_homes_from(planted.0, planted.1, 0.8, seed)
+}
+
+test "on a map of any shape, whatever trading finds obeys the rules" {
+  kind = each(0..3)
+  var found_count = 0
+  for seed in 0..150 {
+    problem = match kind {
+      0 => small_problem_with_homes(seed)
+      1 => with_any_homes(planted_problem(seed), seed)
+      else => with_any_homes(hub_problem(seed), seed)
+    }
+
+    if problem.homes.size < 2 or Islands.of(problem).count > 1 { continue }
+    parts = traded(problem, seed, budget: 10_000) else continue
+    expect obeys_rules(problem, parts)
+    found_count += 1
+  }
+
+  expect found_count >= 10
 }

@@ -1,7 +1,8 @@
-// A search that finds nothing should give up about as soon with many groups as with none.
+// A search that finds nothing should give up about as soon with many groups, or with homes, as
+// with neither.
 
 import random
-import territories { Problem, find_start }
+import territories { Home, Problem, find_start }
 
 const width = 30
 const place_count = width * width
@@ -24,6 +25,12 @@ fn tangled_pairs() -> Problem {
   Problem.new(List.filled(place_count, 1), borders, 4, 0.05, together: pairs)
 }
 
+// The homes are the first place and the last.
+fn with_homes(problem: Problem) -> Problem {
+  homes = [Home { part: 0, place: 0 }, Home { part: 1, place: place_count - 1 }]
+  Problem.new(problem.weights, problem.borders, 4, 0.05, problem.together, homes)
+}
+
 fn time_to_give_up(problem: Problem) -> Duration {
   began = Clock.monotonic()
   _ = find_start(problem, 1) catch _ { return Clock.monotonic() - began }
@@ -34,4 +41,9 @@ fn main() {
   (plain, tangled) = (time_to_give_up(star()), time_to_give_up(tangled_pairs()))
   Console.print("It gave up after {plain} with no groups, and {tangled} with 200.")
   if tangled > plain * 20 { panic("the groups held the search up") }
+
+  with_hub = time_to_give_up(with_homes(star()))
+  with_groups = time_to_give_up(with_homes(tangled_pairs()))
+  Console.print("With two homes, those took {with_hub} and {with_groups}.")
+  if with_hub > plain * 8 or with_groups > tangled * 8 { panic("the homes held the search up") }
 }

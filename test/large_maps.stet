@@ -54,6 +54,14 @@ fn homes_anywhere() -> Problem {
   with_homes(square, find_start(square, 2).members().map(places => places[rng.below(places.size)]))
 }
 
+// The depots are 60 places apart, and a town in one corner has over 40% of the weight.
+fn county() -> Problem {
+  weights =
+    List.filled_by(90_000, place => if place / 300 < 120 and place % 300 < 120 { 4 } else { 1 })
+  depots = List.filled_by(25, at => (at / 5 * 60 + 30) * 300 + at % 5 * 60 + 30)
+  with_homes(Problem.new(weights, grid(300, 300, 1).borders, 25, 0.05), depots)
+}
+
 fn run(name: Str, problem: Problem) {
   began = Clock.monotonic()
   start = find_start(problem, 1)
@@ -75,6 +83,7 @@ fn main() {
   run("a group of 3,300 scattered places", scattered_group())
   run("a depot that borders 90,000 places", depot())
   run("100 homes anywhere in their parts", homes_anywhere())
+  run("25 depots and a town", county())
 
   // The walk seldom moves between homes this close, so a few steps would show nothing.
   began = Clock.monotonic()
