@@ -1,8 +1,8 @@
 import ./balance { Tolerance }
 import ./helpers {
-  Feature, all_assignments, county_problem, grid, grid_borders, grid_with_hub, hub_problem,
-  obeys_rules, planted_problem, rim_of, small_problem, small_problem_with_homes, strip,
-  wheel_borders, with_homes, with_homes_from,
+  Feature, Town, all_assignments, county_problem, grid, grid_borders, grid_with_hub, hub_problem,
+  obeys_rules, planted_problem, rim_of, small_problem, small_problem_with_homes, spread_homes,
+  strip, town_weights, wheel_borders, with_homes, with_homes_from,
 }
 
 test "on small problems, a start is found whenever trying everything finds one" {
@@ -259,4 +259,15 @@ test "a county is divided along with an island that has no homes" {
   borders = county.borders + grid_borders(2, 2).map(((a, b)) => (size + a, size + b))
   problem = Problem.new(weights, borders, county.part_count + 2, 0.05, [], county.homes)
   expect obeys_rules(problem, find(problem, each(1..=3), 10).parts)
+}
+
+// Each town's weight makes a whole number of parts, so none has to reach both.
+test "a start is found when all the weight is in two towns, so every part has to reach one" {
+  towns = [
+    Town { row: 0, column: 0, width: 16, weight: 2 },
+    Town { row: 25, column: 20, width: 10, weight: 3 },
+  ]
+  weights = town_weights(40, towns).map(weight => weight - 1)
+  problem = Problem.new(weights, grid_borders(40, 40), 16, 0.1, [], spread_homes(40, 4))
+  expect find(problem, each(1..=5), 10) succeeds
 }

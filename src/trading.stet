@@ -15,11 +15,14 @@ import ./limbs { LimbFinder }
 import ./region { Region }
 
 // A trade that adds c to the cost is made with a chance of e^-c. Weights are measured in mean
-// nodes. These numbers were tuned on counties, and none is critical to within a factor of two.
+// nodes. These numbers were tuned on county-like maps.
 const border_cost = 2.0     // For each cut border. It keeps the parts compact, and so free to move.
 const excess_cost = 0.5     // For the square of a part's distance from the mean part.
 const misfit_cost = 4.0     // For each part that's outside the allowed range.
 const max_price_step = 0.3  // How far a price can move in one round.
+
+// Even weightless nodes have a price, so that a light part spreads across them to a town.
+const min_priced_weight = 0.25
 
 // Trading looks at this many borders in less time than a tree over homes takes to visit one node.
 // Weighing up an offer takes as long as a few more.
@@ -84,7 +87,11 @@ fn Market.new(blocks: Blocks, part_count: Int, allowed: WeightRange, edit rng: R
 
   nodes = List.filled_by(weights.size, node => Int(node))
   roots = homes + rng.sample(nodes.filter(node => not is_home[node]), part_count - homes.size)
-  parts = catchments.grow(weights, neighbors, roots, none, edit rng)
+
+  // If a node could count for nothing, one catchment would take all the weightless land, and wall
+  // in the other homes. The halving keeps the total within an Int.
+  sizes = weights.map(weight => weight / 2 + 1)
+  parts = catchments.grow(sizes, neighbors, roots, none, edit rng)
     .map(owner => Int(owner else panic("the nodes are connected")))
 
   var loads = List.filled(part_count, 0)
@@ -152,15 +159,14 @@ fn Market.pick_buyer(self, node: u32, edit rng: Rng) -> Int? {
 }
 
 fn Market.trade_cost(self, seller: Int, buyer: Int, weight: Int) -> F64 {
-  (@cost(seller, @loads[seller] - weight) - @cost(seller, @loads[seller]))
-    + (@cost(buyer, @loads[buyer] + weight) - @cost(buyer, @loads[buyer]))
+  priced_weight = max(F64(weight) / @mean_node, min_priced_weight)
+  (@prices[buyer] - @prices[seller]) * priced_weight
+    + (@load_cost(@loads[seller] - weight) - @load_cost(@loads[seller]))
+    + (@load_cost(@loads[buyer] + weight) - @load_cost(@loads[buyer]))
 }
 
-// What it would cost for a part to have this weight.
-fn Market.cost(self, part: Int, load: Int) -> F64 {
-  excess = @excess(load)
-  (excess_cost * excess + @prices[part]) * excess
-    + if @allowed.has(load) { 0.0 } else { misfit_cost }
+fn Market.load_cost(self, load: Int) -> F64 {
+  excess_cost * @excess(load).powi(2) + if @allowed.has(load) { 0.0 } else { misfit_cost }
 }
 
 fn Market.excess(self, load: Int) -> F64 { (F64(load) - @mean_part) / @mean_node }
