@@ -93,12 +93,14 @@ Have a score take its homes from the draws' problem, as this one does, and not f
 
 `problem.homes` lists each home once, in the order of the parts. `Problem.new` refuses a home whose part or place doesn't exist, a part with two homes, a place that's the home of two parts, and two homes that must stay together. It accepts any others, even if no division fits them. `Division.new` never renumbers your parts, and fails with `:part_lacks_home` for the lowest one whose home is elsewhere.
 
-**Where the search gives up.** It copes with homes that are spread out, that lie anywhere in the parts of an ordinary division, or that are a few next door to each other. If it gives up, start from a division of your own. It may do so if:
-- many homes are crowded where they have little room, such as ten in a row from a corner. A home that others surround has no division at all, unless it's heavy enough to be a part by itself.
-- the homes only fit long, thin parts. It gave up on about 1 in 100 random choices of homes for a wheel in 20 parts, and for a 40 by 40 grid in 10 stripes.
-- there are thousands of homes, and hardly any slack. On 90,000 places, it placed 2,000 random homes in about 6 s, but gave up on 9,000 whose parts each had to have exactly ten places.
+**Where the search gives up.** It copes with homes that are spread out, even if the parts near a town have to reach into it for their share. It also copes with homes that lie anywhere in the parts of an ordinary division, or are next door to each other. If trees alone don't find a start at once, it grows a part around each home, and has neighboring parts trade places until they balance. If it gives up, try more attempts, or start from a division of your own. It may do so if:
+- so many parts have to reach a town that they only fit as strips about one place wide. It was tried on county-like maps of 400 to 3,600 places, with 16 to 36 depots, three towns and a 5% tolerance. It divided all 100 whose towns were up to about 10 times as heavy as the countryside, and 45 of 50 at up to 20 times. With hundreds of depots, a lighter town can be too much: it gave up on 400 depots and 90,000 places, where one town held 64 of the depots and the work of 145. Some of those maps may have no division.
+- the land between towns weighs nothing, most of all if a part has to reach two of them.
+- there's a town, and the tolerance leaves a part only one possible weight.
+- dozens of homes are crowded where they have little room, such as 40 in a row from a corner of an 80 by 80 grid. A home that others surround has no division at all, unless it's heavy enough to be a part by itself.
+- there are thousands of homes, and hardly any slack. On 90,000 places, it placed 2,000 random homes in under a second, but gave up on 9,000 whose parts each had to have exactly ten places.
 
-**Where the walk is slow.** A step can only cut its tree on the path between the two homes, and if they're close, that path seldom has a balanced edge. On a square grid in 4 parts with a 5% tolerance, over half of the steps change the division, whether there are no homes or they're spread out. With the four homes side by side, 7% do on 400 places, and 1% on 10,000. So if homes are close, compare `change_count` with `step_count`, and raise `warm_up_rounds` and `rounds_between` to match. Those counts are for the whole map, so the boundary between two close homes can be slow while they look healthy. Check that another start gives similar sharing rates there.
+**Where the walk is slow.** A step can only cut its tree on the path between the two homes, and if they're close, that path seldom has a balanced edge. On a square grid in 4 parts with a 5% tolerance, over half of the steps change the division, whether there are no homes or they're spread out. With the four homes side by side, 7% do on 400 places, and 1% on 10,000. So if homes are close, compare `change_count` with `step_count`, and raise `warm_up_rounds` and `rounds_between` to match. Those counts are for the whole map, so the boundary between two close homes can be slow while they look healthy. Check that another start gives similar sharing rates there. The same goes for the long, thin parts that reach into a town, where a fifth to a third of the steps changed the division on the maps that were tried.
 
 ## Maps with a hub
 A hub is a place such as a depot or a sea. Among the places that a tree spans, it has more than eight neighbors, and more than twice the mean number. A random tree would hang most places from it, and leave no balanced cut. So three trees in four of the walk use only as many of a hub's borders as they need to connect the places, picked at random, and the fourth may use any. The search's attempts take turns to draw all, half and none of their trees in the first way.
@@ -117,9 +119,9 @@ These times are for square grids with a 2% tolerance, on one core. An ensemble t
 | 10,000 | 10 or 50 | 0.01 s | 5 s for 1,000 divisions |
 | 1,000,000 | 100 | 1 s | 40 s for 30 divisions |
 
-With a home at a random place in each part, a start for the larger map took 16 s.
+With a home at a random place in each part, a start for the larger map took about 5 s. One for 25 evenly spread depots and a town took 0.03 s on 10,000 places, and 8 s on a million.
 
-A search that finds nothing can take 5 to 15 s for every 10,000 places. With `attempts: 3` it gives up about 25 times sooner.
+A search that finds nothing can take 5 to 15 s for every 10,000 places, and up to twice that with homes. With `attempts: 3` it gives up about 25 times sooner.
 
 A group whose places aren't neighbors has to be linked by a path, which can take a pass over the two parts for each such group in a step. The search counts that work against its attempts, so with hundreds of scattered groups it may need more than 10.
 
@@ -138,6 +140,7 @@ A group whose places aren't neighbors has to be linked by a path, which can take
 
 **Where the proofs stop:**
 - They cover calls that return. They don't show that a call ends, or that it never panics. Indexes and arithmetic are checked at run time, as are a few conditions inside the search and the code that links a group's places. The search and the sampler panic on a map of more than 2^30 places or 2^29 borders.
+- The trading of places between homes' parts isn't proved. What it proposes is checked on every call, by the proved part of the search, so a fault in it could cause a panic or a missed start, but never a bad one.
 - They say nothing about chance: which parts, tree or balanced cut a step picks, or whether the search finds anything.
 - `ensemble.rank` is proved for the score functions that this package's demo and script pass it, and not for every function. `Rank.among`, which does its counting, is proved for any scores.
 - They assume the claims of Stet's own libraries.
@@ -147,8 +150,9 @@ A group whose places aren't neighbors has to be linked by a path, which can take
 - The walk reaches every division of some small grids, and visits a 4 by 4 grid's at the rates that an exact calculation gives. A tree uses a group's own borders first.
 - The search finds starts on wheels, on grids with up to three hubs, and where a hub is all that connects its part. The walk redraws a hub's part, and reaches every division of a star and of a small wheel.
 - The search finds starts for homes that are spread out, anywhere in a division's parts, side by side, on islands or at a hub. On small grids the walk reaches just the divisions that keep the homes, and on a road it's as likely to cut each balanced edge between two. The order in which homes are listed has no effect.
+- The search finds starts for about a hundred counties with towns and evenly spread depots, which may also have groups, parts with no home, dead ends, a sea, a second island or a narrow tolerance. Whatever trading proposes obeys the rules.
 - The search finds a start for each of the model's problems that has one. Its only failure is `StartNotFound`, whose text never says that none exists.
-- A road of equal places is divided at the first attempt, and scaling every weight by 64 doesn't change a start. Scattered groups don't hold up a search that finds nothing, and parts with no neighbors don't slow a step. Any cut border can be picked for the next step.
+- A road of equal places is divided at the first attempt, and scaling every weight by 64 doesn't change a start. Scattered groups and homes don't hold up a search that finds nothing, and parts with no neighbors don't slow a step. Any cut border can be picked for the next step.
 - A seed repeats its start and its draws, and another seed gives others. On some maps where no place has more than eight neighbors, they're compared with recorded ones. The draws come after the warm-up and at even intervals, and the defaults are those in the table above.
 - The reasons that failures give, other than which `Mismatch` it is and which part lacks its home.
 - A new program can add the package, and prove and release the first example above, and run the one with homes. Both print what was recorded.
