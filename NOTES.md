@@ -1,7 +1,7 @@
 # Notes
 
 ## Open questions about the spec
-None.
+- Should a part with a home ever be renumbered? The ticket's order of pairs can give it another number, but the result must be a division of the same problem, where each home is in its own part (rule 9), and only a different count of places or parts may be refused. So a part with a home keeps its number, and the order settles the rest. This only differs from the ticket's rule where that would break rule 9. To renumber every part, state the division again in a problem with no homes.
 
 ## Rules that must always hold
 These hold with or without a hub, and with or without homes.
@@ -13,8 +13,10 @@ These hold with or without a hub, and with or without homes.
 6. When no starting division is found, I'm never told that none exists.
 7. The sharing rates and the rank count every drawn division once, and a tie never makes my division look unusual.
 8. My division is only ever ranked among divisions of the same map, with the same weights and number of parts, and is never refused for how I listed the borders.
-9. In every division that's found, drawn or accepted, each home is in its own part.
+9. In every division that's found, drawn, accepted or renumbered, each home is in its own part.
 10. My division is only ever ranked if each home of the draws' problem is in its own part there.
+11. Renumbering never changes which places share a part.
+12. A renumbered division doesn't depend on how its parts were numbered before, so renumbering it again after the same map changes nothing.
 
 ## Other rules
 - Weights are whole numbers from 0 up, and their total has to fit in an Int. A tolerance has up to six decimal places.
@@ -33,6 +35,7 @@ These hold with or without a hub, and with or without homes.
 - Half of the trees link a group's scattered places by short paths, so the draws favor parts that join those places directly. A tree that leaves out a hub's borders doesn't use them for those paths either.
 - The walk never changes how many parts an island has. The start decides that, and gives it at least as many as it has homes.
 - A division keeps the part numbers that it was given, and a step renumbers nothing outside its two parts. A side with a home takes the number of that home's part.
+- Renumbering reads only the numbers on my map. Its homes reserve nothing, and may end up in other parts of the result.
 - An ensemble keeps repeated divisions, and doesn't add its start or the ranked division to them.
 - A ranked division is passed to the score as it is, with its own problem's homes.
 - A new reason to refuse something may be a new case of `InvalidProblem`, `Flaw` or `Mismatch`, though a caller that matches every case then needs another arm.
