@@ -71,3 +71,30 @@ pub spec fn Division.is_same_as(self, other: Division) -> Bool {
     }
   }
 }
+
+// Names each place's part by the lowest place in it, which doesn't depend on how parts are
+// numbered.
+pub fn shape_of(division: Division) -> List<Int> {
+  claim is_shape(result, division.parts)
+
+  members = division.members()
+  division.parts.map(part => members[part][0])
+}
+
+pub spec fn is_shape(shape: [Int], parts: [Int]) -> Bool {
+  shape.size == parts.size and every place, lowest in shape {
+    0 <= lowest < parts.size
+      and parts[lowest] == parts[place]
+      and every earlier in 0..lowest { parts[earlier] != parts[place] }
+  }
+}
+
+pub proof fn shapes_tell_apart(
+  shape: [Int],
+  division: Division,
+  other_shape: [Int],
+  other: Division,
+) {
+  require is_shape(shape, division.parts), is_shape(other_shape, other.parts)
+  claim (shape == other_shape) == division.is_same_as(other)
+}

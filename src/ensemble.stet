@@ -1,6 +1,6 @@
 // Many divisions from one walk, and what they show.
 
-import ./division { Division }
+import ./division { Division, is_shape, shape_of, shapes_tell_apart }
 import ./problem { Mismatch }
 import ./rank { Rank, Unrankable, is_fraction }
 import ./rules { first_without_home, keeps_homes }
@@ -79,28 +79,6 @@ pub fn Ensemble.distinct(self) -> List<Division> {
   }
 
   distinct
-}
-
-// Names each place's part by the lowest place in it, which doesn't depend on how parts are
-// numbered.
-fn shape_of(division: Division) -> List<Int> {
-  claim is_shape(result, division.parts)
-
-  members = division.members()
-  division.parts.map(part => members[part][0])
-}
-
-spec fn is_shape(shape: [Int], parts: [Int]) -> Bool {
-  shape.size == parts.size and every place, lowest in shape {
-    0 <= lowest < parts.size
-      and parts[lowest] == parts[place]
-      and every earlier in 0..lowest { parts[earlier] != parts[place] }
-  }
-}
-
-proof fn shapes_tell_apart(shape: [Int], division: Division, other_shape: [Int], other: Division) {
-  require is_shape(shape, division.parts), is_shape(other_shape, other.parts)
-  claim (shape == other_shape) == division.is_same_as(other)
 }
 
 // How many of the divisions put these two places in the same part.
