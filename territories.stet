@@ -9,6 +9,7 @@ import ./src/ensemble
 import ./src/homes
 import ./src/problem
 import ./src/rank
+import ./src/renumbering
 import ./src/rules
 import ./src/sampler
 import ./src/start
@@ -23,6 +24,7 @@ pub type WeightRange = balance.WeightRange
 // One way to divide it.
 pub type Division = division.Division
 pub type Flaw = rules.Flaw
+pub type MapMismatch = renumbering.MapMismatch
 
 // The walk from one division to the next, a step at a time.
 pub type Sampler = sampler.Sampler

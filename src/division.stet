@@ -1,6 +1,7 @@
 // One way to divide a problem's places. Only this module can make one, and it checks each.
 
 import ./problem { Problem }
+import ./renumbering { MapMismatch, numbers_after }
 import ./rules { Flaw, is_division, weight_of }
 
 // `parts[place]` is the part that a place belongs to. Parts are numbered from 0.
@@ -61,6 +62,18 @@ pub fn Division.cut_border_count(self) -> Int {
   claim if @problem.part_count == 1 { result == 0 }
 
   @problem.borders.count(((a, b)) => @parts[a] != @parts[b])
+}
+
+// Returns this division with its parts numbered after those of `map`, whose problem only needs as
+// many places and parts. A part with a home keeps its number. The rest are paired with the free
+// numbers by the most shared weight, then the most shared places, then the lower number, and then
+// the part with the lowest place.
+pub fn Division.renumbered_after(self, map: Division) -> Division fails MapMismatch {
+  if @parts.size != map.parts.size { fail :place_count }
+  if @problem.part_count != map.problem.part_count { fail :part_count }
+
+  parts = numbers_after(@problem.value, shape_of(self), map.parts)
+  @with_parts(parts) catch flaw { panic("renumbering broke a rule: {flaw}") }
 }
 
 // Whether the same places share a part in both, however the parts are numbered.
