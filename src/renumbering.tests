@@ -1,6 +1,10 @@
+import random { Rng }
 import ./division { Division }
 import ./ensemble { Ensemble }
-import ./helpers { grid, grid_borders, strip, with_homes }
+import ./homes { Home }
+import ./helpers {
+  grid, grid_borders, obeys_rules, planted_problem, strip, with_homes, with_homes_from,
+}
 
 // A division of a row of places with these weights.
 fn row(weights: [Int], parts: [Int]) -> Division {
@@ -83,4 +87,94 @@ test "the map's homes count for nothing, and don't come with its numbers" {
   map = Division.new(strip(), [1, 1, 0, 0, 1, 1, 0, 0])
   renumbered = halves([0, 0, 0, 0, 0, 0, 1, 1]).renumbered_after(map)
   expect renumbered.parts == [1, 1, 1, 1, 1, 1, 0, 0] and renumbered.problem.homes.is_empty()
+}
+
+// The rule in the ticket's words, which lists every pair. Parts with these homes are numbered
+// first.
+fn model(given: Division, map: Division, homes: [Home]) -> List<Int> {
+  count = given.problem.part_count
+  var pairs = List<(Int, Int, Int, Int)>()
+  for places in given.members() {
+    for number in 0..count {
+      shared = places.filter(place => map.parts[place] == number)
+      weight = shared.sum(place => given.problem.weights[place])
+      pairs.push((-weight, -shared.size, number, places[0]))
+    }
+  }
+
+  var numbers = List.filled(count, -1)
+  for home in homes { numbers[home.part] = home.part }
+  for (_, _, number, lowest) in pairs.sorted() {
+    part = given.parts[lowest]
+    if numbers[part] == -1 and not numbers.has(number) { numbers[part] = number }
+  }
+
+  given.parts.map(part => numbers[part])
+}
+
+// Every place borders every other, so any parts will do. The weights are small, to make many ties.
+fn any_division(size: Int, part_count: Int, edit rng: Rng) -> Division {
+  var weights = List<Int>(), parts = List<Int>(), borders = List<(Int, Int)>()
+  for place in 0..size {
+    weights.push(rng.below(3))
+    parts.push(if place < part_count { place } else { rng.below(part_count) })
+    for earlier in 0..place { borders.push((earlier, place)) }
+  }
+
+  rng.shuffle(edit parts)
+  Division.new(Problem.new(weights, borders, part_count, 20), parts)
+}
+
+// A division that may have islands, groups and homes, and a map of another problem.
+fn division_and_map(seed: Int, home_chance: F64) -> (Division, Division) {
+  var rng = random.new(seed)
+  plain = if seed % 10 == 0 {
+    (problem, parts) = planted_problem(seed)
+    Division.new(problem, parts)
+  } else {
+    size = rng.between(1, 16)
+    any_division(size, rng.between(1, size), edit rng)
+  }
+
+  (
+    Division.new(with_homes_from(plain.problem.value, plain.parts, home_chance, seed), plain.parts),
+    any_division(plain.parts.size, plain.problem.part_count, edit rng),
+  )
+}
+
+test "renumbering agrees with the model, and keeps the problem and who shares a part" {
+  (given, map) = division_and_map(each(0..500), each(0.0, 0.3, 1.0))
+  renumbered = given.renumbered_after(map)
+  expect renumbered.parts == model(given, map, given.problem.homes)
+  expect renumbered.problem.value == given.problem.value
+  expect obeys_rules(given.problem.value, renumbered.parts)
+  expect helpers.shape_of(renumbered.parts) == helpers.shape_of(given.parts)
+}
+
+test "homes make no difference unless the order of the pairs would move one" {
+  var kept_count = 0
+  for seed in 0..500 {
+    (given, map) = division_and_map(seed, 0.3)
+    homes = given.problem.homes
+    by_order_alone = model(given, map, [])
+    if not homes.is_empty() and homes.all(home => by_order_alone[home.place] == home.part) {
+      expect given.renumbered_after(map).parts == by_order_alone
+      kept_count += 1
+    }
+  }
+
+  expect kept_count >= 20
+}
+
+test "the old numbers have no effect, so renumbering again changes nothing" {
+  seed = each(0..300)
+  (given, map) = division_and_map(seed, each(0.0, 0.3))
+  var rng = random.new(seed), numbers = List.filled_by(given.problem.part_count, part => Int(part))
+  homeless = numbers.filter(part => given.problem.homes.all(home => home.part != part))
+  for part in homeless { numbers.swap(part, homeless[rng.below(homeless.size)]) }
+
+  renumbered = given.renumbered_after(map)
+  shuffled = given.with_parts(given.parts.map(part => numbers[part]))
+  expect shuffled.renumbered_after(map).parts == renumbered.parts
+  expect renumbered.renumbered_after(map).parts == renumbered.parts
 }
