@@ -2,7 +2,10 @@
 
 import ./problem { Problem }
 import ./renumbering { MapMismatch, numbers_after }
-import ./rules { Flaw, is_division, weight_of }
+import ./rules {
+  Flaw, covers_places, is_balanced, is_connected, is_division, keeps_groups, keeps_homes,
+  uses_every_part, weight_of,
+}
 
 // `parts[place]` is the part that a place belongs to. Parts are numbered from 0.
 pub type Division { pub readonly problem: Frozen<Problem>, pub readonly parts: List<Int> }
@@ -69,11 +72,83 @@ pub fn Division.cut_border_count(self) -> Int {
 // numbers by the most shared weight, then the most shared places, then the lower number, and then
 // the part with the lowest place.
 pub fn Division.renumbered_after(self, map: Division) -> Division fails MapMismatch {
+  claim if @parts.size != map.parts.size {
+    fails MapMismatch(:place_count)
+  } else if @problem.part_count != map.problem.part_count {
+    fails MapMismatch(:part_count)
+  } else {
+    succeeds
+  }
+
+  // No work moves between parts.
+  claim if succeeds {
+    result.is_same_as(self) and identical(result.problem, @problem)
+  }
+
+  claim Division.with_parts never failed _
+
   if @parts.size != map.parts.size { fail :place_count }
   if @problem.part_count != map.problem.part_count { fail :part_count }
 
   parts = numbers_after(@problem.value, shape_of(self), map.parts)
+  proof new_numbers_obey_rules(self, parts)
   @with_parts(parts) catch flaw { panic("renumbering broke a rule: {flaw}") }
+}
+
+proof fn new_numbers_obey_rules(division: Division, parts: [Int]) {
+  spec problem = division.problem.value
+
+  require covers_places(problem, parts), keeps_homes(problem, parts)
+  require every a in 0..parts.size {
+    every b in 0..parts.size {
+      (parts[a] == parts[b]) == (division.parts[a] == division.parts[b])
+    }
+  }
+
+  claim is_division(problem, parts)
+
+  // There are as many parts as numbers, so every number is used.
+  pigeonhole_in_range(
+    range_list(0, problem.part_count),
+    part => parts.get(division.parts.find(part) else 0) else 0,
+    0,
+    problem.part_count,
+  )
+  prove uses_every_part(problem, parts)
+  prove is_connected(problem, parts)
+  prove keeps_groups(problem, parts)
+  prove every place in 0..parts.size {
+    weight_of(problem.weights, parts, parts[place])
+      == weight_of(problem.weights, division.parts, division.parts[place])
+  } by {
+    same_places_weigh_the_same(
+      problem.weights,
+      parts,
+      parts[place],
+      division.parts,
+      division.parts[place],
+    )
+  }
+
+  prove is_balanced(problem, parts)
+}
+
+proof fn same_places_weigh_the_same(
+  weights: [Int],
+  these: [Int],
+  this: Int,
+  those: [Int],
+  that: Int,
+) {
+  require every place in 0..weights.size {
+    (these.get(place) == this) == (those.get(place) == that)
+  }
+
+  claim weight_of(weights, these, this) == weight_of(weights, those, that)
+
+  if weights.size > 0 {
+    same_places_weigh_the_same(weights[..weights.size - 1], these, this, those, that)
+  }
 }
 
 // Whether the same places share a part in both, however the parts are numbered.
