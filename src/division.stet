@@ -86,6 +86,9 @@ pub fn Division.renumbered_after(self, map: Division) -> Division fails MapMisma
   }
 
   claim Division.with_parts never failed _
+  claim if succeeds {
+    result.parts == numbers_after(@problem.value, shape_of(self), map.parts)
+  }
 
   if @parts.size != map.parts.size { fail :place_count }
   if @problem.part_count != map.problem.part_count { fail :part_count }
@@ -93,6 +96,21 @@ pub fn Division.renumbered_after(self, map: Division) -> Division fails MapMisma
   parts = numbers_after(@problem.value, shape_of(self), map.parts)
   proof new_numbers_obey_rules(self, parts)
   @with_parts(parts) catch flaw { panic("renumbering broke a rule: {flaw}") }
+}
+
+pub proof fn old_numbers_are_ignored(division: Division, other: Division, map: Division) {
+  require identical(division.problem.value, other.problem.value), division.is_same_as(other)
+  claim if division.renumbered_after(map) returns first
+      and other.renumbered_after(map) returns second {
+    first.parts == second.parts
+  }
+}
+
+pub proof fn renumbering_again_changes_nothing(division: Division, map: Division) {
+  claim if division.renumbered_after(map) returns once
+      and once.renumbered_after(map) returns twice {
+    twice.parts == once.parts
+  }
 }
 
 proof fn new_numbers_obey_rules(division: Division, parts: [Int]) {
