@@ -1,7 +1,7 @@
 // One way to divide a problem's places. Only this module can make one, and it checks each.
 
 import ./problem { Problem }
-import ./renumbering { MapMismatch, numbers_after }
+import ./renumbering { MapMismatch, follows_order, numbers_after }
 import ./rules {
   Flaw, covers_places, is_balanced, is_connected, is_division, keeps_groups, keeps_homes,
   uses_every_part, weight_of,
@@ -80,12 +80,18 @@ pub fn Division.renumbered_after(self, map: Division) -> Division fails MapMisma
     succeeds
   }
 
+  claim if succeeds {
+    follows_order(@problem.value, shape_of(self), map.parts, result.parts)
+  }
+
   // No work moves between parts.
   claim if succeeds {
     result.is_same_as(self) and identical(result.problem, @problem)
   }
 
   claim Division.with_parts never failed _
+
+  // The old numbers are only seen through the shape, which the next two lemmas rely on.
   claim if succeeds {
     result.parts == numbers_after(@problem.value, shape_of(self), map.parts)
   }
@@ -104,6 +110,8 @@ pub proof fn old_numbers_are_ignored(division: Division, other: Division, map: D
       and other.renumbered_after(map) returns second {
     first.parts == second.parts
   }
+
+  shapes_tell_apart(shape_of(division), division, shape_of(other), other)
 }
 
 pub proof fn renumbering_again_changes_nothing(division: Division, map: Division) {
