@@ -37,6 +37,7 @@ demo/main.stet is a longer example, which prints maps. Run it with `stet run dem
 |-|-|
 | `Problem.new(weights, borders, part_count, tolerance, together, homes)` | States the problem, or fails with `InvalidProblem`. The graph may have islands, and places that stay together needn't be neighbors. You can leave out `together` and `homes`. |
 | `Division.new(problem, parts)` | Checks a division of your own, or fails with its `Flaw`. A division has `parts`, `members()`, `part_weights()` and `cut_border_count()`. |
+| `division.renumbered_after(map)` | Returns the division with its parts numbered after those of another, or fails with a `MapMismatch`. See [Comparing with your own map](#comparing-with-your-own-map). |
 | `find_start(problem, seed, attempts = 10)` | Searches for a division. `StartNotFound` means only that it gave up, and one may still exist. |
 | `Ensemble.draw(start, count, seed, warm_up_rounds = 100, rounds_between = 3)` | Walks from any division, and keeps `count` of them in `divisions`. A round is one step for each part. |
 | `ensemble.distinct()` | Returns the divisions without repeats. |
@@ -102,6 +103,56 @@ Have a score take its homes from the draws' problem, as this one does, and not f
 
 **Where the walk is slow.** A step can only cut its tree on the path between the two homes, and if they're close, that path seldom has a balanced edge. On a square grid in 4 parts with a 5% tolerance, over half of the steps change the division, whether there are no homes or they're spread out. With the four homes side by side, 7% do on 400 places, and 1% on 10,000. So if homes are close, compare `change_count` with `step_count`, and raise `warm_up_rounds` and `rounds_between` to match. Those counts are for the whole map, so the boundary between two close homes can be slow while they look healthy. Check that another start gives similar sharing rates there. The same goes for the long, thin parts that reach into a town, where a fifth to a third of the steps changed the division on the maps that were tried.
 
+## Comparing with your own map
+A draw's numbers have nothing to do with yours. To see which work would really move, renumber it after your map first.
+
+```stet
+import local/territories { Division, Ensemble, Problem, find_start }
+
+// The weight of the places whose number differs from the map's.
+fn moved_work(division: Division, map: Division) -> Int {
+  var moved = 0
+  for place, weight in division.problem.weights {
+    if division.parts[place] != map.parts[place] { moved += weight }
+  }
+
+  moved
+}
+
+fn main() {
+  // 0 - 1 - 2 - 3
+  // |   |   |   |
+  // 4 - 5 - 6 - 7
+  problem = Problem.new(
+    weights: [10, 12, 9, 10, 11, 9, 10, 9],
+    borders: [(0, 1), (1, 2), (2, 3), (4, 5), (5, 6), (6, 7), (0, 4), (1, 5), (2, 6), (3, 7)],
+    part_count: 2,
+    tolerance: 0.1,
+  )
+
+  ensemble = Ensemble.draw(find_start(problem, seed: 1), count: 1000, seed: 2)
+  mine = Division.new(problem, [1, 1, 0, 0, 1, 1, 0, 0])
+  for drawn in ensemble.distinct() {
+    renumbered = drawn.renumbered_after(mine)
+    Console.print("{renumbered.parts} moves {moved_work(renumbered, mine)} of the work.")
+  }
+}
+```
+
+The result is a new division of the first one's problem, which you can rank or draw from. The same places share a part as before, and both originals stay as they were.
+
+**The rule.** A part and one of your numbers share those of the part's places that have that number on your map. Their shared weight is those places' total, by the weights of the division that's being renumbered. All such pairs are put in order, even those that share nothing:
+1. the most shared weight first,
+2. then the most shared places,
+3. then your lower number,
+4. then the part that has the lowest place.
+
+Going down that list, the part gets the number whenever both are still free. Another matching may share more in total. The old numbers have no effect, so renumbering again after the same map changes nothing.
+
+**A part with a home keeps its number,** since the home has to stay in its own part. That part and that number are taken before the list is read, so if every part has a home, nothing changes. Only the homes of the division's problem count, and not your map's. To renumber every part, first pass the division's `parts` to `Division.new` with a problem that has no homes.
+
+Your map may be last year's, with other weights, borders, tolerance, groups and homes. It's refused only if its number of places or of parts differs, and the `MapMismatch` names the first that does: `:place_count` or `:part_count`.
+
 ## Maps with a hub
 A hub is a place such as a depot or a sea. Among the places that a tree spans, it has more than eight neighbors, and more than twice the mean number. A random tree would hang most places from it, and leave no balanced cut. So three trees in four of the walk use only as many of a hub's borders as they need to connect the places, picked at random, and the fourth may use any. The search's attempts take turns to draw all, half and none of their trees in the first way.
 
@@ -121,6 +172,8 @@ These times are for square grids with a 2% tolerance, on one core. An ensemble t
 
 With a home at a random place in each part, a start for the larger map took about 5 s. One for 25 evenly spread depots and a town took 0.03 s on 10,000 places, and 8 s on a million.
 
+Renumbering takes time about in proportion to the map, however many parts it has. It took 0.01 s for 40,000 places in as many parts, and 0.3 s for a million places in 1,000 parts.
+
 A search that finds nothing can take 5 to 15 s for every 10,000 places, and up to twice that with homes. With `attempts: 3` it gives up about 25 times sooner.
 
 A group whose places aren't neighbors has to be linked by a path, which can take a pass over the two parts for each such group in a step. The search counts that work against its attempts, so with hundreds of scattered groups it may need more than 10.
@@ -133,6 +186,7 @@ A group whose places aren't neighbors has to be linked by a path, which can take
 - A step reports `changed` exactly when some place's part has changed, so one with no balanced cut leaves the division as it was.
 - `Problem.new` refuses a problem only if its part count isn't from 1 to the number of places, a weight or the tolerance is negative, the total weight doesn't fit in an Int, it names a place that doesn't exist, or its homes have one of the four faults above. It refuses all of those. A `Problem` keeps what you gave it, with each border and home once, and the divisions that are found or drawn belong to it.
 - `members()`, `part_weights()` and `cut_border_count()` are exact.
+- `renumbered_after` returns a division of the same problem, in which the same places share a part. It follows the rule above: each pair is either given, or loses its part or its number to a home or to an earlier pair. The result doesn't depend on the old numbers, and renumbering it again after the same map changes nothing. A map is refused exactly when its number of places or of parts differs, for the first of those.
 - An ensemble has as many divisions as you asked for, and its `step_count` and `change_count` are those of its walk. `distinct()` has exactly one of each, however their parts are numbered.
 - A sharing count counts each drawn division once. A rank has the given division's score, and the exact numbers of lower, equal and higher ones. A draw that's the given division always ties with it, however its parts are numbered.
 - `ensemble.rank` refuses a division with a `Mismatch` exactly when its problem differs from the draws' in its places, weights, borders or number of parts, or one of the draws' homes isn't in its own part in it, and names the first of those that applies. How the borders were listed makes no difference. Any other rank is refused only if a score isn't a number, or there are none to compare with.
@@ -153,6 +207,7 @@ A group whose places aren't neighbors has to be linked by a path, which can take
 - The search finds starts for about a hundred counties with towns and evenly spread depots, which may also have groups, parts with no home, dead ends, a sea, a second island or a narrow tolerance. Whatever trading proposes obeys the rules.
 - The search finds a start for each of the model's problems that has one. Its only failure is `StartNotFound`, whose text never says that none exists.
 - A road of equal places is divided at the first attempt, and scaling every weight by 64 doesn't change a start. Scattered groups and homes don't hold up a search that finds nothing, and parts with no neighbors don't slow a step. Any cut border can be picked for the next step.
+- Renumbering ends without a panic, and agrees with a slow model on hundreds of divisions, with and without homes. A script times it on maps of up to a million places, and up to 125,001 parts.
 - A seed repeats its start and its draws, and another seed gives others. On some maps where no place has more than eight neighbors, they're compared with recorded ones. The draws come after the warm-up and at even intervals, and the defaults are those in the table above.
-- The reasons that failures give, other than which `Mismatch` it is and which part lacks its home.
-- A new program can add the package, and prove and release the first example above, and run the one with homes. Both print what was recorded.
+- The reasons that failures give, other than which `Mismatch` or `MapMismatch` it is and which part lacks its home.
+- A new program can add the package, and prove and release the first example above, and run the other two. All print what was recorded.

@@ -1,7 +1,7 @@
 #!/bin/sh
 # Follows README.md as a new user would: adds the package to an empty program, and releases and runs
 # the first example. That program proves the package's claims for itself, without the hints in
-# proofs/. Then it runs the example with homes.
+# proofs/. Then it runs the examples with homes and with renumbering.
 set -eu
 
 package=$PWD
@@ -36,4 +36,13 @@ use_example 2
 stet run > printed
 diff - printed <<'END'
 My travel is 10, and 845 of the draws need less.
+END
+
+use_example 3
+stet run > printed
+diff - printed <<'END'
+[1, 1, 0, 0, 1, 1, 0, 0] moves 0 of the work.
+[1, 1, 1, 1, 0, 0, 0, 0] moves 39 of the work.
+[1, 1, 1, 0, 1, 0, 0, 0] moves 18 of the work.
+[1, 0, 0, 0, 1, 1, 1, 0] moves 22 of the work.
 END
