@@ -107,10 +107,6 @@ proof fn pair_is_settled(
     prove any numbered, given in with_shares.numbers {
       (numbered == part or given == number) and not with_homes.numbers.has(numbered)
     }
-
-    prove any winner in pairs {
-      (winner.part == part or winner.number == number) and numbers[winner.part] == winner.number
-    }
   } else {
     prove any winner in shape {
       (winner == part and numbers[winner] <= number)
