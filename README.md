@@ -180,23 +180,28 @@ A group whose places aren't neighbors has to be linked by a path, which can take
 
 ## What's proved, and what isn't
 **Proved:**
-- In every `Division`, each place is in exactly one part, each part is nonempty, connected and within the tolerance, places that must stay together do, and each home is in its own part. `Division.new` checks those rules, and accepts exactly the divisions that obey them. It blames a home only if nothing else is wrong, and then names the lowest part that lacks its own.
-- Every step keeps those rules, and whatever the search finds obeys them. Their divisions still go through the check, which never refuses one.
-- If any two parts are neighbors, a step draws one spanning tree over two such parts, and moves no other place. It reports no balanced cut only if none of that tree's edges would leave two parts that obey the rules, with at most one home each. Otherwise the two parts become the two sides of an edge.
+- Every `Division` obeys the rules. Each place is in exactly one part, each part is nonempty, connected and within the tolerance, places that must stay together do, and each home is in its own part.
+- `Division.new` accepts exactly the divisions that obey those rules. It blames a home only if nothing else is wrong, and then names the lowest part that lacks its own.
+- Every step keeps the rules, and whatever the search finds obeys them. A division that's found or drawn is of the problem that you gave.
+- If any two parts are neighbors, a step draws one spanning tree over two such parts, and moves no other place. If cutting one of the tree's edges would leave two parts that obey the rules, with at most one home each, it cuts such an edge. It reports no balanced cut only if that tree has none.
 - A step reports `changed` exactly when some place's part has changed, so one with no balanced cut leaves the division as it was.
-- `Problem.new` refuses a problem only if its part count isn't from 1 to the number of places, a weight or the tolerance is negative, the total weight doesn't fit in an Int, it names a place that doesn't exist, or its homes have one of the four faults above. It refuses all of those. A `Problem` keeps what you gave it, with each border and home once, and the divisions that are found or drawn belong to it.
+- `Problem.new` refuses a problem exactly when its part count isn't from 1 to the number of places, a weight or the tolerance is negative, the total weight doesn't fit in an Int, it names a place that doesn't exist, or its homes have one of the four faults listed under [Homes](#homes). A `Problem` keeps what you gave it, with each border and home once, and no border from a place to itself.
 - `members()`, `part_weights()` and `cut_border_count()` are exact.
-- `renumbered_after` returns a division of the same problem, in which the same places share a part. It follows the rule above: each pair is either given, or loses its part or its number to a home or to an earlier pair. The result doesn't depend on the old numbers, and renumbering it again after the same map changes nothing. A map is refused exactly when its number of places or of parts differs, for the first of those.
-- An ensemble has as many divisions as you asked for, and its `step_count` and `change_count` are those of its walk. `distinct()` has exactly one of each, however their parts are numbered.
-- A sharing count counts each drawn division once. A rank has the given division's score, and the exact numbers of lower, equal and higher ones. A draw that's the given division always ties with it, however its parts are numbered.
-- `ensemble.rank` refuses a division with a `Mismatch` exactly when its problem differs from the draws' in its places, weights, borders or number of parts, or one of the draws' homes isn't in its own part in it, and names the first of those that applies. How the borders were listed makes no difference. Any other rank is refused only if a score isn't a number, or there are none to compare with.
-- Sharing rates and a rank's fractions are those counts over the total, apart from rounding. A tie counts in both fractions, so it keeps each above 0, and if no score is higher, `fraction_as_low()` is exactly 1, as `fraction_as_high()` is if none is lower.
+- `renumbered_after` returns a division of the same problem, in which the same places share a part. Its numbers follow [the rule](#comparing-with-your-own-map), so a part with a home keeps its number. The other parts' old numbers have no effect, and renumbering again after the same map changes nothing.
+- `renumbered_after` refuses a map exactly when its number of places or of parts differs, and names the first that does.
+- An ensemble has as many divisions as you asked for, and its `step_count` and `change_count` are those of its walk. Which of the walk's divisions it keeps is only tested.
+- `distinct()` has exactly one of each drawn division, however its parts are numbered.
+- A sharing count and a rank count every draw, so a division that was drawn twice counts twice.
+- A rank has your division's score, and the exact numbers of draws that score lower, the same and higher. A draw with the same parts as yours always counts as a tie, even if it numbers them differently and your score would tell them apart.
+- `ensemble.rank` fails with a `Mismatch` exactly when your division's problem differs from the draws' in its places, weights, borders or number of parts, or your division has one of the draws' homes in the wrong part. It names the first of those that applies. How the borders were listed makes no difference. Otherwise a rank fails only if a score isn't a number, or `Rank.among` is given no scores.
+- Sharing rates and a rank's fractions are those counts over the total, apart from rounding. A tie counts in both fractions, so neither is 0 if there is one. `fraction_as_low()` is exactly 1 if no score is higher, and `fraction_as_high()` is if none is lower.
 
 **Where the proofs stop:**
 - They cover calls that return. They don't show that a call ends, or that it never panics. Indexes and arithmetic are checked at run time, as are a few conditions inside the search and the code that links a group's places. The search and the sampler panic on a map of more than 2^30 places or 2^29 borders.
 - The trading of places between homes' parts isn't proved. What it proposes is checked on every call, by the proved part of the search, so a fault in it could cause a panic or a missed start, but never a bad one.
-- They say nothing about chance: which parts, tree or balanced cut a step picks, or whether the search finds anything.
-- `ensemble.rank` is proved for the score functions that this package's demo and script pass it, and not for every function. `Rank.among`, which does its counting, is proved for any scores.
+- They say nothing about chance: which parts, tree or balanced cut a step picks. So rates and ranks are exact for the draws, but the draws aren't proved to be a fair sample, and may leave out whole kinds of division. For one, the walk never changes how many parts an island has, and another seed may not either.
+- They don't show that the search finds anything. It can give up on a problem that has a division, even a small one.
+- `ensemble.rank` is proved for the score functions that this package's own demo and test script pass it, and not for yours. `Rank.among`, which does its counting, is proved for any scores.
 - They assume the claims of Stet's own libraries.
 
 **Only tested:**
@@ -205,7 +210,7 @@ A group whose places aren't neighbors has to be linked by a path, which can take
 - The search finds starts on wheels, on grids with up to three hubs, and where a hub is all that connects its part. The walk redraws a hub's part, and reaches every division of a star and of a small wheel.
 - The search finds starts for homes that are spread out, anywhere in a division's parts, side by side, on islands or at a hub. On small grids the walk reaches just the divisions that keep the homes, and on a road it's as likely to cut each balanced edge between two. The order in which homes are listed has no effect.
 - The search finds starts for about a hundred counties with towns and evenly spread depots, which may also have groups, parts with no home, dead ends, a sea, a second island or a narrow tolerance. Whatever trading proposes obeys the rules.
-- The search finds a start for each of the model's problems that has one. Its only failure is `StartNotFound`, whose text never says that none exists.
+- The search finds a start for each problem that the tests generate for the slow model, if it has one. That doesn't hold for every small problem, as REVIEWS.md shows. The search's only failure is `StartNotFound`, whose text never says that none exists.
 - A road of equal places is divided at the first attempt, and scaling every weight by 64 doesn't change a start. Scattered groups and homes don't hold up a search that finds nothing, and parts with no neighbors don't slow a step. Any cut border can be picked for the next step.
 - Renumbering ends without a panic, and agrees with a slow model on hundreds of divisions, with and without homes. A script times it on maps of up to a million places, and up to 125,001 parts.
 - A seed repeats its start and its draws, and another seed gives others. On some maps where no place has more than eight neighbors, they're compared with recorded ones. The draws come after the warm-up and at even intervals, and the defaults are those in the table above.
