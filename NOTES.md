@@ -1,7 +1,7 @@
 # Notes
 
 ## Open questions about the spec
-- Should a part with a home ever be renumbered? The ticket's order of pairs can give it another number, but the result must be a division of the same problem, where each home is in its own part (rule 9), and only a different count of places or parts may be refused. So a part with a home keeps its number, and the order settles the rest. This only differs from the ticket's rule where that would break rule 9. To renumber every part, state the division again in a problem with no homes.
+None.
 
 ## Rules that must always hold
 These hold with or without a hub, and with or without homes.
@@ -16,7 +16,7 @@ These hold with or without a hub, and with or without homes.
 9. In every division that's found, drawn, accepted or renumbered, each home is in its own part.
 10. My division is only ever ranked if each home of the draws' problem is in its own part there.
 11. Renumbering never changes which places share a part.
-12. A renumbered division doesn't depend on how its parts were numbered before, so renumbering it again after the same map changes nothing.
+12. A part with a home is never renumbered. A renumbered division doesn't depend on how the parts that have no home were numbered before, so renumbering it again after the same map changes nothing.
 
 ## Other rules
 - Weights are whole numbers from 0 up, and their total has to fit in an Int. A tolerance has up to six decimal places.

@@ -147,7 +147,7 @@ The result is a new division of the first one's problem, which you can rank or d
 3. then your lower number,
 4. then the part that has the lowest place.
 
-Going down that list, the part gets the number whenever both are still free. Another matching may share more in total. The old numbers have no effect, so renumbering again after the same map changes nothing.
+Going down that list, the part gets the number whenever both are still free. Another matching may share more in total. The old numbers of the parts that have no home have no effect, so renumbering again after the same map changes nothing.
 
 **A part with a home keeps its number,** since the home has to stay in its own part. That part and that number are taken before the list is read, so if every part has a home, nothing changes. Only the homes of the division's problem count, and not your map's. To renumber every part, first pass the division's `parts` to `Division.new` with a problem that has no homes.
 
