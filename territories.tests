@@ -1,8 +1,8 @@
 // What a caller relies on for seeds, defaults and depots.
 
 import ./src/helpers {
-  Town, diagonal_grid_borders, grid, grid_borders, obeys_rules, shape_of, spread_homes, strip,
-  town_weights, wheel_borders, with_homes,
+  Town, diagonal_grid_borders, grid, grid_borders, obeys_rules, shape_of, spread_homes, square_in,
+  strip, town_weights, wheel_borders, with_homes,
 }
 
 // Long, thin parts, which cut every border between two rows.
@@ -172,4 +172,13 @@ test "a seed repeats its start for a county, and each other seed gives another" 
   starts = [1, 2, 3].map(seed => find_start(small_county(), seed).parts)
   expect [1, 2, 3].map(seed => find_start(small_county(), seed).parts) == starts
   expect Set.of(starts).size == 3
+}
+
+test "a start is found for towns that must stay together, and are most or all of a part" {
+  problem = each(
+    grid(30, 30, 9, 0.05, [square_in(30, 10, 10, 10)]),
+    grid(100, 100, 10, 0.05, [square_in(100, 35, 35, 30)]),
+    grid(48, 48, 16, 0.05, [square_in(48, 13, 13, 11), square_in(48, 25, 25, 11)]),
+  )
+  expect find_start(problem, each(1..=5)) succeeds
 }

@@ -94,6 +94,11 @@ pub fn grid_with_hub(width: Int, neighbors: [Int], part_count: Int) -> Problem {
   Problem.new(List.filled(hub + 1, 1), borders, part_count, 0.05)
 }
 
+// The places of a square within a grid that's `grid_width` wide.
+pub fn square_in(grid_width: Int, row: Int, column: Int, width: Int) -> List<Int> {
+  List.filled_by(width * width, at => (row + at / width) * grid_width + column + at % width)
+}
+
 // A square of places that each have this weight.
 pub data Town { row: Int, column: Int, width: Int, weight: Int }
 
