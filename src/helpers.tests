@@ -193,6 +193,47 @@ fn county_weights(width: Int, edit rng: Rng) -> List<Int> {
   densities.map(density => (density * F64(rng.between(5, 15))).to_int() else panic("it's small"))
 }
 
+// A grid of square cells, along with the division that makes each cell a part. Some cells have a
+// square or round town that's a group. Its weight is up to all of its cell's, whatever its size,
+// and there's open country between the towns.
+pub fn town_problem(seed: Int) -> (Problem, List<Int>) {
+  var rng = random.new(seed)
+  (across, cell_width) = (rng.between(3, 4), rng.between(7, 11))
+  width = across * cell_width
+  var weights = List.filled(width * width, 1000), together = List<List<Int>>()
+  for cell in rng.sample([0, 2, 2 * across, 2 * across + 2], rng.between(1, 4)) {
+    (row, column) = (cell / across * cell_width, cell % across * cell_width)
+    margin = rng.below(3)
+    var town = square_in(width, row + margin, column + margin, cell_width - 2 * margin)
+    if margin > 0 and rng.chance(0.5) {
+      town.retain(place => {
+        (down, along) = (place / width - row, place % width - column)
+        (2 * down + 1 - cell_width).pow(2) + (2 * along + 1 - cell_width).pow(2)
+          <= (cell_width - 2 * margin).pow(2)
+      })
+    }
+
+    total = 1000 * cell_width * cell_width
+    percent = if margin == 0 { 100 } else { [10, 60, 80, 90, 95, 100][rng.below(6)] }
+    for place in square_in(width, row, column, cell_width) {
+      weights[place] = if town.has(place) {
+        total * percent / 100 / town.size
+      } else {
+        total * (100 - percent) / 100 / (cell_width * cell_width - town.size)
+      }
+    }
+
+    together.push(town)
+  }
+
+  borders = if rng.chance(0.25) { diagonal_grid_borders(width) } else { grid_borders(width, width) }
+  parts = List.filled_by(
+    width * width,
+    place => place / width / cell_width * across + place % width / cell_width,
+  )
+  (Problem.new(weights, borders, across * across, 0.05, together), parts)
+}
+
 // A problem that's small enough to solve by trying everything. It may have islands, weightless
 // places, and groups that overlap or are scattered, and it may have no division.
 pub fn small_problem(seed: Int) -> Problem {

@@ -2,7 +2,7 @@ import ./balance { Tolerance }
 import ./helpers {
   Feature, Town, all_assignments, county_problem, grid, grid_borders, grid_with_hub, hub_problem,
   obeys_rules, planted_problem, rim_of, small_problem, small_problem_with_homes, spread_homes,
-  strip, town_weights, wheel_borders, with_homes, with_homes_from,
+  strip, town_problem, town_weights, wheel_borders, with_homes, with_homes_from,
 }
 
 test "on small problems, a start is found whenever trying everything finds one" {
@@ -270,4 +270,12 @@ test "a start is found when all the weight is in two towns, so every part has to
   weights = town_weights(40, towns).map(weight => weight - 1)
   problem = Problem.new(weights, grid_borders(40, 40), 16, 0.1, [], spread_homes(40, 4))
   expect find(problem, each(1..=5), 10) succeeds
+}
+
+test "a start is found for towns of any size and weight, with or without homes" {
+  seed = each(0..40)
+  (plain, parts) = town_problem(seed)
+  problem = with_homes_from(plain, parts, each(0.0, 0.1, 1.0), seed)
+  expect obeys_rules(problem, parts)
+  expect obeys_rules(problem, find(problem, seed, 10).parts)
 }
