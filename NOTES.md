@@ -28,7 +28,7 @@ These hold with or without a hub, and with or without homes.
 - A problem lists its homes once each, in the order of their parts. How they were listed has no effect on a start or a draw.
 - Homes are checked after the rest of a problem. The reason is the first of these that any home has: a part or place that doesn't exist, a part with two homes, a place that's the home of two parts, and two homes that must stay together.
 - Spanning trees needn't be equally likely. A tree is made by trying the borders in a random order, and may leave out a hub's as README.md says.
-- The search uses random trees, within its attempts. Where a piece has several homes, half of its trees are first grown outward from them. The walk's never are. The search may give up on the kinds of map that README.md lists.
+- The search uses random trees, within its attempts. Where a piece has several homes, half of its trees are first grown outward from them. Where it has a group with neighboring places, three trees in four span the other places first. The walk's trees do neither. The search may give up on the kinds of map that README.md lists.
 - Each attempt after the first begins by trading places between the parts of any island that has several homes, so `attempts: 1` never trades. Trading may take about as long as that attempt's trees, and takes nothing from their budget.
 - A step picks its two parts by a random cut border, so parts with a longer boundary are merged more often.
 - A step draws one tree, and doesn't try again. Each balanced edge that separates no group, and leaves no two homes on one side, is equally likely to be cut.

@@ -28,10 +28,10 @@ test "a seed repeats its ensemble, and another seed doesn't" {
 }
 
 // Boils down the starts and draws of a few seeds to one number.
-fn fingerprint(problem: Problem) -> Int {
+fn fingerprint(problem: Problem, given_start: Division? = none) -> Int {
   var number = 0
   for seed in 1..=3 {
-    start = find_start(problem, seed)
+    start = given_start else find_start(problem, seed)
     drawn = drawn_parts(Ensemble.draw(start, 5, seed, warm_up_rounds: 5))
     for part in start.parts + drawn.join([]) { number = (number * 31 + part) % 1_000_000_007 }
   }
@@ -51,7 +51,14 @@ test "where no place has more than eight neighbors, a seed gives what it always 
   ]
 
   expect problems.map(problem => fingerprint(problem))
-    == [561912450, 453791005, 279835288, 159725896]
+    == [637927158, 453791005, 279835288, 159725896]
+}
+
+test "from a given start, so do the draws of a map with towns" {
+  towns = [square_in(12, 1, 1, 3), square_in(12, 8, 4, 4), [60, 61]]
+  problem = grid(12, 12, 3, 0.1, towns)
+  expect fingerprint(problem, Division.new(copy problem, List.filled_by(144, place => place / 48)))
+    == 309545726
 }
 
 test "by default, the search makes 10 attempts" {

@@ -1,5 +1,5 @@
 import random
-import ./helpers { grid }
+import ./helpers { grid, square_in }
 
 // 0 - 1 - 2 - 3
 // |   |   |   |
@@ -34,4 +34,14 @@ test "when a group's own borders connect it, only those edges of a tree can't be
   var rng = random.new(seed), visits = 0
   region = draft.region([0])
   expect region.cuts(region.draw_tree(1.0, edit rng, edit visits)).size == 35 - 3 * 5
+}
+
+test "a tree that spans the country first can part with a town alone" (seed: Int) {
+  town = square_in(8, 2, 2, 4)
+  var draft = Draft.new(Frozen.of(grid(8, 8, 1, 0, [town])), List.filled(64, 0))
+  var rng = random.new(seed), visits = 0
+  region = draft.region([0])
+  tree = region.draw_tree(1.0, edit rng, edit visits, is_country_first: true)
+  sides = region.cuts(tree).map(cut => region.sides(tree, cut))
+  expect sides.any(((taken, left)) => taken == town or left == town)
 }

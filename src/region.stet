@@ -12,6 +12,7 @@ import ./pieces {
   no_inner_border_joins_sides, touch, weight_in,
 }
 import ./problem { Problem }
+import ./towns
 import ./tree {
   Edge, Tree, are_within, connects, joins, only_cut_edge_crosses, passes_on, side_is_connected,
 }
@@ -104,13 +105,15 @@ pub spec fn Region.is_cut(self, tree: Tree, cut: Cut) -> Bool {
 // A group's own borders go in first, so that few of the tree's other edges would separate it. Any
 // hubs have their borders thinned, with the chance that's given. The nodes that are visited to
 // route corridors are added to `visits`. With a `catchment_weight`, the tree first spans about that
-// much around each home.
+// much around each home. If it `is_country_first`, it reaches each town, along with the town's
+// corridors, only after it has spanned the other places.
 pub fn Region.draw_tree(
   self,
   thinning_chance: F64,
   edit rng: Rng,
   edit visits: Int,
   catchment_weight: Int? = none,
+  is_country_first: Bool = false,
 ) -> Tree {
   proved require @is_sound()
   claim @is_spanned_by(result)
@@ -138,7 +141,13 @@ pub fn Region.draw_tree(
     []
   }
 
-  Tree.draw(@places.size, [@group_borders, links, near_homes, borders], edit rng)
+  country = if is_country_first {
+    towns.country_borders(@places.size, borders, @group_borders + links)
+  } else {
+    []
+  }
+
+  Tree.draw(@places.size, [@group_borders, links, near_homes, country, borders], edit rng)
 }
 
 // The tree's cuts that keep every group together, balanced or not.

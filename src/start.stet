@@ -33,6 +33,10 @@ const thinning_chances = [1.0, 0.5, 0.0]
 // that have to reach far from their homes.
 const catchment_chance = 0.5
 
+// How often a tree spans the country before it reaches the towns. The other trees are for parts
+// that need their towns to hold them together.
+const country_first_chance = 0.75
+
 // A gap between two sides' loads hardly matters below this fraction of the allowed range.
 const negligible_gap = 1.0 / 32.0
 
@@ -273,7 +277,9 @@ fn Search.cut(edit self, piece: Int, choice: Choice, edit rng: Rng) -> Bool {
     var visits = whole.place_count
     has_catchments = has_homes_to_part and rng.chance(catchment_chance)
     catchment_weight = if has_catchments { whole.weight / @quotas[piece] } else { none }
-    tree = region.draw_tree(@thinning_chance, edit rng, edit visits, catchment_weight)
+    is_country_first = not region.group_borders.is_empty() and rng.chance(country_first_chance)
+    tree =
+      region.draw_tree(@thinning_chance, edit rng, edit visits, catchment_weight, is_country_first)
     @budget -= visits
     cuts = region.cuts(tree)
     splits = cuts.filter_map(cut => split_at(cut, whole, @quotas[piece], @allowed))
