@@ -1,8 +1,8 @@
 // What a caller relies on for seeds, defaults and depots.
 
 import ./src/helpers {
-  Town, diagonal_grid_borders, grid, grid_borders, obeys_rules, shape_of, spread_homes, square_in,
-  strip, town_weights, wheel_borders, with_homes,
+  Town, archipelago, diagonal_grid_borders, grid, grid_borders, obeys_rules, shape_of, spread_homes,
+  square_in, strip, town_weights, wheel_borders, with_homes, with_weights,
 }
 
 // Long, thin parts, which cut every border between two rows.
@@ -188,4 +188,19 @@ test "a start is found for towns that must stay together, and are most or all of
     grid(48, 48, 16, 0.05, [square_in(48, 13, 13, 11), square_in(48, 25, 25, 11)]),
   )
   expect find_start(problem, each(1..=5)) succeeds
+}
+
+test "two equal roads get three parts and two, either way round" {
+  problem = archipelago([grid(6, 1, 1, 0), grid(6, 1, 1, 0)], 5, 0.3)
+  shapes = List.filled_by(100, at => shape_of(find_start(problem, at + 1).parts))
+  wanted =
+    shape_of(each([0, 0, 1, 1, 2, 2, 3, 3, 3, 4, 4, 4], [0, 0, 0, 1, 1, 1, 2, 2, 3, 3, 4, 4]))
+  expect shapes.count(shape => shape == wanted) >= 20
+}
+
+test "an island that's slightly heavier than another doesn't always get the odd part" {
+  square = grid(10, 10, 1, 0)
+  problem = archipelago([with_weights(square, [2] + square.weights[1..]), square], 5, 0.3)
+  counts = List.filled_by(100, at => Set.of(find_start(problem, at + 1).parts[..100]).size)
+  expect counts.count(count => count == 2) >= 20 and counts.count(count => count == 3) >= 20
 }

@@ -41,6 +41,34 @@ pub fn grid(
   )
 }
 
+// Puts maps side by side, with no border between them. Each one's places, groups and homes are
+// numbered after those of the maps before it.
+pub fn archipelago(maps: [Problem], part_count: Int, tolerance: Tolerance) -> Problem {
+  var weights = List<Int>(), borders = List<(Int, Int)>(), together = List<List<Int>>()
+  var homes = List<Home>()
+  for map in maps {
+    first = weights.size
+    weights.extend(map.weights)
+    borders += map.borders.map(((a, b)) => (first + a, first + b))
+    together += map.together.map(group => group.map(place => first + place))
+    for home in map.homes { homes.push(Home { part: homes.size, place: first + home.place }) }
+  }
+
+  Problem.new(weights, borders, part_count, tolerance, together, homes)
+}
+
+// The same problem with these weights in place of its own.
+pub fn with_weights(problem: Problem, take weights: List<Int>) -> Problem {
+  Problem.new(
+    weights,
+    problem.borders,
+    problem.part_count,
+    problem.tolerance,
+    problem.together,
+    problem.homes,
+  )
+}
+
 // The same problem with these homes in place of its own. Each is a part and then a place.
 pub fn with_homes(problem: Problem, homes: [(Int, Int)]) -> Problem {
   Problem.new(
