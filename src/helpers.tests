@@ -51,7 +51,9 @@ pub fn archipelago(maps: [Problem], part_count: Int, tolerance: Tolerance) -> Pr
     weights.extend(map.weights)
     borders += map.borders.map(((a, b)) => (first + a, first + b))
     together += map.together.map(group => group.map(place => first + place))
-    for home in map.homes { homes.push(Home { part: homes.size, place: first + home.place }) }
+    for home in map.homes {
+      homes.push(Home { part: homes.size, place: first + home.place })
+    }
   }
 
   Problem.new(weights, borders, part_count, tolerance, together, homes)
@@ -60,11 +62,7 @@ pub fn archipelago(maps: [Problem], part_count: Int, tolerance: Tolerance) -> Pr
 // The same problem with these weights in place of its own.
 pub fn with_weights(problem: Problem, take weights: List<Int>) -> Problem {
   Problem.new(
-    weights,
-    problem.borders,
-    problem.part_count,
-    problem.tolerance,
-    problem.together,
+    weights, problem.borders, problem.part_count, problem.tolerance, problem.together,
     problem.homes,
   )
 }

@@ -1,8 +1,9 @@
 import ./balance { Tolerance }
 import ./helpers {
-  Feature, Town, all_assignments, county_problem, grid, grid_borders, grid_with_hub, hub_problem,
-  obeys_rules, planted_problem, rim_of, small_problem, small_problem_with_homes, spread_homes,
-  strip, town_problem, town_weights, wheel_borders, with_homes, with_homes_from,
+  Feature, Town, all_assignments, archipelago, county_problem, grid, grid_borders, grid_with_hub,
+  hub_problem, obeys_rules, planted_problem, rim_of, small_problem, small_problem_with_homes,
+  spread_homes, strip, town_problem, town_weights, wheel_borders, with_homes, with_homes_from,
+  with_weights,
 }
 
 test "on small problems, a start is found whenever trying everything finds one" {
@@ -278,4 +279,73 @@ test "a start is found for towns of any size and weight, with or without homes" 
   problem = with_homes_from(plain, parts, each(0.0, 0.1, 1.0), seed)
   expect obeys_rules(problem, parts)
   expect obeys_rules(problem, find(problem, seed, 10).parts)
+}
+
+// A grid of equal places, which may have a home at each end of a path that snakes through it.
+fn plain_island(edit rng: Rng) -> Problem {
+  (width, height) = (rng.between(4, 8), 2 * rng.below(3) + 1)
+  size = width * height
+  island = with_weights(grid(width, height, 2, 0), List.filled(size, rng.between(1, 3)))
+  if rng.chance(0.3) { with_homes(island, [(0, 0), (1, size - 1)]) } else { island }
+}
+
+// The numbers of runs that such an island's path can be cut into.
+fn possible_counts(island: Problem, allowed: WeightRange) -> List<Int> {
+  (size, weight) = (island.place_count(), island.weights[0])
+  List
+    .filled_by(size, at => at + 1)
+    .filter(
+      count => count >= island.homes.size
+        and allowed.has(size / count * weight)
+        and allowed.has(size.ceil_div(count) * weight)
+    )
+}
+
+// Whether one number from each list can add up to the total.
+fn can_add_up(choices: [List<Int>], total: Int) -> Bool {
+  first = choices.first() else return total == 0
+  first.any(number => can_add_up(choices[1..], total - number))
+}
+
+test "an island that's worth between two numbers of parts gets each, if divisions have both" {
+  var rng = random.new(each(0..60))
+  islands = List.filled_by(rng.between(2, 4), _ => plain_island(edit rng))
+  tolerances: List<Tolerance> = [0.2, 0.3, 0.5, 1, 2]
+  problem = archipelago(islands, rng.between(8, 12), tolerances[rng.below(tolerances.size)])
+  counts = islands.map(island => possible_counts(island, problem.allowed))
+  if not can_add_up(counts, problem.part_count) { return }
+
+  starts = List.filled_by(60, seed => find(problem, seed, 10).parts)
+  var first_place = 0
+  for at, island in islands {
+    end = first_place + island.place_count()
+    given = starts.map(parts => Set.of(parts[first_place..end]).size)
+    first_place = end
+
+    worth = island.weights.sum() * problem.part_count
+    either = [worth / problem.weights.sum(), worth.ceil_div(problem.weights.sum())]
+    others = counts[..at] + counts[at + 1..]
+    if either.all(
+      count => counts[at].has(count) and can_add_up(others, problem.part_count - count)
+    ) {
+      expect either.all(count => given.has(count))
+    }
+  }
+}
+
+test "each of many equal islands gets either number of parts, whatever its neighbor gets" {
+  problem = archipelago(List.filled(20, grid(6, 2, 1, 0)), 50, 0.3)
+  starts = List.filled_by(60, seed => find(problem, seed, 10).parts)
+  counts = starts.map(parts => parts.chunks(12).map(island => Set.of(island).size))
+  for at in 0..19 {
+    expect Set.of(counts.map(each_start => copy each_start[at..at + 2])).size == 4
+  }
+}
+
+// By weight, each island could be two parts or three. But three would leave a ring's light places
+// with a part of their own.
+test "islands whose shapes only allow the most even shares get those at the first attempt" {
+  ring = Problem.new([8, 1, 1, 1, 13], [(0, 1), (1, 2), (2, 3), (3, 4), (4, 0)], 1, 0)
+  islands = List.filled(15, ring) + List.filled(15, grid(13, 2, 1, 0))
+  expect find(archipelago(islands, 75, 0.3), each(1..=5), 1) succeeds
 }
