@@ -49,6 +49,11 @@ demo/main.stet is a longer example, which prints maps. Run it with `stet run dem
 ## Reading the results
 A rank compares your division with those that the sampler reached, and isn't a p-value. The walk favors compact parts, each draw depends on the one before, and some divisions may be out of its reach, most of all with a narrow tolerance or many groups. Before you trust a rank, see that `ensemble.change_count` is a fair share of `step_count`, and that another start and seed give a similar answer.
 
+**A walk keeps its start's number of parts on each island,** so its rates and ranks leave out every division that shares the parts in another way. If an island's weight is worth between two whole numbers of parts, and there are divisions with either, the seed of `find_start` decides which it gets. The chances needn't be equal: a number that the islands' shapes make much harder to divide comes up less often. Other ways to share the parts may never come up. So on a map with islands:
+- Find starts with several seeds, count each island's parts, and draw from one start for each way that they share them. Another seed for `Ensemble.draw` alone changes nothing here.
+- Read those ensembles separately, since how often a seed gives each way says nothing about how many divisions it has.
+- To choose the numbers yourself, draw from a division of your own. Starting from the one that you rank compares it with those that share the parts as it does.
+
 The division that you rank must be of the draws' map, in as many parts. Otherwise the `Mismatch` names the first of these that differs: `:place_count`, `:weights`, `:borders` or `:part_count`. After those comes `:homes`, if a home of the draws' problem isn't in its own part in your division. You can state the problem again, and list its borders in any order or direction, or with repeats. Its tolerance, groups and homes may differ, so you can rank a division that has drifted out of balance.
 
 The walk numbers the parts that have no home arbitrarily, so a score shouldn't depend on their numbers. Scores are compared exactly, and floats that are added in another order can differ in their last digit. If different divisions should often tie, work the score out in whole numbers, or round it.
@@ -199,7 +204,7 @@ A group whose places aren't neighbors has to be linked by a path, which can take
 **Where the proofs stop:**
 - They cover calls that return. They don't show that a call ends, or that it never panics. Indexes and arithmetic are checked at run time, as are a few conditions inside the search and the code that links a group's places. The search and the sampler panic on a map of more than 2^30 places or 2^29 borders.
 - The trading of places between homes' parts isn't proved. What it proposes is checked on every call, by the proved part of the search, so a fault in it could cause a panic or a missed start, but never a bad one.
-- They say nothing about chance: which parts, tree or balanced cut a step picks. So rates and ranks are exact for the draws, but the draws aren't proved to be a fair sample, and may leave out whole kinds of division. For one, the walk never changes how many parts an island has, and another seed may not either.
+- They say nothing about chance: which parts, tree or balanced cut a step picks. So rates and ranks are exact for the draws, but the draws aren't proved to be a fair sample, and may leave out whole kinds of division. For one, the walk never changes how many parts an island has.
 - They don't show that the search finds anything. It can give up on a problem that has a division, even a small one.
 - `ensemble.rank` is proved for the score functions that this package's own demo and test script pass it, and not for yours. `Rank.among`, which does its counting, is proved for any scores.
 - They assume the claims of Stet's own libraries.

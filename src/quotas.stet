@@ -8,6 +8,12 @@ pub data Piece { weight: Int, place_count: Int, home_count: Int }
 // Both limits are allowed, and the range may be empty.
 pub data QuotaRange { fewest: Int, most: Int }
 
+pub fn QuotaRange.has(self, quota: Int) -> Bool { @fewest <= quota <= @most }
+
+// This is -1 if one more part would bring the quota toward the range, 1 if it would take it beyond,
+// and otherwise 0.
+fn QuotaRange.drift(self, quota: Int) -> Int { Int(quota >= @most) - Int(quota < @fewest) }
+
 // Whether this weight could be shared among that many parts.
 pub spec fn fits(weight: Int, quota: Int, allowed: WeightRange) -> Bool {
   quota >= 1 and quota * allowed.lightest <= weight <= quota * allowed.heaviest
@@ -37,9 +43,13 @@ pub fn Piece.possible_quotas(self, allowed: WeightRange) -> QuotaRange {
 // The mean weight of the piece's parts.
 pub fn Piece.load(self, quota: Int) -> F64 { F64(@weight) / F64(quota) }
 
-// How to choose among options that all fit the tolerance. The most even one leaves the most slack
-// for later cuts, and a random one gets the search out of a dead end.
-pub type Choice = most_even | at_random
+// How to choose among the ways to share the parts that fit the tolerance.
+pub type Sharing =
+  | most_even  // This leaves the most slack for the cuts.
+  | at_random  // This gets the search out of a dead end.
+  // The seed rounds each island's weight up or down to a number of parts. But first, as far as it
+  // can, each island keeps to the range of quotas that it's likely to be able to take.
+  | rounded(List<QuotaRange>)
 
 // Returns a quota for each island, or none if their weights and homes can't make up that many
 // parts.
@@ -47,7 +57,7 @@ pub fn share_among(
   islands: [Piece],
   part_count: Int,
   allowed: WeightRange,
-  choice: Choice,
+  sharing: Sharing,
   edit rng: Rng,
 ) -> List<Int>? {
   claim if result is some(shares) {
@@ -60,9 +70,9 @@ pub fn share_among(
       }
   }
 
-  // Each island starts with its fewest parts. It bids for each further one with the load that it
+  // Each island starts with its fewest parts. It bids for each further one with the quota that it
   // would have without it.
-  var quotas = List<Int>(), bids = List<(Int, F64)>()
+  var quotas = List<Int>(), bids = List<(Int, Int)>()
   spec var most = List<Int>()
   for at, island in islands {
     invariant quotas.size == at and most.size == at
@@ -78,7 +88,7 @@ pub fn share_among(
       invariant every k in 0..at { quotas[k] + bids.count(bid => bid.0 == k) == most[k] }
       invariant range.fewest + bids.count(bid => bid.0 == at) == quota
 
-      bids.push((at, island.load(quota)))
+      bids.push((at, quota))
     }
 
     spec most = most + [range.most]
@@ -86,9 +96,14 @@ pub fn share_among(
 
   spare = part_count - quotas.sum()
   if not 0 <= spare <= bids.size { return none }
-  match choice {
-    :most_even => bids.sort_by(((_, load)) => -load)
+  match sharing {
+    :most_even => bids.sort_by(((at, quota)) => -islands[at].load(quota))
     :at_random => rng.shuffle(edit bids)
+    :rounded(likely) => {
+      rounding = Rounding.draw(islands, part_count, edit rng)
+      rng.shuffle(edit bids)
+      bids.sort_by(((at, quota)) => (likely[at].drift(quota), rounding.turn(at, quota)))
+    }
   }
 
   spec fewest = quotas
@@ -103,6 +118,32 @@ pub fn share_among(
   }
 
   quotas
+}
+
+// One island is rounded first, by a coin toss. So it can go either way even where another then has
+// to be far from its worth.
+type Rounding {
+  worths: List<QuotaRange>,  // Each island's weight in mean parts, rounded down and up.
+  first: Int,
+  first_quota: Int,
+}
+
+fn Rounding.draw(islands: [Piece], part_count: Int, edit rng: Rng) -> Rounding {
+  // On a map with no weight, no island is worth anything.
+  total = islands.sum(island => island.weight)
+  worths = islands.map(island => QuotaRange {
+    fewest: part_count.mul_div(island.weight, total, :floor) else 0,
+    most: part_count.mul_div(island.weight, total, :ceiling) else 0,
+  })
+
+  first = rng.below(islands.size)
+  Rounding { first_quota: rng.between(worths[first].fewest, worths[first].most), worths, first }
+}
+
+// Bids with a lower turn are met sooner.
+fn Rounding.turn(self, island: Int, quota: Int) -> Int {
+  if island != @first { return @worths[island].drift(quota) }
+  if quota < @first_quota { -2 } else { 2 }
 }
 
 spec fn suits(piece: Piece, quota: Int, allowed: WeightRange) -> Bool {

@@ -17,7 +17,7 @@ import ./pieces {
   homes_in, is_part, is_piece, touching_pieces_merge, weight_in,
 }
 import ./problem { Problem }
-import ./quotas { Choice, Piece, fits, share_among }
+import ./quotas { Piece, Sharing, fits, share_among }
 import ./region { Cut, Region, cut_leaves_two_sides }
 import ./trading
 
@@ -59,39 +59,40 @@ pub fn find(problem: Problem, seed: Int, attempts: Size) -> Division fails Start
   // A stream of its own keeps the start independent of a walk that's given the same seed.
   var rng = random.stream(seed, 1)
   islands = Islands.of(problem)
+  pieces = pieces_of(problem, islands)
+  allowed = reachable_weights(problem.weights, problem.allowed)
   for attempt in 1..=attempts {
-    choice: Choice = if attempt == 1 { :most_even } else { :at_random }
-    thinning_chance = thinning_chances[(attempt - 1) % thinning_chances.size]
-    effort = attempt * attempt
+    sharing: Sharing = if attempt == 1 { :most_even } else { :at_random }
+    shares = share_among(pieces, problem.part_count, allowed, sharing, edit rng) else continue
     var search =
-      Search.new(problem, islands, effort, choice, thinning_chance, edit rng) else continue
+      Search.new(problem, islands, shares, attempt, effort: attempt * attempt) else continue
 
-    // If trees alone can do it at the first attempt, they're usually quicker.
-    if attempt > 1 and problem.homes.size >= 2 {
-      pieces = Islands.within(problem, search.trade(edit rng))
-      search = Search.new(problem, pieces, effort, choice, thinning_chance, edit rng)
-        else panic("trading broke a rule")
+    // The walk keeps each island's number of parts, so the seed has to vary those. The shares that
+    // it picks may not suit the islands' shapes, so they're tried as well as the others, but for
+    // less long.
+    if search.rounded_shares(pieces, edit rng) is some(rounded)
+        and rounded != shares
+        and Search.new(problem, islands, rounded, attempt, effort: attempt) is some(rounded_search)
+        and rounded_search.finish(edit rng) is some(start) {
+      return start
     }
 
-    if search.run(edit rng) {
-      var draft = take search.draft
-      draft.number_by_homes()
-      proof division_is_its_parts(problem, draft.parts, draft.members)
-      return Division.new(problem, draft.parts) catch flaw {
-        panic("the search broke a rule: {flaw}")
-      }
-    }
+    if search.finish(edit rng) is some(start) { return start }
   }
 
   fail StartNotFound { attempts }
 }
 
+// How to choose among a tree's cuts that fit. The most even one leaves the most slack for later
+// cuts, and a random one gets the search out of a dead end.
+type Choice = most_even | at_random
+
 // The draft's parts are the pieces.
 type Search {
   draft: Draft,
   allowed: WeightRange,  // The problem's range, without the ends that no part can reach.
+  attempt: Int,
   effort: Int,
-  thinning_chance: F64,
   budget: Int,                   // How many more places the trees and corridors may visit.
   quotas: List<Int>,             // This is 0 for a number that no piece has.
   unused: List<Int>,             // Those numbers.
@@ -121,30 +122,28 @@ spec fn Search.has_forgotten_none(self, in_hand: Int?) -> Bool {
   }
 }
 
-// Makes each island a piece. Returns none if that breaks a group, or no quotas fit.
+// Makes each island a piece. Returns none if that breaks a group, or the shares don't fit.
 fn Search.new(
   problem: Problem,
   islands: Islands,
+  island_shares: [Int],
+  attempt: Int,
   effort: Int,
-  choice: Choice,
-  thinning_chance: F64,
-  edit rng: Rng,
 ) -> Search? {
   proved require islands.divide(problem)
+  require island_shares.size == islands.count
   claim if result is some(search) {
     identical(search.draft.problem.value, problem) and search.has_forgotten_none(none)
   }
 
-  is_home = home_flags(problem)
-  pieces = members_of(islands.numbers, islands.count).map(places => Piece {
-    weight: places.sum(place => problem.weights[place]),
-    place_count: places.size,
-    home_count: count_homes(problem, is_home, places),
-  })
+  pieces = pieces_of(problem, islands)
+  allowed = reachable_weights(problem.weights, problem.allowed)
+  if island_shares.sum() != problem.part_count { return none }
+  for at, piece in pieces {
+    if not piece.possible_quotas(allowed).has(island_shares[at]) { return none }
+  }
 
-  allowed = reachable_weights(problem)
-  var shares = try share_among(pieces, problem.part_count, allowed, choice, edit rng)
-  spec island_shares = shares
+  var shares = copy island_shares
   shares.grow_to(problem.part_count, 0)
   prove shares.sum() == problem.part_count by { zeros_add_nothing(shares, island_shares) }
 
@@ -166,13 +165,22 @@ fn Search.new(
   Search {
     draft,
     allowed,
+    attempt,
     effort,
-    thinning_chance,
     budget: effort * visits_per_place * problem.place_count(),
     quotas: shares,
     unused: List.filled_by(problem.part_count - islands.count, at => islands.count + at),
     pending: List.filled_by(islands.count, piece => (Int(piece), Choice.most_even)),
   }
+}
+
+fn pieces_of(problem: Problem, islands: Islands) -> List<Piece> {
+  is_home = home_flags(problem)
+  members_of(islands.numbers, islands.count).map(places => Piece {
+    weight: places.sum(place => problem.weights[place]),
+    place_count: places.size,
+    home_count: count_homes(problem, is_home, places),
+  })
 }
 
 fn count_homes(problem: Problem, is_home: [Bool], places: [Int]) -> Int {
@@ -184,16 +192,16 @@ fn count_homes(problem: Problem, is_home: [Bool], places: [Int]) -> Int {
 
 // If every place weighs a multiple of 100, so does every part. A search that counted on a part of
 // 950 would make cuts that it couldn't finish.
-fn reachable_weights(problem: Problem) -> WeightRange {
-  claim is_within(result, problem.allowed)
+fn reachable_weights(weights: [Int], allowed: WeightRange) -> WeightRange {
+  claim is_within(result, allowed)
 
   var unit = 0
-  for weight in problem.weights { unit = unit.gcd(weight) }
-  if unit == 0 { return problem.allowed }
+  for weight in weights { unit = unit.gcd(weight) }
+  if unit == 0 { return allowed }
 
   WeightRange {
-    lightest: problem.allowed.lightest.round_up(unit),
-    heaviest: problem.allowed.heaviest.round_down(unit),
+    lightest: allowed.lightest.round_up(unit),
+    heaviest: allowed.heaviest.round_down(unit),
   }
 }
 
@@ -201,12 +209,50 @@ spec fn is_within(inner: WeightRange, outer: WeightRange) -> Bool {
   outer.lightest <= inner.lightest and inner.heaviest <= outer.heaviest
 }
 
-// Tries to divide each piece that has several homes by trading. Returns each place's part within
-// its piece, which is 0 throughout a piece that's left for the trees.
-fn Search.trade(edit self, edit rng: Rng) -> List<Int> {
-  claim result.size == @draft.parts.size
+// The seed's way to share the parts among the islands, which must still be the pieces. Returns none
+// if there's nothing to decide.
+fn Search.rounded_shares(edit self, islands: [Piece], edit rng: Rng) -> List<Int>? {
+  claim @quotas == old @quotas and @pending == old @pending
 
-  var zones = List.filled(@draft.parts.size, 0)
+  var likely = islands.map(island => island.possible_quotas(@allowed))
+  if likely.count(range => range.fewest < range.most) < 2 { return none }
+
+  for piece, edit range in likely {
+    if range.fewest == range.most { continue }
+    region = @draft.region([piece])
+    range = islands[piece].possible_quotas(reachable_weights(region.weights, @allowed))
+  }
+
+  share_among(islands, @quotas.size, @allowed, :rounded(likely), edit rng)
+}
+
+// Returns none if the budget runs out.
+fn Search.finish(take self, edit rng: Rng) -> Division? {
+  proved require @has_forgotten_none(none)
+  claim if result is some(start) {
+    identical(start.problem.value, (old self).draft.problem.value)
+  }
+
+  claim Division.new never failed _
+
+  // If trees alone can do it at the first attempt, they're usually quicker.
+  if @attempt > 1 and @draft.problem.homes.size >= 2 { @trade(edit rng) }
+  if not @run(edit rng) { return none }
+
+  var draft = take @draft
+  draft.number_by_homes()
+  proof division_is_its_parts(draft.problem.value, draft.parts, draft.members)
+  Division.new(draft.problem.value, draft.parts) catch flaw {
+    panic("the search broke a rule: {flaw}")
+  }
+}
+
+// Replaces each piece that has several homes with its parts, if trading can find them.
+fn Search.trade(edit self, edit rng: Rng) {
+  claim @has_forgotten_none(none)
+
+  // Each place's part within its old piece, and the quota of its new one.
+  var zones = List.filled(@draft.parts.size, 0), quotas = @draft.parts.map(piece => @quotas[piece])
   for piece in 0..@quotas.size {
     if @quotas[piece] < 2 { continue }
     region = @draft.region([piece])
@@ -215,11 +261,19 @@ fn Search.trade(edit self, edit rng: Rng) -> List<Int> {
     // Trading has a budget of its own, so the trees lose nothing if it gives up.
     budget = @effort * visits_per_place * region.places.size
     parts = trading.divide(region, @quotas[piece], @allowed, budget, edit rng) else continue
-    for node, place in region.places { zones[place] = parts[node] }
+    for node, place in region.places {
+      zones[place] = parts[node]
+      quotas[place] = 1
+    }
   }
 
-  zones
+  pieces = Islands.within(@draft.problem.value, zones)
+  shares = members_of(pieces.numbers, pieces.count).map(places => quotas[places[0]])
+  self = Search.new(@draft.problem.value, pieces, shares, @attempt, @effort)
+    else panic("trading broke a rule")
 }
+
+fn Search.thinning_chance(self) -> F64 { thinning_chances[(@attempt - 1) % thinning_chances.size] }
 
 // Returns false if the budget runs out.
 fn Search.run(edit self, edit rng: Rng) -> Bool {
@@ -278,8 +332,13 @@ fn Search.cut(edit self, piece: Int, choice: Choice, edit rng: Rng) -> Bool {
     has_catchments = has_homes_to_part and rng.chance(catchment_chance)
     catchment_weight = if has_catchments { whole.weight / @quotas[piece] } else { none }
     is_country_first = not region.group_borders.is_empty() and rng.chance(country_first_chance)
-    tree =
-      region.draw_tree(@thinning_chance, edit rng, edit visits, catchment_weight, is_country_first)
+    tree = region.draw_tree(
+      @thinning_chance(),
+      edit rng,
+      edit visits,
+      catchment_weight,
+      is_country_first,
+    )
     @budget -= visits
     cuts = region.cuts(tree)
     splits = cuts.filter_map(cut => split_at(cut, whole, @quotas[piece], @allowed))

@@ -311,7 +311,8 @@ test "an island that's worth between two numbers of parts gets each, if division
   var rng = random.new(each(0..60))
   islands = List.filled_by(rng.between(2, 4), _ => plain_island(edit rng))
   tolerances: List<Tolerance> = [0.2, 0.3, 0.5, 1, 2]
-  problem = archipelago(islands, rng.between(8, 12), tolerances[rng.below(tolerances.size)])
+  part_count = min(rng.between(8, 12), islands.sum(island => island.place_count()))
+  problem = archipelago(islands, part_count, tolerances[rng.below(tolerances.size)])
   counts = islands.map(island => possible_counts(island, problem.allowed))
   if not can_add_up(counts, problem.part_count) { return }
 
