@@ -1,0 +1,42 @@
+// Drawing should take about as long whichever of a group's places has the lowest number.
+
+import territories { Division, Ensemble, Problem }
+
+const width = 300
+const town_corner = 100 * width + 22
+
+fn is_in_group(place: Int) -> Bool {
+  (row, column) = (place / width, place % width)
+  is_in_town = 100 <= row < 200 and 22 <= column < 122
+  is_near_town = 80 <= row < 220 and 2 <= column < 142
+  is_in_town or (is_near_town and row % 3 == 0 and column % 3 == 0)
+}
+
+// Place 0 and the `swapped` one have each other's numbers.
+fn time_to_draw(swapped: Int) -> Duration {
+  var numbers = List.filled_by(width * width, place => Int(place))
+  numbers.swap(0, swapped)
+
+  var borders = List<(Int, Int)>(), group = List<Int>()
+  for place, number in numbers {
+    if place % width > 0 { borders.push((numbers[place - 1], number)) }
+    if place >= width { borders.push((numbers[place - width], number)) }
+    if is_in_group(place) { group.push(number) }
+  }
+
+  problem = Problem.new(List.filled(numbers.size, 1), borders, 2, 0.05, together: [group])
+  start = Division.new(problem, numbers.map(place => Int(place % width >= width / 2)))
+  began = Clock.monotonic()
+  _ = Ensemble.draw(start, 20, 1, warm_up_rounds: 0)
+  Clock.monotonic() - began
+}
+
+fn main() {
+  (outskirts_first, town_first) = (time_to_draw(0), time_to_draw(town_corner))
+  Console.print(
+    "It took {outskirts_first} with the outskirts first, and {town_first} with the town."
+  )
+  if max(outskirts_first, town_first) > min(outskirts_first, town_first) * 4 {
+    panic("the numbering held the walk up")
+  }
+}
