@@ -181,7 +181,7 @@ Renumbering takes time about in proportion to the map, however many parts it has
 
 A search that finds nothing can take 5 to 15 s for every 10,000 places, and up to twice that with homes. With `attempts: 3` it gives up about 25 times sooner.
 
-A group whose places aren't neighbors has to be linked by a path, which can take a pass over the two parts for each such group in a step. The search counts that work against its attempts, so with hundreds of scattered groups it may need more than 10.
+A group whose places aren't neighbors has to be linked by a path, which can take a few passes over the two parts for each such group in a step, however its places are numbered. The search counts that work against its attempts, so with hundreds of scattered groups it may need more than 10.
 
 ## What's proved, and what isn't
 **Proved:**

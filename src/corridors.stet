@@ -15,8 +15,8 @@ const max_edge_cost = 4
 const crossing_cost = 100
 
 // Returns borders that, along with `group_borders`, join each tie's nodes. A tie's first node names
-// its group. That can take a pass over the nodes for each tie, so `visits` counts those that it
-// sees.
+// its group. That can take a few passes over the nodes for each group, so `visits` counts those
+// that it sees.
 pub fn draw(
   node_count: Size,
   borders: [Edge],
@@ -36,14 +36,13 @@ pub fn draw(
   rng.shuffle(edit loose)
   var router = Router.new(node_count, borders, ties, joined)
 
-  // The nodes take turns to lay one corridor each, which keeps most searches short. If one node
-  // went on until it was joined, it would search the same ground again for each of the others.
-  var queue = Deque<Edge>()
-  for tie in loose { queue.push_back(tie) }
-  while queue.pop_front() is some((group, node)) {
+  // Each piece lays one corridor, which is enough to join them all, and keeps most searches short.
+  // If every node of a town had a turn, each would search the whole town.
+  var pieces = Set<Size>()
+  loose.retain(((_, node)) => pieces.add(router.joined.find(node)))
+  for (group, node) in loose {
     if router.joined.find(group) == router.joined.find(node) { continue }
     router.lay(group, router.path_to_rest(group, node, edit rng, edit visits))
-    queue.push_back((group, node))
   }
 
   router.laid
