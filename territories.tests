@@ -204,3 +204,20 @@ test "an island that's slightly heavier than another doesn't always get the odd 
   counts = List.filled_by(100, at => Set.of(find_start(problem, at + 1).parts[..100]).size)
   expect counts.count(count => count == 2) >= 20 and counts.count(count => count == 3) >= 20
 }
+
+fn road(weights: [Int], part_count: Int, tolerance: Tolerance) -> Problem {
+  with_weights(grid(weights.size, 1, part_count, tolerance), weights)
+}
+
+test "a short road gets the one division that it has" {
+  seed = each(1..=5)
+  expect shape_of(find_start(road([4, 7, 4, 1, 4, 4, 4, 7], 4, 0.3), seed).parts)
+    == shape_of([0, 0, 1, 1, 1, 2, 2, 3])
+  expect shape_of(find_start(grid(6, 1, 4, 1, [[0, 1, 2]]), seed).parts)
+    == shape_of([0, 0, 0, 1, 2, 3])
+}
+
+test "a start is found for a road of uneven weights" {
+  weights = [7, 6, 5, 6, 9, 6, 8, 7, 4, 6, 5, 1, 9, 7, 5, 2, 6, 9, 4, 5, 3, 3, 3, 6]
+  expect find_start(road(weights, 6, 0.1), each(1..=5)) succeeds
+}
