@@ -1,7 +1,7 @@
 // Small graphs for the tests, and a slow model of the rules that's written from the spec's words.
 
 import random { Rng }
-import ./balance { Tolerance }
+import ./balance { Tolerance, WeightRange }
 import ./draft { Draft }
 import ./homes { Home }
 import ./problem { Problem }
@@ -64,6 +64,23 @@ pub fn with_weights(problem: Problem, take weights: List<Int>) -> Problem {
   Problem.new(
     weights, problem.borders, problem.part_count, problem.tolerance, problem.together,
     problem.homes,
+  )
+}
+
+// The same problem with its places numbered at random.
+pub fn shuffled(problem: Problem, edit rng: Rng) -> Problem {
+  var numbers = List.filled_by(problem.place_count(), place => Int(place))
+  rng.shuffle(edit numbers)
+  var weights = copy problem.weights
+  for place, number in numbers { weights[number] = problem.weights[place] }
+
+  Problem.new(
+    weights,
+    problem.borders.map(((a, b)) => (numbers[a], numbers[b])),
+    problem.part_count,
+    problem.tolerance,
+    problem.together.map(group => group.map(place => numbers[place])),
+    problem.homes.map(home => Home { part: home.part, place: numbers[home.place] }),
   )
 }
 
@@ -258,6 +275,46 @@ pub fn town_problem(seed: Int) -> (Problem, List<Int>) {
     place => place / width / cell_width * across + place % width / cell_width,
   )
   (Problem.new(weights, borders, across * across, 0.05, together), parts)
+}
+
+// A road of uneven weights, which may have weightless places, groups and homes. Its part count and
+// tolerance are only there to make it a problem.
+pub fn random_road(edit rng: Rng) -> Problem {
+  size = rng.between(1, 30)
+  together: List<List<Int>> = List.filled_by(rng.below(3), _ => {
+    first = rng.below(size)
+    [first, min(first + rng.between(1, 3), size - 1)]
+  })
+
+  lightest = rng.below(2)
+  plain = grid(size, 1, size, 0, together)
+  var road = with_weights(plain, List.filled_by(size, _ => rng.between(lightest, 9)))
+  var homes = List<(Int, Int)>()
+  for _ in 0..rng.between(-2, 3) {
+    home = (Int(homes.size), rng.below(size))
+    road = with_homes(road, homes + [home]) catch _ { continue }
+    homes.push(home)
+  }
+
+  road
+}
+
+// The numbers of parts that the places can be cut into, if each part is a run of them in order.
+pub fn run_counts(road: Problem, allowed: WeightRange) -> Set<Int> {
+  var counts: List<Set<Int>> = [Set.of([0])]
+  for end in 1..=road.place_count() {
+    var found = Set<Int>()
+    for first in 0..end {
+      is_part = allowed.has(road.weights[first..end].sum())
+        and road.homes.count(home => first <= home.place < end) <= 1
+        and road.together.all(group => Set.of(group.map(place => first <= place < end)).size <= 1)
+      if is_part { found.extend(counts[first].map(count => count + 1)) }
+    }
+
+    counts.push(found)
+  }
+
+  counts[road.place_count()]
 }
 
 // A problem that's small enough to solve by trying everything. It may have islands, weightless

@@ -1,9 +1,9 @@
 import ./balance { Tolerance }
 import ./helpers {
   Feature, Town, all_assignments, archipelago, county_problem, grid, grid_borders, grid_with_hub,
-  hub_problem, obeys_rules, planted_problem, rim_of, small_problem, small_problem_with_homes,
-  spread_homes, strip, town_problem, town_weights, wheel_borders, with_homes, with_homes_from,
-  with_weights,
+  hub_problem, obeys_rules, planted_problem, random_road, rim_of, run_counts, shuffled,
+  small_problem, small_problem_with_homes, spread_homes, strip, town_problem, town_weights,
+  wheel_borders, with_homes, with_homes_from, with_weights,
 }
 
 test "on small problems, a start is found whenever trying everything finds one" {
@@ -289,20 +289,8 @@ fn plain_island(edit rng: Rng) -> Problem {
   if rng.chance(0.3) { with_homes(island, [(0, 0), (1, size - 1)]) } else { island }
 }
 
-// The numbers of runs that such an island's path can be cut into.
-fn possible_counts(island: Problem, allowed: WeightRange) -> List<Int> {
-  (size, weight) = (island.place_count(), island.weights[0])
-  List
-    .filled_by(size, at => at + 1)
-    .filter(
-      count => count >= island.homes.size
-        and allowed.has(size / count * weight)
-        and allowed.has(size.ceil_div(count) * weight)
-    )
-}
-
 // Whether one number from each list can add up to the total.
-fn can_add_up(choices: [List<Int>], total: Int) -> Bool {
+fn can_add_up(choices: [Set<Int>], total: Int) -> Bool {
   first = choices.first() else return total == 0
   first.any(number => can_add_up(choices[1..], total - number))
 }
@@ -313,7 +301,7 @@ test "an island that's worth between two numbers of parts gets each, if division
   tolerances: List<Tolerance> = [0.2, 0.3, 0.5, 1, 2]
   part_count = min(rng.between(8, 12), islands.sum(island => island.place_count()))
   problem = archipelago(islands, part_count, tolerances[rng.below(tolerances.size)])
-  counts = islands.map(island => possible_counts(island, problem.allowed))
+  counts = islands.map(island => run_counts(island, problem.allowed))
   if not can_add_up(counts, problem.part_count) { return }
 
   starts = List.filled_by(60, seed => find(problem, seed, 10).parts)
@@ -349,4 +337,28 @@ test "islands whose shapes only allow the most even shares get those at the firs
   ring = Problem.new([8, 1, 1, 1, 13], [(0, 1), (1, 2), (2, 3), (3, 4), (4, 0)], 1, 0)
   islands = List.filled(15, ring) + List.filled(15, grid(13, 2, 1, 0))
   expect find(archipelago(islands, 75, 0.3), each(1..=5), 1) succeeds
+}
+
+// About one of these roads in twelve has a division.
+test "a long road of uneven weights gets a start whenever it has a division" {
+  seed = each(0..1000)
+  var rng = random.new(seed)
+  road = with_weights(grid(100, 1, 10, 0.05), List.filled_by(100, _ => rng.between(1, 9)))
+  if run_counts(road, road.allowed).has(10) { expect obeys_rules(road, find(road, seed, 10).parts) }
+}
+
+test "so does any map of roads, whatever their groups, homes and numbering" {
+  seed = each(0..1500)
+  var rng = random.new(seed)
+  roads = List.filled_by(rng.between(1, 4), _ => random_road(edit rng))
+  fewest = roads.sum(road => max(road.homes.size, 1))
+  part_count = rng.between(fewest, max(fewest, roads.sum(road => road.place_count()) / 2))
+  tolerances: List<Tolerance> = [0.1, 0.3, 0.5, 0.8, 1, 3]
+  problem =
+    shuffled(archipelago(roads, part_count, tolerances[rng.below(tolerances.size)]), edit rng)
+  if can_add_up(roads.map(road => run_counts(road, problem.allowed)), part_count) {
+    expect obeys_rules(problem, find(problem, seed, 1).parts)
+  } else {
+    expect find(problem, seed, 1) fails StartNotFound { attempts: 1 }
+  }
 }
