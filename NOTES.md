@@ -29,7 +29,8 @@ These hold with or without a hub, and with or without homes.
 - Homes are checked after the rest of a problem. The reason is the first of these that any home has: a part or place that doesn't exist, a part with two homes, a place that's the home of two parts, and two homes that must stay together.
 - Spanning trees needn't be equally likely. A tree is made by trying the borders in a random order, and may leave out a hub's as README.md says.
 - The search uses random trees, within its attempts. Where a piece has several homes, half of its trees are first grown outward from them. Where it has a group with neighboring places, three trees in four span the other places first. The walk's trees do neither. The search may give up on the kinds of map that README.md lists.
-- Each attempt after the first begins by trading places between the parts of any island that has several homes, so `attempts: 1` never trades. Trading may take about as long as that attempt's trees, and takes nothing from their budget.
+- An island that's a single road, with no fork or loop, is divided exactly in every attempt, whatever its groups and homes. The seed picks each cut from near its even position.
+- Each attempt after the first begins by trading places between the parts of any other island that has several homes, so `attempts: 1` never trades. Trading may take about as long as that attempt's trees, and takes nothing from their budget.
 - A step picks its two parts by a random cut border, so parts with a longer boundary are merged more often.
 - A step draws one tree, and doesn't try again. Each balanced edge that separates no group, and leaves no two homes on one side, is equally likely to be cut.
 - Half of the trees link a group's scattered places by short paths, so the draws favor parts that join those places directly. A tree that leaves out a hub's borders doesn't use them for those paths either.

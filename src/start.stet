@@ -3,8 +3,8 @@
 // Every piece is connected, holds its groups whole, and has a quota that its weight and its homes
 // allow. The search ends when every quota is 1, and the pieces then take their homes' numbers.
 //
-// The first pieces are the islands. After the first attempt, one with several homes is already in
-// its parts if trading could find them.
+// The first pieces are the islands. One that's a road goes straight to its parts. After the first
+// attempt, so does one with several homes, if trading can find them.
 
 import graph
 import random { Rng }
@@ -19,6 +19,7 @@ import ./pieces {
 import ./problem { Problem }
 import ./quotas { Piece, Sharing, fits, share_among }
 import ./region { Cut, Region, cut_leaves_two_sides }
+import ./roads { Road }
 import ./trading
 
 // An attempt's effort multiplies both of these, except the trees of a piece with several homes.
@@ -58,6 +59,7 @@ pub fn find(problem: Problem, seed: Int, attempts: Size) -> Division fails Start
 
   // A stream of its own keeps the start independent of a walk that's given the same seed.
   var rng = random.stream(seed, 1)
+  frozen = Frozen.of(problem)
   islands = Islands.of(problem)
   pieces = pieces_of(problem, islands)
   allowed = reachable_weights(problem.weights, problem.allowed)
@@ -65,14 +67,14 @@ pub fn find(problem: Problem, seed: Int, attempts: Size) -> Division fails Start
     sharing: Sharing = if attempt == 1 { :most_even } else { :at_random }
     shares = share_among(pieces, problem.part_count, allowed, sharing, edit rng) else continue
     var search =
-      Search.new(problem, islands, shares, attempt, effort: attempt * attempt) else continue
+      Search.new(frozen, islands, shares, attempt, effort: attempt * attempt) else continue
 
     // The walk keeps each island's number of parts, so the seed has to vary those. The shares that
     // it picks may not suit the islands' shapes, so they're tried as well as the others, but for
     // less long.
     if search.rounded_shares(pieces, edit rng) is some(rounded)
         and rounded != shares
-        and Search.new(problem, islands, rounded, attempt, effort: attempt) is some(rounded_search)
+        and Search.new(frozen, islands, rounded, attempt, effort: attempt) is some(rounded_search)
         and rounded_search.finish(edit rng) is some(start) {
       return start
     }
@@ -124,19 +126,19 @@ spec fn Search.has_forgotten_none(self, in_hand: Int?) -> Bool {
 
 // Makes each island a piece. Returns none if that breaks a group, or the shares don't fit.
 fn Search.new(
-  problem: Problem,
+  problem: Frozen<Problem>,
   islands: Islands,
   island_shares: [Int],
   attempt: Int,
   effort: Int,
 ) -> Search? {
-  proved require islands.divide(problem)
+  proved require islands.divide(problem.value)
   require island_shares.size == islands.count
   claim if result is some(search) {
-    identical(search.draft.problem.value, problem) and search.has_forgotten_none(none)
+    identical(search.draft.problem, problem) and search.has_forgotten_none(none)
   }
 
-  pieces = pieces_of(problem, islands)
+  pieces = pieces_of(problem.value, islands)
   allowed = reachable_weights(problem.weights, problem.allowed)
   if island_shares.sum() != problem.part_count { return none }
   for at, piece in pieces {
@@ -147,20 +149,20 @@ fn Search.new(
   shares.grow_to(problem.part_count, 0)
   prove shares.sum() == problem.part_count by { zeros_add_nothing(shares, island_shares) }
 
-  draft = Draft.new(Frozen.of(problem), islands.numbers)
+  draft = Draft.new(problem, islands.numbers)
   if draft.separates_a_group() { return none }
 
   prove every piece in 0..islands.count {
     draft.members[piece].size > 0
-      and pieces[piece].weight == weight_in(problem, draft.members[piece])
-      and pieces[piece].home_count == homes_in(problem, draft.members[piece])
+      and pieces[piece].weight == weight_in(problem.value, draft.members[piece])
+      and pieces[piece].home_count == homes_in(problem.value, draft.members[piece])
   }
 
-  prove every piece, places in draft.members { is_piece(problem, places) } by {
-    connected_part_hangs_together(problem, draft.parts, draft.members, piece)
+  prove every piece, places in draft.members { is_piece(problem.value, places) } by {
+    connected_part_hangs_together(problem.value, draft.parts, draft.members, piece)
   }
 
-  prove every piece, places in draft.members { can_become(problem, places, shares[piece]) }
+  prove every piece, places in draft.members { can_become(problem.value, places, shares[piece]) }
 
   Search {
     draft,
@@ -220,7 +222,11 @@ fn Search.rounded_shares(edit self, islands: [Piece], edit rng: Rng) -> List<Int
   for piece, edit range in likely {
     if range.fewest == range.most { continue }
     region = @draft.region([piece])
-    range = islands[piece].possible_quotas(reachable_weights(region.weights, @allowed))
+    range = if Road.of(region, @allowed) is some(road) {
+      road.quotas()
+    } else {
+      islands[piece].possible_quotas(reachable_weights(region.weights, @allowed))
+    }
   }
 
   share_among(islands, @quotas.size, @allowed, :rounded(likely), edit rng)
@@ -235,8 +241,7 @@ fn Search.finish(take self, edit rng: Rng) -> Division? {
 
   claim Division.new never failed _
 
-  // If trees alone can do it at the first attempt, they're usually quicker.
-  if @attempt > 1 and @draft.problem.homes.size >= 2 { @trade(edit rng) }
+  @divide_islands(edit rng)
   if not @run(edit rng) { return none }
 
   var draft = take @draft
@@ -247,30 +252,40 @@ fn Search.finish(take self, edit rng: Rng) -> Division? {
   }
 }
 
-// Replaces each piece that has several homes with its parts, if trading can find them.
-fn Search.trade(edit self, edit rng: Rng) {
+// Replaces each island with its parts, if those can be found without trees.
+fn Search.divide_islands(edit self, edit rng: Rng) {
+  proved require @has_forgotten_none(none)
   claim @has_forgotten_none(none)
 
-  // Each place's part within its old piece, and the quota of its new one.
+  // Each place's part within its island, and the quota of the piece that it will be in.
   var zones = List.filled(@draft.parts.size, 0), quotas = @draft.parts.map(piece => @quotas[piece])
   for piece in 0..@quotas.size {
     if @quotas[piece] < 2 { continue }
     region = @draft.region([piece])
-    if region.homes.size < 2 { continue }
-
-    // Trading has a budget of its own, so the trees lose nothing if it gives up.
-    budget = @effort * visits_per_place * region.places.size
-    parts = trading.divide(region, @quotas[piece], @allowed, budget, edit rng) else continue
+    parts = @propose_parts(region, @quotas[piece], edit rng) else continue
     for node, place in region.places {
       zones[place] = parts[node]
       quotas[place] = 1
     }
   }
 
+  if zones.all(zone => zone == 0) { return }
+
   pieces = Islands.within(@draft.problem.value, zones)
   shares = members_of(pieces.numbers, pieces.count).map(places => quotas[places[0]])
-  self = Search.new(@draft.problem.value, pieces, shares, @attempt, @effort)
-    else panic("trading broke a rule")
+  self = Search.new(@draft.problem, pieces, shares, @attempt, @effort)
+    else panic("an island's proposed parts broke a rule")
+}
+
+fn Search.propose_parts(self, island: Region, quota: Int, edit rng: Rng) -> List<Int>? {
+  if Road.of(island, @allowed) is some(road) { return road.divide(quota, edit rng) }
+
+  // If trees alone can do it at the first attempt, they're usually quicker than trading.
+  if @attempt == 1 or island.homes.size < 2 { return none }
+
+  // Trading has a budget of its own, so the trees lose nothing if it gives up.
+  budget = @effort * visits_per_place * island.places.size
+  trading.divide(island, quota, @allowed, budget, edit rng)
 }
 
 fn Search.thinning_chance(self) -> F64 { thinning_chances[(@attempt - 1) % thinning_chances.size] }

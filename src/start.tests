@@ -49,8 +49,7 @@ test "uneven weights are balanced within a narrow tolerance" {
 test "an island that can't take its fair number of parts is given another" {
   // The star weighs more, but any cut of it leaves a side that's too light.
   problem = Problem.new([6, 1, 1, 3, 3], [(0, 1), (0, 2), (3, 4)], 3, 0.75)
-  expect find(problem, 1, 1) fails StartNotFound { .. }
-  expect find(problem, 1, 10).part_weights().sorted() == [3, 3, 8]
+  expect find(problem, 1, each(1, 10)).part_weights().sorted() == [3, 3, 8]
 }
 
 test "weights of nothing, and the largest weights, can be divided" {
@@ -71,14 +70,26 @@ test "a start is found when every part has many scattered places that must stay 
   expect together.all(group => group.all(place => start.parts[place] == start.parts[group[0]]))
 }
 
+// A road needs no trees, but any map's pieces can come to be roads, so this has them cut one
+// anyway.
+fn can_cut_at_first_attempt(road: Problem, seed: Int) -> Bool {
+  var rng = random.stream(seed, 1)
+  var search =
+    Search.new(Frozen.of(road), Islands.of(road), [road.part_count], 1, 1) else return false
+  search.run(edit rng)
+}
+
 test "a road of 10,000 equal places can be divided into pairs" {
-  expect find(grid(10_000, 1, 5000, 0), 1, 1).part_weights().all(weight => weight == 2)
+  road = grid(10_000, 1, 5000, 0)
+  expect find(road, 1, 1).part_weights().all(weight => weight == 2)
+  expect can_cut_at_first_attempt(road, 1)
 }
 
 // The tolerance allows a weight of 3 or 5, but no part can have one.
 test "a cut doesn't spend slack that the places are too heavy to use" {
   road = Problem.new(List.filled(334, 2), grid_borders(334, 1), 167, 0.3)
   expect find(road, 435, 1).part_weights().all(weight => weight == 4)
+  expect can_cut_at_first_attempt(road, 435)
 }
 
 // An even cut never leads to a dead end here, so only wasted work could use up the attempt.
@@ -99,6 +110,7 @@ test "any road of equal places is divided at the first attempt, if its total all
   longest = size.ceil_div(part_count)
   if road.allowed.has(shortest * weight) and road.allowed.has(longest * weight) {
     expect find(road, seed, 1) succeeds
+    expect can_cut_at_first_attempt(road, seed)
   }
 }
 
