@@ -221,3 +221,21 @@ test "a start is found for a road of uneven weights" {
   weights = [7, 6, 5, 6, 9, 6, 8, 7, 4, 6, 5, 1, 9, 7, 5, 2, 6, 9, 4, 5, 3, 3, 3, 6]
   expect find_start(road(weights, 6, 0.1), each(1..=5)) succeeds
 }
+
+// The second island is one group, whose places each have this weight.
+fn with_whole_island(weight: Int, tolerance: Tolerance) -> Problem {
+  whole = grid(10, 10, 1, 0, [square_in(10, 0, 0, 10)])
+  mainland = with_weights(grid(10, 10, 1, 0), List.filled(100, 23))
+  archipelago([mainland, with_weights(whole, List.filled(100, weight))], 20, tolerance)
+}
+
+test "a wider tolerance doesn't lose the start when an island must stay whole" {
+  problem = each(
+    with_whole_island(2, 0.7),
+    with_whole_island(2, 0.9),
+    with_whole_island(2, 1),
+    with_whole_island(2, 2),
+    with_whole_island(3, 2),
+  )
+  expect find_start(problem, each(1..=5)) succeeds
+}
