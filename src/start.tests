@@ -2,8 +2,8 @@ import ./balance { Tolerance }
 import ./helpers {
   Feature, Town, all_assignments, archipelago, county_problem, grid, grid_borders, grid_with_hub,
   hub_problem, obeys_rules, planted_problem, random_road, rim_of, run_counts, shuffled,
-  small_problem, small_problem_with_homes, spread_homes, strip, town_problem, town_weights,
-  wheel_borders, with_homes, with_homes_from, with_weights,
+  small_problem, small_problem_with_homes, spread_homes, square_in, strip, town_problem,
+  town_weights, wheel_borders, with_homes, with_homes_from, with_weights,
 }
 
 test "on small problems, a start is found whenever trying everything finds one" {
@@ -372,5 +372,51 @@ test "so does any map of roads, whatever their groups, homes and numbering" {
     expect obeys_rules(problem, find(problem, seed, 1).parts)
   } else {
     expect find(problem, seed, 1) fails StartNotFound { attempts: 1 }
+  }
+}
+
+// Why an island is hard to cut, however many places it has.
+type Knot =
+  | one_group
+  | overlapping_groups
+  | woven_groups
+  | tied_dead_ends
+  | light_dead_ends
+  | two_groups
+
+// An island of 36 places, along with a way to make it one part or two.
+fn knotted_island(knot: Knot, weight: Int) -> (Problem, List<Int>) {
+  places = square_in(6, 0, 0, 6)
+  star = places.map(place => (0, place))
+  (borders, together) = match knot {
+    :one_group => (grid_borders(6, 6), List.filled(1, places))
+    :overlapping_groups => (grid_borders(6, 6), List.filled_by(35, at => copy places[at..at + 2]))
+    :woven_groups => (
+      grid_borders(6, 6),
+      List.filled_by(2, color => places.filter(place => (place / 6 + place) % 2 == color)),
+    )
+    :tied_dead_ends => (star, List.filled(1, copy places[1..]))
+    :light_dead_ends => (star, List<List<Int>>())
+    :two_groups => (grid_borders(6, 6), List.filled_by(2, at => copy places[18 * at..][..18]))
+  }
+
+  parts = places.map(place => if knot is :two_groups { place / 18 } else { 0 })
+  (Problem.new(List.filled(36, weight), borders, 1, 0, together), parts)
+}
+
+test "islands that can hardly be cut get a start at every tolerance that allows a known division" {
+  (island, island_parts) = knotted_island(each(Knot.all), each(4, 6, 12))
+  var maps: List<Problem> = [with_weights(grid(10, 10, 1, 0), List.filled(100, 24))]
+  var parts = List.filled_by(100, place => place / 5)
+  for _ in 0..each(1, 8) {
+    maps.push(island)
+    first = Set.of(parts).size
+    parts += island_parts.map(part => first + part)
+  }
+
+  tolerances: List<Tolerance> = [0.3, 0.5, 0.7, 0.9, 0.95, 1, 2, 5]
+  for seed, tolerance in tolerances {
+    problem = archipelago(maps, Set.of(parts).size, tolerance)
+    if obeys_rules(problem, parts) { expect obeys_rules(problem, find(problem, seed, 10).parts) }
   }
 }
