@@ -35,7 +35,7 @@ These hold with or without a hub, and with or without homes.
 - A step draws one tree, and doesn't try again. Each balanced edge that separates no group, and leaves no two homes on one side, is equally likely to be cut.
 - Half of the trees link a group's scattered places by short paths, so the draws favor parts that join those places directly. A tree that leaves out a hub's borders doesn't use them for those paths either.
 - The start gives an island at least as many parts as it has homes. An island's worth is its weight over the mean part's, and the seed rounds that up or down, whatever the fraction.
-- Each attempt first tries the seed's shares of the parts among the islands. If it can't finish those, the first attempt tries the most even shares, and each later one tries random ones.
+- Each attempt first tries the seed's shares of the parts among the islands. Those give an island no more parts than a few trees show room for, unless no other can have them. If it can't finish those, the first attempt tries the most even shares, and each later one tries random ones.
 - A division keeps the part numbers that it was given, and a step renumbers nothing outside its two parts. A side with a home takes the number of that home's part.
 - Renumbering reads only the numbers on my map. Its homes reserve nothing, and may end up in other parts of the result.
 - An ensemble keeps repeated divisions, and doesn't add its start or the ranked division to them.

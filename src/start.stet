@@ -17,7 +17,7 @@ import ./pieces {
   homes_in, is_part, is_piece, touching_pieces_merge, weight_in,
 }
 import ./problem { Problem }
-import ./quotas { Piece, Sharing, fits, share_among }
+import ./quotas { Piece, QuotaRange, Sharing, fits, share_among }
 import ./region { Cut, Region, cut_leaves_two_sides }
 import ./roads { Road }
 import ./trading
@@ -222,14 +222,42 @@ fn Search.rounded_shares(edit self, islands: [Piece], edit rng: Rng) -> List<Int
   for piece, edit range in likely {
     if range.fewest == range.most { continue }
     region = @draft.region([piece])
-    range = if Road.of(region, @allowed) is some(road) {
-      road.quotas()
-    } else {
-      islands[piece].possible_quotas(reachable_weights(region.weights, @allowed))
-    }
+    range = @likely_quotas(region, islands[piece], @quotas[piece], edit rng)
   }
 
   share_among(islands, @quotas.size, @allowed, :rounded(likely), edit rng)
+}
+
+// The numbers of parts that an island's groups and shape seem to allow. A wide tolerance allows its
+// totals nearly any number, even if it can't be cut at all. This takes a few trees, or just one if
+// that shows room for more than `quota`.
+fn Search.likely_quotas(
+  self,
+  island: Region,
+  whole: Piece,
+  quota: Int,
+  edit rng: Rng,
+) -> QuotaRange {
+  proved require island.is_sound()
+
+  if Road.of(island, @allowed) is some(road) { return road.quotas() }
+
+  allowed = reachable_weights(island.weights, @allowed)
+  by_totals = whole.possible_quotas(allowed)
+  var room = 1, visits = 0
+  while room < min(quota + 1, by_totals.most)
+      and visits < @attempt * trees_per_piece * whole.place_count {
+    visits += whole.place_count
+    is_country_first = not island.group_borders.is_empty()
+    tree = island.draw_tree(@thinning_chance(), edit rng, edit visits, none, is_country_first)
+
+    // Every cut between two parts leaves at least a part's weight on each side.
+    cut_count =
+      island.cuts(tree).count(cut => min(cut.weight, whole.weight - cut.weight) >= allowed.lightest)
+    room = max(room, cut_count + 1)
+  }
+
+  QuotaRange { ..by_totals, most: min(by_totals.most, room) }
 }
 
 // Returns none if the budget runs out.
