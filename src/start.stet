@@ -22,9 +22,13 @@ import ./region { Cut, Region, cut_leaves_two_sides }
 import ./roads { Road }
 import ./trading
 
-// An attempt's effort multiplies both of these, except the trees of a piece with several homes.
+// An attempt's effort multiplies all of these, except the trees of a piece with several homes.
 const trees_per_piece = 4    // The most trees to try on a piece, before merging it with a neighbor.
 const visits_per_place = 25  // How often the attempt may visit each place, on average.
+
+// How often a tentative search may visit the places of any one island. Otherwise an islet that
+// can't take its share would spend the whole mainland's budget.
+const tentative_visits_per_place = 200
 
 // The attempts take turns to thin a hub's borders in all of their trees, half, and none. Most maps
 // need the first, but a hub that has to hold its part together needs its borders.
@@ -66,16 +70,14 @@ pub fn find(problem: Problem, seed: Int, attempts: Size) -> Division fails Start
   for attempt in 1..=attempts {
     sharing: Sharing = if attempt == 1 { :most_even } else { :at_random }
     shares = share_among(pieces, problem.part_count, allowed, sharing, edit rng) else continue
-    var search =
-      Search.new(frozen, islands, shares, attempt, effort: attempt * attempt) else continue
+    var search = Search.new(frozen, islands, shares, attempt, is_tentative: false) else continue
 
     // The walk keeps each island's number of parts, so the seed has to vary those. The shares that
-    // it picks may not suit the islands' shapes, so they're tried as well as the others, but for
-    // less long.
+    // it picks may not suit the islands' shapes, so they only get a brief try, ahead of the others.
     if search.rounded_shares(pieces, edit rng) is some(rounded)
         and rounded != shares
-        and Search.new(frozen, islands, rounded, attempt, effort: attempt) is some(rounded_search)
-        and rounded_search.finish(edit rng) is some(start) {
+        and Search.new(frozen, islands, rounded, attempt, is_tentative: true) is some(tentative)
+        and tentative.finish(edit rng) is some(start) {
       return start
     }
 
@@ -94,6 +96,7 @@ type Search {
   draft: Draft,
   allowed: WeightRange,  // The problem's range, without the ends that no part can reach.
   attempt: Int,
+  is_tentative: Bool,  // Whether other shares are waiting to be tried if these fail.
   effort: Int,
   budget: Int,                   // How many more places the trees and corridors may visit.
   quotas: List<Int>,             // This is 0 for a number that no piece has.
@@ -130,7 +133,7 @@ fn Search.new(
   islands: Islands,
   island_shares: [Int],
   attempt: Int,
-  effort: Int,
+  is_tentative: Bool,
 ) -> Search? {
   proved require islands.divide(problem.value)
   require island_shares.size == islands.count
@@ -164,10 +167,12 @@ fn Search.new(
 
   prove every piece, places in draft.members { can_become(problem.value, places, shares[piece]) }
 
+  effort = if is_tentative { attempt } else { attempt * attempt }
   Search {
     draft,
     allowed,
     attempt,
+    is_tentative,
     effort,
     budget: effort * visits_per_place * problem.place_count(),
     quotas: shares,
@@ -301,7 +306,7 @@ fn Search.divide_islands(edit self, edit rng: Rng) {
 
   pieces = Islands.within(@draft.problem.value, zones)
   shares = members_of(pieces.numbers, pieces.count).map(places => quotas[places[0]])
-  self = Search.new(@draft.problem, pieces, shares, @attempt, @effort)
+  self = Search.new(@draft.problem, pieces, shares, @attempt, @is_tentative)
     else panic("an island's proposed parts broke a rule")
 }
 
@@ -323,12 +328,20 @@ fn Search.run(edit self, edit rng: Rng) -> Bool {
   proved require @has_forgotten_none(none)
   claim if result { @draft.is_finished() }
 
+  var waiting_islands = @pending.size, reserve = 0
   while @pending.pop() is some((piece, choice)) {
     // So once nothing is pending, no quota is above 1.
     invariant @has_forgotten_none(none)
 
+    // The islands are at the bottom of the stack, so each is finished before the next is begun.
+    if @is_tentative and @pending.size < waiting_islands {
+      waiting_islands = @pending.size
+      allowance = @effort * tentative_visits_per_place * @draft.members[piece].size
+      reserve = max(@budget - allowance, 0)
+    }
+
     if @quotas[piece] <= 1 { continue }
-    if @budget <= 0 { return false }
+    if @budget <= reserve { return false }
     if not @cut(piece, choice, edit rng) { @merge_with_neighbor(piece, edit rng) }
   }
 

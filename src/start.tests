@@ -75,7 +75,7 @@ test "a start is found when every part has many scattered places that must stay 
 fn can_cut_at_first_attempt(road: Problem, seed: Int) -> Bool {
   var rng = random.stream(seed, 1)
   var search =
-    Search.new(Frozen.of(road), Islands.of(road), [road.part_count], 1, 1) else return false
+    Search.new(Frozen.of(road), Islands.of(road), [road.part_count], 1, false) else return false
   search.run(edit rng)
 }
 
@@ -343,11 +343,24 @@ test "each of many equal islands gets either number of parts, whatever its neigh
   }
 }
 
-// By weight, each island could be two parts or three. But three would leave a ring's light places
-// with a part of their own.
+// If parts weigh from 7 to 13, its total allows two or three. But three would leave its light
+// places with a part of their own.
+fn awkward_ring() -> Problem {
+  Problem.new([8, 1, 1, 1, 13], [(0, 1), (1, 2), (2, 3), (3, 4), (4, 0)], 1, 0)
+}
+
+test "an islet that can't take the seed's share doesn't spend the mainland's budget" {
+  problem = archipelago([grid(66, 66, 1, 0), awkward_ring()], 438, 0.3)
+  var rng = random.new(1)
+  var search = Search.new(Frozen.of(problem), Islands.of(problem), [435, 3], 1, is_tentative: true)
+    else panic("the shares fit the islands' totals")
+  budget = search.budget
+  expect not search.run(edit rng)
+  expect budget - search.budget < problem.place_count()
+}
+
 test "islands whose shapes only allow the most even shares get those at the first attempt" {
-  ring = Problem.new([8, 1, 1, 1, 13], [(0, 1), (1, 2), (2, 3), (3, 4), (4, 0)], 1, 0)
-  islands = List.filled(15, ring) + List.filled(15, grid(13, 2, 1, 0))
+  islands = List.filled(15, awkward_ring()) + List.filled(15, grid(13, 2, 1, 0))
   expect find(archipelago(islands, 75, 0.3), each(1..=5), 1) succeeds
 }
 
