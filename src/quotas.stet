@@ -43,6 +43,33 @@ pub fn Piece.possible_quotas(self, allowed: WeightRange) -> QuotaRange {
 // The mean weight of the piece's parts.
 pub fn Piece.load(self, quota: Int) -> F64 { F64(@weight) / F64(quota) }
 
+// Whether the quotas add up, and each island's totals allow its own.
+pub spec fn are_shares(
+  islands: [Piece],
+  shares: [Int],
+  part_count: Int,
+  allowed: WeightRange,
+) -> Bool {
+  shares.size == islands.size
+    and shares.sum() == part_count
+    and islands.size <= part_count
+    and every at, island in islands {
+      fits(island.weight, shares[at], allowed)
+        and island.home_count <= shares[at] <= island.place_count
+    }
+}
+
+pub fn can_share(islands: [Piece], shares: [Int], part_count: Int, allowed: WeightRange) -> Bool {
+  claim result == are_shares(islands, shares, part_count, allowed)
+
+  if shares.size != islands.size or islands.size > part_count { return false }
+  for at, island in islands {
+    if not island.possible_quotas(allowed).has(shares[at]) { return false }
+  }
+
+  shares.sum() == part_count
+}
+
 // How to choose among the ways to share the parts that fit the tolerance.
 pub type Sharing =
   | most_even  // This leaves the most slack for the cuts.
@@ -60,15 +87,7 @@ pub fn share_among(
   sharing: Sharing,
   edit rng: Rng,
 ) -> List<Int>? {
-  claim if result is some(shares) {
-    shares.size == islands.size
-      and shares.sum() == part_count
-      and islands.size <= part_count
-      and every at, island in islands {
-        fits(island.weight, shares[at], allowed)
-          and island.home_count <= shares[at] <= island.place_count
-      }
-  }
+  claim if result is some(shares) { are_shares(islands, shares, part_count, allowed) }
 
   // Each island starts with its fewest parts. It bids for each further one with the quota that it
   // would have without it.

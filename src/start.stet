@@ -17,7 +17,7 @@ import ./pieces {
   homes_in, is_part, is_piece, touching_pieces_merge, weight_in,
 }
 import ./problem { Problem }
-import ./quotas { Piece, QuotaRange, Sharing, fits, share_among }
+import ./quotas { Piece, QuotaRange, Sharing, can_share, fits, share_among }
 import ./region { Cut, Region, cut_leaves_two_sides }
 import ./roads { Road }
 import ./trading
@@ -127,6 +127,11 @@ spec fn Search.has_forgotten_none(self, in_hand: Int?) -> Bool {
   }
 }
 
+// Whether each of the lowest numbers has a piece.
+spec fn Search.has_first_pieces(self, count: Int) -> Bool {
+  count <= @quotas.size and every piece in 0..count { @quotas[piece] > 0 }
+}
+
 // Makes each island a piece. Returns none if that breaks a group, or the shares don't fit.
 fn Search.new(
   problem: Frozen<Problem>,
@@ -136,17 +141,15 @@ fn Search.new(
   is_tentative: Bool,
 ) -> Search? {
   proved require islands.divide(problem.value)
-  require island_shares.size == islands.count
   claim if result is some(search) {
-    identical(search.draft.problem, problem) and search.has_forgotten_none(none)
+    identical(search.draft.problem, problem)
+      and search.has_forgotten_none(none)
+      and search.has_first_pieces(islands.count)
   }
 
   pieces = pieces_of(problem.value, islands)
   allowed = reachable_weights(problem.weights, problem.allowed)
-  if island_shares.sum() != problem.part_count { return none }
-  for at, piece in pieces {
-    if not piece.possible_quotas(allowed).has(island_shares[at]) { return none }
-  }
+  if not can_share(pieces, island_shares, problem.part_count, allowed) { return none }
 
   var shares = copy island_shares
   shares.grow_to(problem.part_count, 0)
@@ -182,6 +185,8 @@ fn Search.new(
 }
 
 fn pieces_of(problem: Problem, islands: Islands) -> List<Piece> {
+  claim result.size == islands.count
+
   is_home = home_flags(problem)
   members_of(islands.numbers, islands.count).map(places => Piece {
     weight: places.sum(place => problem.weights[place]),
@@ -219,6 +224,7 @@ spec fn is_within(inner: WeightRange, outer: WeightRange) -> Bool {
 // The seed's way to share the parts among the islands, which must still be the pieces. Returns none
 // if there's nothing to decide.
 fn Search.rounded_shares(edit self, islands: [Piece], edit rng: Rng) -> List<Int>? {
+  proved require @has_first_pieces(islands.size)
   claim @quotas == old @quotas and @pending == old @pending
 
   var likely = islands.map(island => island.possible_quotas(@allowed))
@@ -274,10 +280,10 @@ fn Search.finish(take self, edit rng: Rng) -> Division? {
 
   claim Division.new never failed _
 
-  @divide_islands(edit rng)
-  if not @run(edit rng) { return none }
+  var search = @with_islands_divided(edit rng)
+  if not search.run(edit rng) { return none }
 
-  var draft = take @draft
+  var draft = take search.draft
   draft.number_by_homes()
   proof division_is_its_parts(draft.problem.value, draft.parts, draft.members)
   Division.new(draft.problem.value, draft.parts) catch flaw {
@@ -286,9 +292,9 @@ fn Search.finish(take self, edit rng: Rng) -> Division? {
 }
 
 // Replaces each island with its parts, if those can be found without trees.
-fn Search.divide_islands(edit self, edit rng: Rng) {
+fn Search.with_islands_divided(take self, edit rng: Rng) -> Search {
   proved require @has_forgotten_none(none)
-  claim @has_forgotten_none(none)
+  claim result.has_forgotten_none(none) and identical(result.draft.problem, old @draft.problem)
 
   // Each place's part within its island, and the quota of the piece that it will be in.
   var zones = List.filled(@draft.parts.size, 0), quotas = @draft.parts.map(piece => @quotas[piece])
@@ -302,11 +308,11 @@ fn Search.divide_islands(edit self, edit rng: Rng) {
     }
   }
 
-  if zones.all(zone => zone == 0) { return }
+  if zones.all(zone => zone == 0) { return self }
 
   pieces = Islands.within(@draft.problem.value, zones)
   shares = members_of(pieces.numbers, pieces.count).map(places => quotas[places[0]])
-  self = Search.new(@draft.problem, pieces, shares, @attempt, @is_tentative)
+  Search.new(@draft.problem, pieces, shares, @attempt, @is_tentative)
     else panic("an island's proposed parts broke a rule")
 }
 
