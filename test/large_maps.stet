@@ -33,6 +33,18 @@ fn scattered_group() -> Problem {
   Problem.new(square.weights, square.borders, 2, 1, together: [group])
 }
 
+// The middle of a square is one group, which is 90% of a part.
+fn whole_town() -> Problem {
+  town = List.filled_by(90 * 90, at => (105 + at / 90) * 300 + 105 + at % 90)
+  Problem.new(List.filled(90_000, 1), grid(300, 300, 1).borders, 10, 0.05, together: [town])
+}
+
+// Each island is a road of twelve places, and can become two parts or three.
+fn roads(count: Int) -> Problem {
+  borders = grid(12 * count, 1, 1).borders.filter(((_, next)) => next % 12 != 0)
+  Problem.new(List.filled(12 * count, 1), borders, 5 * count / 2, 0.5)
+}
+
 // One more place borders every place of a square.
 fn depot() -> Problem {
   square = grid(300, 300, 100)
@@ -80,6 +92,8 @@ fn main() {
   run("9,000 parts of places that weigh 1", equal_weights(300, 1, 9000))
   run("9,000 parts of places that weigh 100", equal_weights(300, 100, 9000))
   run("10,000 islands", islands(10_000))
+  run("8,000 roads with a choice of parts", roads(8000))
+  run("a town of 8,100 places that stay together", whole_town())
   run("a group of 3,300 scattered places", scattered_group())
   run("a depot that borders 90,000 places", depot())
   run("100 homes anywhere in their parts", homes_anywhere())
