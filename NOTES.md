@@ -1,7 +1,7 @@
 # Notes
 
 ## Open questions about the spec
-None.
+- Should the search work harder to give an island its other number of parts? The ticket says that the seed decides whenever divisions have either, but also that a map that gets a start must still get one about as quickly. Where those clash, the start wins: the seed's shares only get a brief try, so on a map where nearly all of them are very hard or impossible to finish, every seed can give the most even ones. README.md warns of this.
 
 ## Rules that must always hold
 These hold with or without a hub, and with or without homes.

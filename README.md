@@ -49,7 +49,7 @@ demo/main.stet is a longer example, which prints maps. Run it with `stet run dem
 ## Reading the results
 A rank compares your division with those that the sampler reached, and isn't a p-value. The walk favors compact parts, each draw depends on the one before, and some divisions may be out of its reach, most of all with a narrow tolerance or many groups. Before you trust a rank, see that `ensemble.change_count` is a fair share of `step_count`, and that another start and seed give a similar answer.
 
-**A walk keeps its start's number of parts on each island,** so its rates and ranks leave out every division that shares the parts in another way. If an island's weight is worth between two whole numbers of parts, and there are divisions with either, the seed of `find_start` decides which it gets. The chances needn't be equal: a number that the islands' shapes make much harder to divide comes up less often. Other ways to share the parts may never come up. So on a map with islands:
+**A walk keeps its start's number of parts on each island,** so its rates and ranks leave out every division that shares the parts in another way. If an island's weight is worth between two whole numbers of parts, and there are divisions with either, the seed of `find_start` decides which it gets. The chances needn't be equal. A number that's much harder to divide into comes up less often. If the shapes of many islands each rule out one of their two numbers, every seed may fall back on the most even shares. Other ways to share the parts may never come up. So on a map with islands:
 - Find starts with several seeds, count each island's parts, and draw from one start for each way that they share them. Another seed for `Ensemble.draw` alone changes nothing here.
 - Read those ensembles separately, since how often a seed gives each way says nothing about how many divisions it has.
 - To choose the numbers yourself, draw from a division of your own. Starting from the one that you rank compares it with those that share the parts as it does.
@@ -58,9 +58,14 @@ The division that you rank must be of the draws' map, in as many parts. Otherwis
 
 The walk numbers the parts that have no home arbitrarily, so a score shouldn't depend on their numbers. Scores are compared exactly, and floats that are added in another order can differ in their last digit. If different divisions should often tie, work the score out in whole numbers, or round it.
 
-Some maps suit the method badly. If the search gives up, you can still start from a division of your own.
-- The search may give up if many islands could each take more parts by weight than their shapes or groups allow.
-- It may also give up on hundreds of parts if the places weigh nearly the same, but not exactly, and the tolerance is less than one place's weight.
+## Where the search gives up
+It copes with compact towns that must stay together, up to a whole part's weight, where there's open country around them, and with islands that must stay whole. If every island is a single road, with no fork or loop, it finds a start whenever there is one.
+
+It may still give up on these kinds of map, and on those listed under [Homes](#homes) and [Maps with a hub](#maps-with-a-hub). Then try more attempts or another seed, or start from a division of your own.
+- Roads that fork or loop, and other sparse networks, if the weights are uneven and the tolerance is narrow. On about 100 places in 10 parts with a 5% tolerance, it gave up on about one in ten rings, and nearly as many roads with one side turning.
+- A group whose places are far apart, such as two opposite corners of a grid in 10 parts, or one that has to surround much of another part.
+- Many islands, or a few with very uneven weights, whose shapes rule out numbers of parts that their totals allow.
+- Hundreds of parts, if the places weigh nearly the same, but not exactly, and the tolerance is less than one place's weight.
 
 ## Homes
 Any part can have a home, such as its depot. That's one place which must be in the part with that number, so a score can use the number.
@@ -99,7 +104,7 @@ Have a score take its homes from the draws' problem, as this one does, and not f
 
 `problem.homes` lists each home once, in the order of the parts. `Problem.new` refuses a home whose part or place doesn't exist, a part with two homes, a place that's the home of two parts, and two homes that must stay together. It accepts any others, even if no division fits them. `Division.new` never renumbers your parts, and fails with `:part_lacks_home` for the lowest one whose home is elsewhere.
 
-**Where the search gives up.** It copes with homes that are spread out, even if the parts near a town have to reach into it for their share. It also copes with homes that lie anywhere in the parts of an ordinary division, or are next door to each other. If trees alone don't find a start at once, it grows a part around each home, and has neighboring parts trade places until they balance. If it gives up, try more attempts, or start from a division of your own. It may do so if:
+**Where the search gives up with homes.** It copes with homes that are spread out, even if the parts near a town have to reach into it for their share. It also copes with homes that lie anywhere in the parts of an ordinary division, or are next door to each other. If trees alone don't find a start at once, it grows a part around each home, and has neighboring parts trade places until they balance. If it gives up, try more attempts, or start from a division of your own. It may do so if:
 - so many parts have to reach a town that they only fit as strips about one place wide. It was tried on county-like maps of 400 to 3,600 places, with 16 to 36 depots, three towns and a 5% tolerance. It divided all 100 whose towns were up to about 10 times as heavy as the countryside, and 45 of 50 at up to 20 times. With hundreds of depots, a lighter town can be too much: it gave up on 400 depots and 90,000 places, where one town held 64 of the depots and the work of 145. Some of those maps may have no division.
 - the land between towns weighs nothing, most of all if a part has to reach two of them.
 - there's a town, and the tolerance leaves a part only one possible weight.
@@ -179,7 +184,7 @@ With a home at a random place in each part, a start for the larger map took abou
 
 Renumbering takes time about in proportion to the map, however many parts it has. It took 0.01 s for 40,000 places in as many parts, and 0.3 s for a million places in 1,000 parts.
 
-A search that finds nothing can take 5 to 15 s for every 10,000 places, and up to twice that with homes. With `attempts: 3` it gives up about 25 times sooner.
+A search that finds nothing can take 5 to 15 s for every 10,000 places, a little more with islands, and up to twice that with homes. With `attempts: 3` it gives up about 25 times sooner.
 
 A group whose places aren't neighbors has to be linked by a path, which can take a few passes over the two parts for each such group in a step, however its places are numbered. The search counts that work against its attempts, so with hundreds of scattered groups it may need more than 10.
 
@@ -203,8 +208,8 @@ A group whose places aren't neighbors has to be linked by a path, which can take
 
 **Where the proofs stop:**
 - They cover calls that return. They don't show that a call ends, or that it never panics. Indexes and arithmetic are checked at run time, as are a few conditions inside the search and the code that links a group's places. The search and the sampler panic on a map of more than 2^30 places or 2^29 borders.
-- The trading of places between homes' parts isn't proved. What it proposes is checked on every call, by the proved part of the search, so a fault in it could cause a panic or a missed start, but never a bad one.
-- They say nothing about chance: which parts, tree or balanced cut a step picks. So rates and ranks are exact for the draws, but the draws aren't proved to be a fair sample, and may leave out whole kinds of division. For one, the walk never changes how many parts an island has.
+- The trading of places between homes' parts isn't proved, and nor is the dividing of a road. What they propose is checked on every call, by the proved part of the search, so a fault in them could cause a panic or a missed start, but never a bad one.
+- They say nothing about chance: which parts, tree or balanced cut a step picks, or how a seed shares the parts among islands. So rates and ranks are exact for the draws, but the draws aren't proved to be a fair sample, and may leave out whole kinds of division. For one, the walk never changes how many parts an island has.
 - They don't show that the search finds anything. It can give up on a problem that has a division, even a small one.
 - `ensemble.rank` is proved for the score functions that this package's own demo and test script pass it, and not for yours. `Rank.among`, which does its counting, is proved for any scores.
 - They assume the claims of Stet's own libraries.
@@ -215,8 +220,12 @@ A group whose places aren't neighbors has to be linked by a path, which can take
 - The search finds starts on wheels, on grids with up to three hubs, and where a hub is all that connects its part. The walk redraws a hub's part, and reaches every division of a star and of a small wheel.
 - The search finds starts for homes that are spread out, anywhere in a division's parts, side by side, on islands or at a hub. On small grids the walk reaches just the divisions that keep the homes, and on a road it's as likely to cut each balanced edge between two. The order in which homes are listed has no effect.
 - The search finds starts for about a hundred counties with towns and evenly spread depots, which may also have groups, parts with no home, dead ends, a sea, a second island or a narrow tolerance. Whatever trading proposes obeys the rules.
-- The search finds a start for each problem that the tests generate for the slow model, if it has one. That doesn't hold for every small problem, as REVIEWS.md shows. The search's only failure is `StartNotFound`, whose text never says that none exists.
-- A road of equal places is divided at the first attempt, and scaling every weight by 64 doesn't change a start. Scattered groups and homes don't hold up a search that finds nothing, and parts with no neighbors don't slow a step. Any cut border can be picked for the next step.
+- The search finds a start for each problem that the tests generate for the slow model, if it has one. That doesn't hold for every small problem. The search's only failure is `StartNotFound`, whose text never says that none exists.
+- The search finds starts for square and round towns that weigh up to a whole part, with or without homes, and for islands that groups or their shape keep whole, at tolerances up to 500%.
+- A map of roads gets a start just when a slow model finds a division, whatever its weights, groups, homes and numbering.
+- On maps of up to four islands, an island that's worth between two numbers of parts gets each from some seed, if a slow model finds divisions with both. So does each of twenty equal islands.
+- A town and its outskirts are linked in a few passes over the map, and a script times the walk under two numberings of one.
+- Trees divide a road of equal places at the first attempt, and scaling every weight by 64 doesn't change a start. Scattered groups and homes don't hold up a search that finds nothing, and parts with no neighbors don't slow a step. Any cut border can be picked for the next step.
 - Renumbering ends without a panic, and agrees with a slow model on hundreds of divisions, with and without homes. A script times it on maps of up to a million places, and up to 125,001 parts.
 - A seed repeats its start and its draws, and another seed gives others. On some maps where no place has more than eight neighbors, they're compared with recorded ones. The draws come after the warm-up and at even intervals, and the defaults are those in the table above.
 - The reasons that failures give, other than which `Mismatch` or `MapMismatch` it is and which part lacks its home.
