@@ -61,6 +61,65 @@ test "from a given start, so do the draws of a map with towns" {
     == 309545726
 }
 
+// The start of seed 1, the first draw from it with seed 2, and the counts of that walk.
+data Outcome { start: List<Int>, draw: List<Int>, change_count: Int, step_count: Int }
+
+fn outcome_of(problem: Problem) -> Outcome {
+  start = find_start(problem, 1)
+  drawn = Ensemble.draw(start, 1, 2)
+  Outcome {
+    start: start.parts,
+    draw: drawn.divisions[0].parts,
+    change_count: drawn.change_count,
+    step_count: drawn.step_count,
+  }
+}
+
+test "a wheel has its recorded start and draw" {
+  expect outcome_of(Problem.new(List.filled(13, 1), wheel_borders(12), 3, 0.25)) == Outcome {
+    start: [2, 1, 2, 2, 2, 0, 0, 0, 0, 0, 1, 1, 1],
+    draw: [2, 2, 2, 0, 0, 0, 0, 0, 1, 1, 1, 1, 2],
+    change_count: 78,
+    step_count: 309,
+  }
+}
+
+test "a grid with groups has its recorded start and draw" {
+  expect outcome_of(grid(5, 5, 3, 0.1, [[6, 7, 11, 12], [19, 23]])) == Outcome {
+    start: [2, 2, 1, 1, 1, 2, 1, 1, 1, 1, 2, 1, 1, 0, 0, 2, 2, 0, 0, 0, 2, 2, 0, 0, 0],
+    draw: [0, 0, 0, 0, 2, 0, 2, 2, 2, 2, 0, 2, 2, 2, 2, 0, 1, 1, 1, 1, 0, 1, 1, 1, 1],
+    change_count: 69,
+    step_count: 309,
+  }
+}
+
+test "a grid with homes and a town needs a second attempt, and has its recorded start and draw" {
+  weights = town_weights(6, [Town { row: 0, column: 0, width: 2, weight: 5 }])
+  problem =
+    with_homes(with_weights(grid(6, 6, 4, 0.1), weights), [(0, 7), (1, 10), (2, 25), (3, 28)])
+  expect find_start(problem, 1, attempts: 1) fails StartNotFound { attempts: 1 }
+  expect outcome_of(problem) == Outcome {
+    start: [
+      1, 1, 1, 1, 1, 3, 0, 0, 0, 0, 1, 3, 2, 2, 2, 2, 3, 3,
+      2, 2, 2, 3, 3, 3, 2, 2, 2, 3, 3, 3, 2, 2, 2, 3, 3, 3,
+    ],
+    draw: [
+      1, 1, 1, 1, 3, 3, 0, 0, 0, 1, 1, 3, 2, 2, 0, 3, 3, 3,
+      2, 2, 2, 2, 3, 3, 2, 2, 2, 3, 3, 3, 2, 2, 2, 2, 3, 3,
+    ],
+    change_count: 130,
+    step_count: 412,
+  }
+}
+
+test "a grid and a road have their recorded starts, whichever gets the odd part" {
+  problem = archipelago([grid(4, 3, 1, 0), grid(12, 1, 1, 0)], 5, 0.3)
+  expect find_start(problem, 1).parts
+    == [4, 4, 3, 3, 4, 0, 3, 3, 4, 0, 0, 0, 1, 1, 1, 1, 1, 1, 2, 2, 2, 2, 2, 2]
+  expect find_start(problem, 3).parts
+    == [4, 4, 0, 0, 4, 4, 0, 0, 4, 4, 0, 0, 1, 1, 1, 1, 2, 2, 2, 2, 3, 3, 3, 3]
+}
+
 test "by default, the search makes 10 attempts" {
   star = Problem.new([1, 1, 1, 1], [(0, 1), (0, 2), (0, 3)], 2, 0)
   expect find_start(star, 1) fails StartNotFound { attempts: 10 }

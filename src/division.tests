@@ -21,6 +21,20 @@ test "each flaw is named" {
   expect Division.new(row, [0, 0, 0, 0, 1, 1]) fails :separated_group(1)
 }
 
+fn refusal(problem: Problem, take parts: List<Int>) -> Text? {
+  _ = Division.new(problem, parts) catch flaw { return "{flaw}" }
+  none
+}
+
+test "a list with several flaws is refused for the first" {
+  road = grid(6, 1, 2, 0.4, together: [[0, 1]])
+  expect refusal(road, [0, 2, 0]) == "there must be one entry for each place, but there are 3"
+  expect refusal(road, [0, 2, 0, 0, 0, 0]) == "place 1 is in a part that doesn't exist"
+  expect refusal(road, [0, 0, 0, 0, 0, 0]) == "part 1 has no places"
+  expect refusal(road, [0, 1, 0, 0, 0, 0]) == "part 0 isn't connected"
+  expect refusal(road, [0, 1, 1, 1, 1, 1]) == "the weight of part 0 is outside the tolerance"
+}
+
 test "staying together doesn't count as a border" {
   expect Division.new(grid(4, 1, 2, 0, together: [[0, 3]]), [0, 1, 1, 0]) fails :disconnected_part(
     0

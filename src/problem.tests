@@ -26,6 +26,29 @@ test "a place that doesn't exist is refused" {
   expect Problem.new([1, 1], [], 1, 0, together: [[0], [1, 7]]) fails :unknown_place(7)
 }
 
+fn reason(
+  take weights: List<Int>,
+  borders: [(Int, Int)],
+  part_count: Int,
+  tolerance: Tolerance,
+  take together: List<List<Int>>,
+) -> Text? {
+  _ = Problem.new(weights, borders, part_count, tolerance, together) catch e { return "{e}" }
+  none
+}
+
+test "a problem with several faults is refused for the first" {
+  expect reason([1, -1], [(0, 5)], 3, -0.1, [[7]])
+    == "the number of parts is 3, but must be from 1 to the number of places"
+  expect reason([1, -1], [(0, 5)], 2, -0.1, [[7]]) == "the tolerance is negative"
+  expect reason([1, -1], [(0, 5)], 2, 0, [[7]])
+    == "a border or a group names place 5, which doesn't exist"
+  expect reason([1, -1], [], 2, 0, [[7]])
+    == "a border or a group names place 7, which doesn't exist"
+  expect reason([1, -1], [], 2, 0, []) == "place 1 has a negative weight"
+  expect reason([Int.max_value(), 1], [], 2, 0, []) == "the total weight doesn't fit in an Int"
+}
+
 test "a sound problem is accepted, however large its numbers are" {
   size = 100_000
   places = List.filled_by(size, place => Int(place))

@@ -30,6 +30,19 @@ test "giving up reads the same whether or not a division exists" {
   )
 }
 
+fn failure_text(problem: Problem, attempts: Size) -> Text? {
+  _ = find(problem, 1, attempts) catch e { return "{e}" }
+  none
+}
+
+test "the search gives up as usual on a group that spans two islands" {
+  problem = Problem.new([1, 1, 1, 1], [(0, 1), (2, 3)], 2, 1, [[1, 2]])
+  (attempts, words) = each((1, "1 attempt"), (10, "10 attempts"))
+  expect failure_text(problem, attempts)
+    == "the search for a starting division gave up after {words}, which doesn't rule one out: "
+      + "try more attempts, another seed or a wider tolerance"
+}
+
 test "hundreds of parts are found with no tolerance at all" {
   problem = grid(30, 30, each(100, 225, 450, 900), 0)
   expect find(problem, 1, 10).part_weights().all(weight => weight * problem.part_count == 900)
