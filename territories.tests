@@ -54,9 +54,9 @@ test "where no place has more than eight neighbors, a seed gives what it always 
     == [637927158, 453791005, 279835288, 159725896]
 }
 
-test "from a given start, so do the draws of a map with towns" {
-  towns = [square_in(12, 1, 1, 3), square_in(12, 8, 4, 4), [60, 61]]
-  problem = grid(12, 12, 3, 0.1, towns)
+test "from a given start, so do the draws of a map with clusters" {
+  clusters = [square_in(12, 1, 1, 3), square_in(12, 8, 4, 4), [60, 61]]
+  problem = grid(12, 12, 3, 0.1, clusters)
   expect fingerprint(problem, Division.new(copy problem, List.filled_by(144, place => place / 48)))
     == 309545726
 }
@@ -240,7 +240,7 @@ test "a seed repeats its start for a county, and each other seed gives another" 
   expect Set.of(starts).size == 3
 }
 
-test "a start is found for towns that must stay together, and are most or all of a part" {
+test "a start is found for clusters that are most or all of a part" {
   problem = each(
     grid(30, 30, 9, 0.05, [square_in(30, 10, 10, 10)]),
     grid(100, 100, 10, 0.05, [square_in(100, 35, 35, 30)]),

@@ -37,7 +37,7 @@ pub fn draw(
   var router = Router.new(node_count, borders, ties, joined)
 
   // Each piece lays one corridor, which is enough to join them all, and keeps most searches short.
-  // If every node of a town had a turn, each would search the whole town.
+  // If every node of a cluster had a turn, each would search the whole cluster.
   var pieces = Set<Size>()
   loose.retain(((_, node)) => pieces.add(router.joined.find(node)))
   for (group, node) in loose {

@@ -27,7 +27,7 @@ test "a group that's joined by its own borders needs none" {
   expect draw(9, grid_edges(3, 3), [(1, 4)], [(1, 4)], edit rng, edit visits).is_empty()
 }
 
-test "towns and outskirts are linked in a few passes, whichever place names their group" (
+test "clusters and outskirts are linked in a few passes, whichever place names their group" (
   seed: Int,
 ) {
   var rng = random.new(seed), group = List<Int>()

@@ -36,12 +36,12 @@ test "when a group's own borders connect it, only those edges of a tree can't be
   expect region.cuts(region.draw_tree(1.0, edit rng, edit visits)).size == 35 - 3 * 5
 }
 
-test "a tree that spans the country first can part with a town alone" (seed: Int) {
-  town = square_in(8, 2, 2, 4)
-  var draft = Draft.new(Frozen.of(grid(8, 8, 1, 0, [town])), List.filled(64, 0))
+test "a tree that reaches the clusters last can part with one alone" (seed: Int) {
+  cluster = square_in(8, 2, 2, 4)
+  var draft = Draft.new(Frozen.of(grid(8, 8, 1, 0, [cluster])), List.filled(64, 0))
   var rng = random.new(seed), visits = 0
   region = draft.region([0])
-  tree = region.draw_tree(1.0, edit rng, edit visits, is_country_first: true)
+  tree = region.draw_tree(1.0, edit rng, edit visits, has_clusters_last: true)
   sides = region.cuts(tree).map(cut => region.sides(tree, cut))
-  expect sides.any(((taken, left)) => taken == town or left == town)
+  expect sides.any(((taken, left)) => taken == cluster or left == cluster)
 }

@@ -142,7 +142,7 @@ pub fn square_in(grid_width: Int, row: Int, column: Int, width: Int) -> List<Int
   List.filled_by(width * width, at => (row + at / width) * grid_width + column + at % width)
 }
 
-// A square of places that each have this weight.
+// A heavy area, which is a square of places that each have this weight.
 pub data Town { row: Int, column: Int, width: Int, weight: Int }
 
 // The weights of a square grid, whose places outside the towns weigh 1.
@@ -237,9 +237,9 @@ fn county_weights(width: Int, edit rng: Rng) -> List<Int> {
 }
 
 // A grid of square cells, along with the division that makes each cell a part. Some cells have a
-// square or round town that's a group. Its weight is up to all of its cell's, whatever its size,
-// and there's open country between the towns.
-pub fn town_problem(seed: Int) -> (Problem, List<Int>) {
+// square or round cluster. Its weight is up to all of its cell's, whatever its size,
+// and no two clusters touch.
+pub fn cluster_problem(seed: Int) -> (Problem, List<Int>) {
   var rng = random.new(seed)
   (across, cell_width) = (rng.between(3, 4), rng.between(7, 11))
   width = across * cell_width
@@ -247,9 +247,9 @@ pub fn town_problem(seed: Int) -> (Problem, List<Int>) {
   for cell in rng.sample([0, 2, 2 * across, 2 * across + 2], rng.between(1, 4)) {
     (row, column) = (cell / across * cell_width, cell % across * cell_width)
     margin = rng.below(3)
-    var town = square_in(width, row + margin, column + margin, cell_width - 2 * margin)
+    var cluster = square_in(width, row + margin, column + margin, cell_width - 2 * margin)
     if margin > 0 and rng.chance(0.5) {
-      town.retain(place => {
+      cluster.retain(place => {
         (down, along) = (place / width - row, place % width - column)
         (2 * down + 1 - cell_width).pow(2) + (2 * along + 1 - cell_width).pow(2)
           <= (cell_width - 2 * margin).pow(2)
@@ -259,14 +259,14 @@ pub fn town_problem(seed: Int) -> (Problem, List<Int>) {
     total = 1000 * cell_width * cell_width
     percent = if margin == 0 { 100 } else { [10, 60, 80, 90, 95, 100][rng.below(6)] }
     for place in square_in(width, row, column, cell_width) {
-      weights[place] = if town.has(place) {
-        total * percent / 100 / town.size
+      weights[place] = if cluster.has(place) {
+        total * percent / 100 / cluster.size
       } else {
-        total * (100 - percent) / 100 / (cell_width * cell_width - town.size)
+        total * (100 - percent) / 100 / (cell_width * cell_width - cluster.size)
       }
     }
 
-    together.push(town)
+    together.push(cluster)
   }
 
   borders = if rng.chance(0.25) { diagonal_grid_borders(width) } else { grid_borders(width, width) }

@@ -5,6 +5,7 @@ part proofs/cutting
 import graph
 import random { Rng }
 import ./catchments
+import ./clusters
 import ./corridors
 import ./hubs
 import ./pieces {
@@ -12,7 +13,6 @@ import ./pieces {
   no_inner_border_joins_sides, touch, weight_in,
 }
 import ./problem { Problem }
-import ./towns
 import ./tree {
   Edge, Tree, are_within, connects, joins, only_cut_edge_crosses, passes_on, side_is_connected,
 }
@@ -105,7 +105,7 @@ pub spec fn Region.is_cut(self, tree: Tree, cut: Cut) -> Bool {
 // A group's own borders go in first, so that few of the tree's other edges would separate it. Any
 // hubs have their borders thinned, with the chance that's given. The nodes that are visited to
 // route corridors are added to `visits`. With a `catchment_weight`, the tree first spans about that
-// much around each home. If it `is_country_first`, it reaches each town, along with the town's
+// much around each home. If it `has_clusters_last`, it reaches each cluster, along with its
 // corridors, only after it has spanned the other places.
 pub fn Region.draw_tree(
   self,
@@ -113,7 +113,7 @@ pub fn Region.draw_tree(
   edit rng: Rng,
   edit visits: Int,
   catchment_weight: Int? = none,
-  is_country_first: Bool = false,
+  has_clusters_last: Bool = false,
 ) -> Tree {
   proved require @is_sound()
   claim @is_spanned_by(result)
@@ -141,13 +141,13 @@ pub fn Region.draw_tree(
     []
   }
 
-  country = if is_country_first {
-    towns.country_borders(@places.size, borders, @group_borders + links)
+  outside_clusters = if has_clusters_last {
+    clusters.borders_outside(@places.size, borders, @group_borders + links)
   } else {
     []
   }
 
-  Tree.draw(@places.size, [@group_borders, links, near_homes, country, borders], edit rng)
+  Tree.draw(@places.size, [@group_borders, links, near_homes, outside_clusters, borders], edit rng)
 }
 
 // The tree's cuts that keep every group together, balanced or not.

@@ -38,9 +38,9 @@ const thinning_chances = [1.0, 0.5, 0.0]
 // that have to reach far from their homes.
 const catchment_chance = 0.5
 
-// How often a tree spans the country before it reaches the towns. The other trees are for parts
-// that need their towns to hold them together.
-const country_first_chance = 0.75
+// How often a tree spans the other places before it reaches the clusters. The other trees are for
+// parts that need their clusters to hold them together.
+const clusters_last_chance = 0.75
 
 // A gap between two sides' loads hardly matters below this fraction of the allowed range.
 const negligible_gap = 1.0 / 32.0
@@ -259,8 +259,8 @@ fn Search.likely_quotas(
   while room < min(quota + 1, by_totals.most)
       and visits < @attempt * trees_per_piece * whole.place_count {
     visits += whole.place_count
-    is_country_first = not island.group_borders.is_empty()
-    tree = island.draw_tree(@thinning_chance(), edit rng, edit visits, none, is_country_first)
+    has_clusters_last = not island.group_borders.is_empty()
+    tree = island.draw_tree(@thinning_chance(), edit rng, edit visits, none, has_clusters_last)
 
     // Every cut between two parts leaves at least a part's weight on each side.
     cut_count =
@@ -393,13 +393,13 @@ fn Search.cut(edit self, piece: Int, choice: Choice, edit rng: Rng) -> Bool {
     var visits = whole.place_count
     has_catchments = has_homes_to_part and rng.chance(catchment_chance)
     catchment_weight = if has_catchments { whole.weight / @quotas[piece] } else { none }
-    is_country_first = not region.group_borders.is_empty() and rng.chance(country_first_chance)
+    has_clusters_last = not region.group_borders.is_empty() and rng.chance(clusters_last_chance)
     tree = region.draw_tree(
       @thinning_chance(),
       edit rng,
       edit visits,
       catchment_weight,
-      is_country_first,
+      has_clusters_last,
     )
     @budget -= visits
     cuts = region.cuts(tree)

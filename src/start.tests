@@ -2,7 +2,7 @@ import ./balance { Tolerance }
 import ./helpers {
   Feature, Town, all_assignments, archipelago, county_problem, grid, grid_borders, grid_with_hub,
   hub_problem, obeys_rules, planted_problem, random_road, rim_of, run_counts, shuffled,
-  small_problem, small_problem_with_homes, spread_homes, square_in, strip, town_problem,
+  small_problem, small_problem_with_homes, spread_homes, square_in, strip, cluster_problem,
   town_weights, wheel_borders, with_homes, with_homes_from, with_weights,
 }
 
@@ -298,9 +298,9 @@ test "a start is found when all the weight is in two towns, so every part has to
   expect find(problem, each(1..=5), 10) succeeds
 }
 
-test "a start is found for towns of any size and weight, with or without homes" {
+test "a start is found for clusters of any size and weight, with or without homes" {
   seed = each(0..40)
-  (plain, parts) = town_problem(seed)
+  (plain, parts) = cluster_problem(seed)
   problem = with_homes_from(plain, parts, each(0.0, 0.1, 1.0), seed)
   expect obeys_rules(problem, parts)
   expect obeys_rules(problem, find(problem, seed, 10).parts)

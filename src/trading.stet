@@ -1,10 +1,10 @@
 // Evens out the parts around some homes, by having neighbors trade the nodes on their boundaries.
 //
-// If the weight is bunched in a town, the parts near it have to reach in between other homes, and
+// A town is an area of heavy places. The parts near one have to reach in between other homes, and
 // those beyond have to move up behind them. A cut that goes by totals can't foresee that, but small
 // trades get there. Each part has a price for holding weight, which rises while the part is heavy
 // and falls while it's light, so weight keeps flowing from the town even through parts that have
-// their share. A trade is made if it lowers the cost, and otherwise by chance, as in annealing.
+// enough. A trade is made if it lowers the cost, and otherwise by chance, as in annealing.
 
 import graph { Graph }
 import random { Rng }

@@ -34,9 +34,9 @@ fn scattered_group() -> Problem {
 }
 
 // The middle of a square is one group, which is 90% of a part.
-fn whole_town() -> Problem {
-  town = List.filled_by(90 * 90, at => (105 + at / 90) * 300 + 105 + at % 90)
-  Problem.new(List.filled(90_000, 1), grid(300, 300, 1).borders, 10, 0.05, together: [town])
+fn large_cluster() -> Problem {
+  cluster = List.filled_by(90 * 90, at => (105 + at / 90) * 300 + 105 + at % 90)
+  Problem.new(List.filled(90_000, 1), grid(300, 300, 1).borders, 10, 0.05, together: [cluster])
 }
 
 // Each island is a road of twelve places, and can become two parts or three.
@@ -93,7 +93,7 @@ fn main() {
   run("9,000 parts of places that weigh 100", equal_weights(300, 100, 9000))
   run("10,000 islands", islands(10_000))
   run("8,000 roads with a choice of parts", roads(8000))
-  run("a town of 8,100 places that stay together", whole_town())
+  run("a cluster of 8,100 places", large_cluster())
   run("a group of 3,300 scattered places", scattered_group())
   run("a depot that borders 90,000 places", depot())
   run("100 homes anywhere in their parts", homes_anywhere())

@@ -3,13 +3,13 @@
 import territories { Division, Ensemble, Problem }
 
 const width = 300
-const town_corner = 100 * width + 22
+const cluster_corner = 100 * width + 22
 
 fn is_in_group(place: Int) -> Bool {
   (row, column) = (place / width, place % width)
-  is_in_town = 100 <= row < 200 and 22 <= column < 122
-  is_near_town = 80 <= row < 220 and 2 <= column < 142
-  is_in_town or (is_near_town and row % 3 == 0 and column % 3 == 0)
+  is_in_cluster = 100 <= row < 200 and 22 <= column < 122
+  is_near_cluster = 80 <= row < 220 and 2 <= column < 142
+  is_in_cluster or (is_near_cluster and row % 3 == 0 and column % 3 == 0)
 }
 
 // Place 0 and the `swapped` one have each other's numbers.
@@ -32,11 +32,11 @@ fn time_to_draw(swapped: Int) -> Duration {
 }
 
 fn main() {
-  (outskirts_first, town_first) = (time_to_draw(0), time_to_draw(town_corner))
+  (outskirts_first, cluster_first) = (time_to_draw(0), time_to_draw(cluster_corner))
   Console.print(
-    "It took {outskirts_first} with the outskirts first, and {town_first} with the town."
+    "It took {outskirts_first} with the outskirts first, and {cluster_first} with the cluster."
   )
-  if max(outskirts_first, town_first) > min(outskirts_first, town_first) * 4 {
+  if max(outskirts_first, cluster_first) > min(outskirts_first, cluster_first) * 4 {
     panic("the numbering held the walk up")
   }
 }
