@@ -36,10 +36,10 @@ pub fn draw(
   rng.shuffle(edit loose)
   var router = Router.new(node_count, borders, ties, joined)
 
-  // Each piece lays one corridor, which is enough to join them all, and keeps most searches short.
-  // If every node of a cluster had a turn, each would search the whole cluster.
-  var pieces = Set<Size>()
-  loose.retain(((_, node)) => pieces.add(router.joined.find(node)))
+  // Each cluster or lone node lays one corridor, which joins them all and keeps most searches
+  // short. If every node of a cluster had a turn, each would search the whole cluster.
+  var clusters = Set<Size>()
+  loose.retain(((_, node)) => clusters.add(router.joined.find(node)))
   for (group, node) in loose {
     if router.joined.find(group) == router.joined.find(node) { continue }
     router.lay(group, router.path_to_rest(group, node, edit rng, edit visits))

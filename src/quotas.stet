@@ -3,7 +3,8 @@
 import random { Rng }
 import ./balance { WeightRange }
 
-pub data Piece { weight: Int, place_count: Int, home_count: Int }
+// What a piece holds, whatever its shape.
+pub data Totals { weight: Int, place_count: Int, home_count: Int }
 
 // Both limits are allowed, and the range may be empty.
 pub data QuotaRange { fewest: Int, most: Int }
@@ -14,13 +15,13 @@ pub fn QuotaRange.has(self, quota: Int) -> Bool { @fewest <= quota <= @most }
 // and otherwise 0.
 fn QuotaRange.drift(self, quota: Int) -> Int { Int(quota >= @most) - Int(quota < @fewest) }
 
-// Whether this weight could be shared among that many parts.
+// Whether this weight could make that many parts.
 pub spec fn fits(weight: Int, quota: Int, allowed: WeightRange) -> Bool {
   quota >= 1 and quota * allowed.lightest <= weight <= quota * allowed.heaviest
 }
 
 // Goes by the piece's totals alone. Its shape may rule out more.
-pub fn Piece.possible_quotas(self, allowed: WeightRange) -> QuotaRange {
+pub fn Totals.possible_quotas(self, allowed: WeightRange) -> QuotaRange {
   require @weight >= 0, allowed.lightest >= 0, allowed.heaviest >= 0
 
   claim every quota: Int {
@@ -41,37 +42,37 @@ pub fn Piece.possible_quotas(self, allowed: WeightRange) -> QuotaRange {
 }
 
 // The mean weight of the piece's parts.
-pub fn Piece.load(self, quota: Int) -> F64 { F64(@weight) / F64(quota) }
+pub fn Totals.load(self, quota: Int) -> F64 { F64(@weight) / F64(quota) }
 
 // Whether the quotas add up, and each island's totals allow its own.
-pub spec fn are_shares(
-  islands: [Piece],
-  shares: [Int],
+pub spec fn are_quotas(
+  islands: [Totals],
+  quotas: [Int],
   part_count: Int,
   allowed: WeightRange,
 ) -> Bool {
-  shares.size == islands.size
-    and shares.sum() == part_count
+  quotas.size == islands.size
+    and quotas.sum() == part_count
     and islands.size <= part_count
     and every at, island in islands {
-      fits(island.weight, shares[at], allowed)
-        and island.home_count <= shares[at] <= island.place_count
+      fits(island.weight, quotas[at], allowed)
+        and island.home_count <= quotas[at] <= island.place_count
     }
 }
 
-pub fn can_share(islands: [Piece], shares: [Int], part_count: Int, allowed: WeightRange) -> Bool {
-  claim result == are_shares(islands, shares, part_count, allowed)
+pub fn can_take(islands: [Totals], quotas: [Int], part_count: Int, allowed: WeightRange) -> Bool {
+  claim result == are_quotas(islands, quotas, part_count, allowed)
 
-  if shares.size != islands.size or islands.size > part_count { return false }
+  if quotas.size != islands.size or islands.size > part_count { return false }
   for at, island in islands {
-    if not island.possible_quotas(allowed).has(shares[at]) { return false }
+    if not island.possible_quotas(allowed).has(quotas[at]) { return false }
   }
 
-  shares.sum() == part_count
+  quotas.sum() == part_count
 }
 
-// How to choose among the ways to share the parts that fit the tolerance.
-pub type Sharing =
+// How to choose among the quotas that fit the tolerance.
+pub type Allotment =
   | most_even  // This leaves the most slack for the cuts.
   | at_random  // This gets the search out of a dead end.
   // The seed rounds each island's weight up or down to a number of parts. But first, as far as it
@@ -80,14 +81,14 @@ pub type Sharing =
 
 // Returns a quota for each island, or none if their weights and homes can't make up that many
 // parts.
-pub fn share_among(
-  islands: [Piece],
+pub fn allot(
+  islands: [Totals],
   part_count: Int,
   allowed: WeightRange,
-  sharing: Sharing,
+  allotment: Allotment,
   edit rng: Rng,
 ) -> List<Int>? {
-  claim if result is some(shares) { are_shares(islands, shares, part_count, allowed) }
+  claim if result is some(allotted) { are_quotas(islands, allotted, part_count, allowed) }
 
   // Each island starts with its fewest parts. It bids for each further one with the quota that it
   // would have without it.
@@ -115,7 +116,7 @@ pub fn share_among(
 
   spare = part_count - quotas.sum()
   if not 0 <= spare <= bids.size { return none }
-  match sharing {
+  match allotment {
     :most_even => bids.sort_by(((at, quota)) => -islands[at].load(quota))
     :at_random => rng.shuffle(edit bids)
     :rounded(likely) => {
@@ -147,7 +148,7 @@ type Rounding {
   first_quota: Int,
 }
 
-fn Rounding.draw(islands: [Piece], part_count: Int, edit rng: Rng) -> Rounding {
+fn Rounding.draw(islands: [Totals], part_count: Int, edit rng: Rng) -> Rounding {
   // On a map with no weight, no island is worth anything.
   total = islands.sum(island => island.weight)
   worths = islands.map(island => QuotaRange {
@@ -165,9 +166,9 @@ fn Rounding.turn(self, island: Int, quota: Int) -> Int {
   if quota < @first_quota { -2 } else { 2 }
 }
 
-spec fn suits(piece: Piece, quota: Int, allowed: WeightRange) -> Bool {
+spec fn suits(totals: Totals, quota: Int, allowed: WeightRange) -> Bool {
   allowed.lightest >= 0
     and allowed.heaviest >= 0
-    and fits(piece.weight, quota, allowed)
-    and piece.home_count <= quota <= piece.place_count
+    and fits(totals.weight, quota, allowed)
+    and totals.home_count <= quota <= totals.place_count
 }

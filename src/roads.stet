@@ -97,12 +97,12 @@ pub fn Road.quotas(self) -> QuotaRange {
 
 // Returns each node's part, or none if the road can't become that many. The parts obey every rule,
 // apart from which has which number.
-pub fn Road.divide(self, part_count: Int, edit rng: Rng) -> List<Int>? {
-  if not @quotas().has(part_count) { return none }
+pub fn Road.divide(self, quota: Int, edit rng: Rng) -> List<Int>? {
+  if not @quotas().has(quota) { return none }
 
   var parts = List.filled(@nodes.size, 0), end = @stops[@stops.size - 1]
-  mean_part = F64(end.weight) / F64(part_count)
-  for part in reverse 0..part_count {
+  mean_part = F64(end.weight) / F64(quota)
+  for part in reverse 0..quota {
     // The road before this part has to become all those with lower numbers.
     starts = @stops[end.first_start..end.start_end]
     first = starts.partition_point(start => start.quotas.most < part)

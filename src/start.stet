@@ -17,7 +17,7 @@ import ./pieces {
   homes_in, is_part, is_piece, touching_pieces_merge, weight_in,
 }
 import ./problem { Problem }
-import ./quotas { Piece, QuotaRange, Sharing, can_share, fits, share_among }
+import ./quotas { Totals, QuotaRange, Allotment, can_take, fits, allot }
 import ./region { Cut, Region, cut_leaves_two_sides }
 import ./roads { Road }
 import ./trading
@@ -27,7 +27,7 @@ const trees_per_piece = 4    // The most trees to try on a piece, before merging
 const visits_per_place = 25  // How often the attempt may visit each place, on average.
 
 // How often a tentative search may visit the places of any one island. Otherwise an islet that
-// can't take its share would spend the whole mainland's budget.
+// can't take its quota would spend the whole mainland's budget.
 const tentative_visits_per_place = 200
 
 // The attempts take turns to thin a hub's borders in all of their trees, half, and none. Most maps
@@ -65,17 +65,17 @@ pub fn find(problem: Problem, seed: Int, attempts: Size) -> Division fails Start
   var rng = random.stream(seed, 1)
   frozen = Frozen.of(problem)
   islands = Islands.of(problem)
-  pieces = pieces_of(problem, islands)
+  totals = totals_of(problem, islands)
   allowed = reachable_weights(problem.weights, problem.allowed)
   for attempt in 1..=attempts {
-    sharing: Sharing = if attempt == 1 { :most_even } else { :at_random }
-    shares = share_among(pieces, problem.part_count, allowed, sharing, edit rng) else continue
-    var search = Search.new(frozen, islands, shares, attempt, is_tentative: false) else continue
+    allotment: Allotment = if attempt == 1 { :most_even } else { :at_random }
+    quotas = allot(totals, problem.part_count, allowed, allotment, edit rng) else continue
+    var search = Search.new(frozen, islands, quotas, attempt, is_tentative: false) else continue
 
-    // The walk keeps each island's number of parts, so the seed has to vary those. The shares that
+    // The walk keeps each island's number of parts, so the seed has to vary those. The quotas that
     // it picks may not suit the islands' shapes, so they only get a brief try, ahead of the others.
-    if search.rounded_shares(pieces, edit rng) is some(rounded)
-        and rounded != shares
+    if search.rounded_quotas(totals, edit rng) is some(rounded)
+        and rounded != quotas
         and Search.new(frozen, islands, rounded, attempt, is_tentative: true) is some(tentative)
         and tentative.finish(edit rng) is some(start) {
       return start
@@ -96,7 +96,7 @@ type Search {
   draft: Draft,
   allowed: WeightRange,  // The problem's range, without the ends that no part can reach.
   attempt: Int,
-  is_tentative: Bool,  // Whether other shares are waiting to be tried if these fail.
+  is_tentative: Bool,  // Whether other quotas are waiting to be tried if these fail.
   effort: Int,
   budget: Int,                   // How many more places the trees and corridors may visit.
   quotas: List<Int>,             // This is 0 for a number that no piece has.
@@ -132,11 +132,11 @@ spec fn Search.has_first_pieces(self, count: Int) -> Bool {
   count <= @quotas.size and every piece in 0..count { @quotas[piece] > 0 }
 }
 
-// Makes each island a piece. Returns none if that breaks a group, or the shares don't fit.
+// Makes each island a piece. Returns none if that breaks a group, or the quotas don't fit.
 fn Search.new(
   problem: Frozen<Problem>,
   islands: Islands,
-  island_shares: [Int],
+  island_quotas: [Int],
   attempt: Int,
   is_tentative: Bool,
 ) -> Search? {
@@ -147,28 +147,28 @@ fn Search.new(
       and search.has_first_pieces(islands.count)
   }
 
-  pieces = pieces_of(problem.value, islands)
+  totals = totals_of(problem.value, islands)
   allowed = reachable_weights(problem.weights, problem.allowed)
-  if not can_share(pieces, island_shares, problem.part_count, allowed) { return none }
+  if not can_take(totals, island_quotas, problem.part_count, allowed) { return none }
 
-  var shares = copy island_shares
-  shares.grow_to(problem.part_count, 0)
-  prove shares.sum() == problem.part_count by { zeros_add_nothing(shares, island_shares) }
+  var quotas = copy island_quotas
+  quotas.grow_to(problem.part_count, 0)
+  prove quotas.sum() == problem.part_count by { zeros_add_nothing(quotas, island_quotas) }
 
   draft = Draft.new(problem, islands.numbers)
   if draft.separates_a_group() { return none }
 
   prove every piece in 0..islands.count {
     draft.members[piece].size > 0
-      and pieces[piece].weight == weight_in(problem.value, draft.members[piece])
-      and pieces[piece].home_count == homes_in(problem.value, draft.members[piece])
+      and totals[piece].weight == weight_in(problem.value, draft.members[piece])
+      and totals[piece].home_count == homes_in(problem.value, draft.members[piece])
   }
 
   prove every piece, places in draft.members { is_piece(problem.value, places) } by {
     connected_part_hangs_together(problem.value, draft.parts, draft.members, piece)
   }
 
-  prove every piece, places in draft.members { can_become(problem.value, places, shares[piece]) }
+  prove every piece, places in draft.members { can_become(problem.value, places, quotas[piece]) }
 
   effort = if is_tentative { attempt } else { attempt * attempt }
   Search {
@@ -178,17 +178,17 @@ fn Search.new(
     is_tentative,
     effort,
     budget: effort * visits_per_place * problem.place_count(),
-    quotas: shares,
+    quotas,
     unused: List.filled_by(problem.part_count - islands.count, at => islands.count + at),
     pending: List.filled_by(islands.count, piece => (Int(piece), Choice.most_even)),
   }
 }
 
-fn pieces_of(problem: Problem, islands: Islands) -> List<Piece> {
+fn totals_of(problem: Problem, islands: Islands) -> List<Totals> {
   claim result.size == islands.count
 
   is_home = home_flags(problem)
-  members_of(islands.numbers, islands.count).map(places => Piece {
+  members_of(islands.numbers, islands.count).map(places => Totals {
     weight: places.sum(place => problem.weights[place]),
     place_count: places.size,
     home_count: count_homes(problem, is_home, places),
@@ -221,9 +221,9 @@ spec fn is_within(inner: WeightRange, outer: WeightRange) -> Bool {
   outer.lightest <= inner.lightest and inner.heaviest <= outer.heaviest
 }
 
-// The seed's way to share the parts among the islands, which must still be the pieces. Returns none
+// The seed's quotas for the islands, which must still be the pieces. Returns none
 // if there's nothing to decide.
-fn Search.rounded_shares(edit self, islands: [Piece], edit rng: Rng) -> List<Int>? {
+fn Search.rounded_quotas(edit self, islands: [Totals], edit rng: Rng) -> List<Int>? {
   proved require @has_first_pieces(islands.size)
   claim @quotas == old @quotas and @pending == old @pending
 
@@ -236,7 +236,7 @@ fn Search.rounded_shares(edit self, islands: [Piece], edit rng: Rng) -> List<Int
     range = @likely_quotas(region, islands[piece], @quotas[piece], edit rng)
   }
 
-  share_among(islands, @quotas.size, @allowed, :rounded(likely), edit rng)
+  allot(islands, @quotas.size, @allowed, :rounded(likely), edit rng)
 }
 
 // The numbers of parts that an island's groups and shape seem to allow. A wide tolerance allows its
@@ -245,7 +245,7 @@ fn Search.rounded_shares(edit self, islands: [Piece], edit rng: Rng) -> List<Int
 fn Search.likely_quotas(
   self,
   island: Region,
-  whole: Piece,
+  whole: Totals,
   quota: Int,
   edit rng: Rng,
 ) -> QuotaRange {
@@ -311,8 +311,8 @@ fn Search.with_islands_divided(take self, edit rng: Rng) -> Search {
   if zones.all(zone => zone == 0) { return self }
 
   pieces = Islands.within(@draft.problem.value, zones)
-  shares = members_of(pieces.numbers, pieces.count).map(places => quotas[places[0]])
-  Search.new(@draft.problem, pieces, shares, @attempt, @is_tentative)
+  piece_quotas = members_of(pieces.numbers, pieces.count).map(places => quotas[places[0]])
+  Search.new(@draft.problem, pieces, piece_quotas, @attempt, @is_tentative)
     else panic("an island's proposed parts broke a rule")
 }
 
@@ -376,7 +376,7 @@ fn Search.cut(edit self, piece: Int, choice: Choice, edit rng: Rng) -> Bool {
 
   prove @draft.places_of([piece]) == @draft.members[piece]
   region = @draft.region([piece])
-  whole = Piece {
+  whole = Totals {
     weight: region.weights.sum(),
     place_count: region.places.size,
     home_count: region.homes.size,
@@ -468,7 +468,7 @@ data Split { cut: Cut, quota: Int, unevenness: F64 }
 // The most even split is best, except that among those that are even enough, each side should have
 // a quarter of the places. Otherwise places of equal weight would be peeled off a part at a time,
 // at the cost of a whole tree for each.
-fn Split.cost(self, whole: Piece, quota: Int, allowed: WeightRange) -> (F64, Int, F64) {
+fn Split.cost(self, whole: Totals, quota: Int, allowed: WeightRange) -> (F64, Int, F64) {
   // A small gap isn't enough, since the tolerance may leave no room for one place too many.
   excess = F64(@cut.weight) - whole.load(quota) * F64(@quota)
   is_even_enough = excess.abs() <= F64(whole.weight) / F64(whole.place_count) / 2.0
@@ -479,19 +479,19 @@ fn Split.cost(self, whole: Piece, quota: Int, allowed: WeightRange) -> (F64, Int
   (if is_even_enough { 0.0 } else { @unevenness }, lopsidedness, @unevenness)
 }
 
-spec fn Split.suits(self, whole: Piece, quota: Int, allowed: WeightRange) -> Bool {
+spec fn Split.suits(self, whole: Totals, quota: Int, allowed: WeightRange) -> Bool {
   fits(@cut.weight, @quota, allowed)
     and fits(whole.weight - @cut.weight, quota - @quota, allowed)
     and @cut.home_count <= @quota
     and whole.home_count - @cut.home_count <= quota - @quota
 }
 
-// Shares a quota between a cut's sides by their weights, or returns none if no share suits both.
-fn split_at(cut: Cut, whole: Piece, quota: Int, allowed: WeightRange) -> Split? {
+// Divides a quota between a cut's sides by their weights, or returns none if no way suits both.
+fn split_at(cut: Cut, whole: Totals, quota: Int, allowed: WeightRange) -> Split? {
   claim if result is some(split) { split.cut == cut and split.suits(whole, quota, allowed) }
 
-  taken = Piece { weight: cut.weight, place_count: cut.place_count, home_count: cut.home_count }
-  left = Piece {
+  taken = Totals { weight: cut.weight, place_count: cut.place_count, home_count: cut.home_count }
+  left = Totals {
     weight: whole.weight - cut.weight,
     place_count: whole.place_count - cut.place_count,
     home_count: whole.home_count - cut.home_count,
@@ -502,9 +502,14 @@ fn split_at(cut: Cut, whole: Piece, quota: Int, allowed: WeightRange) -> Split? 
   most = min(taken_range.most, quota - left_range.fewest)
   if fewest > most { return none }
 
-  // A piece with no weight has no proportion to follow, and any share that fits will do.
-  share = (quota.mul_div(taken.weight, whole.weight, :half_even) else fewest).clamp(fewest, most)
-  Split { cut, quota: share, unevenness: (taken.load(share) - left.load(quota - share)).abs() }
+  // A piece with no weight has no proportion to follow, and any quota that fits will do.
+  taken_quota =
+    (quota.mul_div(taken.weight, whole.weight, :half_even) else fewest).clamp(fewest, most)
+  Split {
+    cut,
+    quota: taken_quota,
+    unevenness: (taken.load(taken_quota) - left.load(quota - taken_quota)).abs(),
+  }
 }
 
 proof fn fits_wider(weight: Int, quota: Int, inner: WeightRange, outer: WeightRange) {

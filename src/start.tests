@@ -362,17 +362,17 @@ fn awkward_ring() -> Problem {
   Problem.new([8, 1, 1, 1, 13], [(0, 1), (1, 2), (2, 3), (3, 4), (4, 0)], 1, 0)
 }
 
-test "an islet that can't take the seed's share doesn't spend the mainland's budget" {
+test "an islet that can't take the seed's quota doesn't spend the mainland's budget" {
   problem = archipelago([grid(66, 66, 1, 0), awkward_ring()], 438, 0.3)
   var rng = random.new(1)
   var search = Search.new(Frozen.of(problem), Islands.of(problem), [435, 3], 1, is_tentative: true)
-    else panic("the shares fit the islands' totals")
+    else panic("the quotas fit the islands' totals")
   budget = search.budget
   expect not search.run(edit rng)
   expect budget - search.budget < problem.place_count()
 }
 
-test "islands whose shapes only allow the most even shares get those at the first attempt" {
+test "islands whose shapes only allow the most even quotas get those at the first attempt" {
   islands = List.filled(15, awkward_ring()) + List.filled(15, grid(13, 2, 1, 0))
   expect find(archipelago(islands, 75, 0.3), each(1..=5), 1) succeeds
 }

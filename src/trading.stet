@@ -33,19 +33,19 @@ const borders_per_offer = 4
 // each node's part. It gives up after about as long as trees would take to visit `budget` nodes.
 pub fn divide(
   region: Region,
-  part_count: Int,
+  quota: Int,
   allowed: WeightRange,
   budget: Int,
   edit rng: Rng,
 ) -> List<Int>? {
-  require 2 <= region.homes.size <= part_count
+  require 2 <= region.homes.size <= quota
 
   var corridor_visits = 0
   blocks = try Blocks.of(region, edit rng, edit corridor_visits)
-  if blocks.weights.size < part_count { return none }
+  if blocks.weights.size < quota { return none }
 
   border_budget = (budget - corridor_visits) * borders_per_visit
-  var market = Market.new(blocks, part_count, allowed, edit rng)
+  var market = Market.new(blocks, quota, allowed, edit rng)
   while market.misfit_count > 0 {
     for _ in 0..market.offers.size {
       if market.visits >= border_budget { return none }
@@ -80,13 +80,13 @@ type Market {
 }
 
 // The parts begin as catchments. One that has no home grows from a random node, and can drift.
-fn Market.new(blocks: Blocks, part_count: Int, allowed: WeightRange, edit rng: Rng) -> Market {
+fn Market.new(blocks: Blocks, quota: Int, allowed: WeightRange, edit rng: Rng) -> Market {
   Blocks { weights, neighbors, homes, .. } = blocks
   var is_home = List.filled(weights.size, false)
   for home in homes { is_home[home] = true }
 
   nodes = List.filled_by(weights.size, node => Int(node))
-  roots = homes + rng.sample(nodes.filter(node => not is_home[node]), part_count - homes.size)
+  roots = homes + rng.sample(nodes.filter(node => not is_home[node]), quota - homes.size)
 
   // If a node could count for nothing, one catchment would take all the weightless land, and wall
   // in the other homes. The halving keeps the total within an Int.
@@ -94,7 +94,7 @@ fn Market.new(blocks: Blocks, part_count: Int, allowed: WeightRange, edit rng: R
   parts = catchments.grow(sizes, neighbors, roots, none, edit rng)
     .map(owner => Int(owner else panic("the nodes are connected")))
 
-  var loads = List.filled(part_count, 0)
+  var loads = List.filled(quota, 0)
   for node, part in parts { loads[part] += weights[node] }
 
   var offers = Deque<u32>()
@@ -107,11 +107,11 @@ fn Market.new(blocks: Blocks, part_count: Int, allowed: WeightRange, edit rng: R
     is_home,
     allowed,
     mean_node: total / F64(weights.size),
-    mean_part: total / F64(part_count),
+    mean_part: total / F64(quota),
     parts,
     misfit_count: loads.count(load => not allowed.has(load)),
     loads,
-    prices: List.filled(part_count, 0.0),
+    prices: List.filled(quota, 0.0),
     offers,
     is_offered: List.filled(weights.size, true),
     limbs: LimbFinder.new(neighbors),
