@@ -2,12 +2,6 @@
 
 part proofs/cutting
 
-import graph
-import random { Rng }
-import ./catchments
-import ./clusters
-import ./corridors
-import ./hubs
 import ./pieces {
   are_on_one_side, hangs_together, holds_groups_whole, homes_in, is_shared_out,
   no_inner_border_joins_sides, touch, weight_in,
@@ -100,54 +94,6 @@ pub spec fn Region.is_cut(self, tree: Tree, cut: Cut) -> Bool {
     and @keeps_ties(tree, cut.top)
     and cut.weight == @weight_below(tree, cut.top)
     and cut.home_count == @homes_below(tree, cut.top)
-}
-
-// A group's own borders go in first, so that few of the tree's other edges would separate it. Any
-// hubs have their borders thinned, with the chance that's given. The nodes that are visited to
-// route corridors are added to `visits`. With a `catchment_weight`, the tree first spans about that
-// much around each home. If it `has_clusters_last`, it reaches each cluster, along with its
-// corridors, only after it has spanned the other places.
-pub fn Region.draw_tree(
-  self,
-  thinning_chance: F64,
-  edit rng: Rng,
-  edit visits: Int,
-  catchment_weight: Int? = none,
-  has_clusters_last: Bool = false,
-) -> Tree {
-  proved require @is_sound()
-  claim @is_spanned_by(result)
-  claim visits == old visits + graph.Search.next.calls.size
-
-  // A region with no hub spends no random number on this.
-  borders = if @may_have_hub
-      and hubs.find(@places.size, @borders) is some(is_hub)
-      and rng.chance(thinning_chance) {
-    hubs.thin(is_hub, @borders, edit rng)
-  } else {
-    @borders
-  }
-
-  // Half of the trees have no corridors, since those rule out parts that join a group the long way.
-  links = if rng.chance(0.5) {
-    corridors.draw(@places.size, borders, @group_borders, @ties, edit rng, edit visits)
-  } else {
-    []
-  }
-
-  near_homes = if catchment_weight is some(target) {
-    catchments.draw(@weights, borders, @homes, target, edit rng)
-  } else {
-    []
-  }
-
-  outside_clusters = if has_clusters_last {
-    clusters.borders_outside(@places.size, borders, @group_borders + links)
-  } else {
-    []
-  }
-
-  Tree.draw(@places.size, [@group_borders, links, near_homes, outside_clusters, borders], edit rng)
 }
 
 // The tree's cuts that keep every group together, balanced or not.

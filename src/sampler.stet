@@ -8,13 +8,10 @@ import ./pieces {
   touching_pieces_merge,
 }
 import ./problem { Problem }
+import ./recipes { Recipe }
 import ./region { Cut, Region, cut_leaves_two_sides, side_follows_anchor, side_is_first_part }
 import ./rules { is_division }
 import ./tree { Tree }
-
-// How often a tree thins any hub's borders. Without the other trees, the walk might never reach a
-// part that only its hub connects.
-const thinning_chance = 0.75
 
 // What a step did. Only `changed` gives a different division.
 pub type Step =
@@ -99,10 +96,10 @@ pub fn Sampler.step(edit self) -> Step {
     == not has_cut_border(@start.problem.borders, (old self).parts())
 
   // It draws one spanning tree, over two neighboring parts, and moves no other place.
-  claim Region.draw_tree.calls.size == if result is :no_neighboring_parts { 0 } else { 1 }
-  claim every Region.draw_tree(region) returned tree {
+  claim Recipe.draw.calls.size == if result is :no_neighboring_parts { 0 } else { 1 }
+  claim every Recipe.draw(_, region) returned drawn {
     region.lies_in(@start.problem.value)
-      and region.is_spanned_by(tree)
+      and region.is_spanned_by(drawn.tree)
       and (old @draft).are_two_neighbors(region.places)
       and every place in 0..@parts().size {
         region.places.has(place) or @parts()[place] == (old self).parts()[place]
@@ -110,7 +107,8 @@ pub fn Sampler.step(edit self) -> Step {
   }
 
   // If that tree has a balanced cut, it takes one.
-  claim every Region.draw_tree(region) returned tree {
+  claim every Recipe.draw(_, region) returned drawn {
+    tree = drawn.tree
     if result is :no_balanced_cut {
       every top in tree.bottom_up { not is_balanced_cut(@start.problem.value, region, tree, top) }
     } else {
@@ -132,8 +130,7 @@ pub fn Sampler.step(edit self) -> Step {
   proof touching_pieces_merge(problem, @draft.members[first], @draft.members[second])
   region = @draft.region([first, second])
   prove before.are_two_neighbors(region.places)
-  var visits = 0  // A step has no budget to charge these to.
-  tree = region.draw_tree(thinning_chance, edit @rng, edit visits)
+  tree = Recipe.for_walk().draw(region, edit @rng).tree
 
   cut = @rng.choice(balanced_cuts(@start.problem.value, region, tree)) else return :no_balanced_cut
   proof cut_leaves_two_sides(problem, region, tree, u32(cut.top))

@@ -18,6 +18,7 @@ import ./pieces {
 }
 import ./problem { Problem }
 import ./quotas { Totals, QuotaRange, Allotment, can_take, fits, allot }
+import ./recipes { DrawnTree, Recipe }
 import ./region { Cut, Region, cut_leaves_two_sides }
 import ./roads { Road }
 import ./trading
@@ -29,18 +30,6 @@ const visits_per_place = 25  // How often the attempt may visit each place, on a
 // How often a tentative search may visit the places of any one island. Otherwise an islet that
 // can't take its quota would spend the whole mainland's budget.
 const tentative_visits_per_place = 200
-
-// The attempts take turns to thin a hub's borders in all of their trees, half, and none. Most maps
-// need the first, but a hub that has to hold its part together needs its borders.
-const thinning_chances = [1.0, 0.5, 0.0]
-
-// How often a tree over several homes is built on their catchments. The other trees are for parts
-// that have to reach far from their homes.
-const catchment_chance = 0.5
-
-// How often a tree spans the other places before it reaches the clusters. The other trees are for
-// parts that need their clusters to hold them together.
-const clusters_last_chance = 0.75
 
 // A gap between two sides' loads hardly matters below this fraction of the allowed range.
 const negligible_gap = 1.0 / 32.0
@@ -258,13 +247,12 @@ fn Search.likely_quotas(
   var room = 1, visits = 0
   while room < min(quota + 1, by_totals.most)
       and visits < @attempt * trees_per_piece * whole.place_count {
-    visits += whole.place_count
-    has_clusters_last = not island.group_borders.is_empty()
-    tree = island.draw_tree(@thinning_chance(), edit rng, edit visits, none, has_clusters_last)
+    drawn = Recipe.for_sizing_up(island, @attempt).draw(island, edit rng)
+    visits += drawn.visits
 
     // Every cut between two parts leaves at least a part's weight on each side.
-    cut_count =
-      island.cuts(tree).count(cut => min(cut.weight, whole.weight - cut.weight) >= allowed.lightest)
+    cut_count = island.cuts(drawn.tree)
+      .count(cut => min(cut.weight, whole.weight - cut.weight) >= allowed.lightest)
     room = max(room, cut_count + 1)
   }
 
@@ -327,8 +315,6 @@ fn Search.propose_parts(self, island: Region, quota: Int, edit rng: Rng) -> List
   trading.divide(island, quota, @allowed, budget, edit rng)
 }
 
-fn Search.thinning_chance(self) -> F64 { thinning_chances[(@attempt - 1) % thinning_chances.size] }
-
 // Returns false if the budget runs out.
 fn Search.run(edit self, edit rng: Rng) -> Bool {
   proved require @has_forgotten_none(none)
@@ -372,7 +358,7 @@ fn Search.cut(edit self, piece: Int, choice: Choice, edit rng: Rng) -> Bool {
   // The budget pays for each node that's visited to route a corridor, and no tree is begun on
   // credit.
   claim graph.Search.next.calls.size <= old @budget - @budget
-  claim before Region.draw_tree(_) { graph.Search.next.calls.size < old @budget }
+  claim before Recipe.draw(_) { graph.Search.next.calls.size < old @budget }
 
   prove @draft.places_of([piece]) == @draft.members[piece]
   region = @draft.region([piece])
@@ -390,17 +376,8 @@ fn Search.cut(edit self, piece: Int, choice: Choice, edit rng: Rng) -> Bool {
   // Parts of a few places have few shapes, so more trees would only repeat them.
   for _ in 0..min(tree_count, whole.place_count / @quotas[piece]) {
     if @budget <= 0 { return false }
-    var visits = whole.place_count
-    has_catchments = has_homes_to_part and rng.chance(catchment_chance)
-    catchment_weight = if has_catchments { whole.weight / @quotas[piece] } else { none }
-    has_clusters_last = not region.group_borders.is_empty() and rng.chance(clusters_last_chance)
-    tree = region.draw_tree(
-      @thinning_chance(),
-      edit rng,
-      edit visits,
-      catchment_weight,
-      has_clusters_last,
-    )
+    recipe = Recipe.for_cutting(region, whole.weight / @quotas[piece], @attempt, edit rng)
+    DrawnTree { tree, visits } = recipe.draw(region, edit rng)
     @budget -= visits
     cuts = region.cuts(tree)
     splits = cuts.filter_map(cut => split_at(cut, whole, @quotas[piece], @allowed))
