@@ -19,9 +19,11 @@ import ./pieces {
 import ./problem { Problem }
 import ./quotas { Totals, QuotaRange, Allotment, can_take, fits, allot }
 import ./recipes { DrawnTree, Recipe }
-import ./region { Cut, Region, cut_leaves_two_sides }
+import ./region { Region, cut_leaves_two_sides }
 import ./roads { Road }
+import ./splits { Choice, Split, choose_split }
 import ./trading
+import ./tree { Tree }
 
 // An attempt's effort multiplies all of these, except the trees of a piece with several homes.
 const trees_per_piece = 4    // The most trees to try on a piece, before merging it with a neighbor.
@@ -30,9 +32,6 @@ const visits_per_place = 25  // How often the attempt may visit each place, on a
 // How often a tentative search may visit the places of any one island. Otherwise an islet that
 // can't take its quota would spend the whole mainland's budget.
 const tentative_visits_per_place = 200
-
-// A gap between two sides' loads hardly matters below this fraction of the allowed range.
-const negligible_gap = 1.0 / 32.0
 
 // The search gave up. This says nothing about whether a division exists.
 pub data StartNotFound { attempts: Size }
@@ -75,10 +74,6 @@ pub fn find(problem: Problem, seed: Int, attempts: Size) -> Division fails Start
 
   fail StartNotFound { attempts }
 }
-
-// How to choose among a tree's cuts that fit. The most even one leaves the most slack for later
-// cuts, and a random one gets the search out of a dead end.
-type Choice = most_even | at_random
 
 // The draft's parts are the pieces.
 type Search {
@@ -362,11 +357,7 @@ fn Search.cut(edit self, piece: Int, choice: Choice, edit rng: Rng) -> Bool {
 
   prove @draft.places_of([piece]) == @draft.members[piece]
   region = @draft.region([piece])
-  whole = Totals {
-    weight: region.weights.sum(),
-    place_count: region.places.size,
-    home_count: region.homes.size,
-  }
+  (whole, quota) = (totals_in(region), @quotas[piece])
 
   // An earlier cut has often left a home with no room to grow. No tree can mend that, so a piece
   // with several homes is merged sooner, and the effort goes on other pieces.
@@ -374,44 +365,52 @@ fn Search.cut(edit self, piece: Int, choice: Choice, edit rng: Rng) -> Bool {
   tree_count = if has_homes_to_part { trees_per_piece } else { @effort * trees_per_piece }
 
   // Parts of a few places have few shapes, so more trees would only repeat them.
-  for _ in 0..min(tree_count, whole.place_count / @quotas[piece]) {
+  for _ in 0..min(tree_count, whole.place_count / quota) {
     if @budget <= 0 { return false }
-    recipe = Recipe.for_cutting(region, whole.weight / @quotas[piece], @attempt, edit rng)
+    recipe = Recipe.for_cutting(region, whole.weight / quota, @attempt, edit rng)
     DrawnTree { tree, visits } = recipe.draw(region, edit rng)
     @budget -= visits
-    cuts = region.cuts(tree)
-    splits = cuts.filter_map(cut => split_at(cut, whole, @quotas[piece], @allowed))
-    chosen = match choice {
-      :most_even => splits.min_by(split => split.cost(whole, @quotas[piece], @allowed))
-      :at_random => rng.choice(splits)
-    }
-
-    split = chosen else continue
-    prove any cut in cuts {
-      split_at(cut, whole, @quotas[piece], @allowed) is some(made) and identical(made, split)
-    }
-
-    prove region.is_cut(tree, split.cut) and split.suits(whole, @quotas[piece], @allowed)
-    proof fits_wider(split.cut.weight, split.quota, @allowed, @draft.problem.allowed)
-    proof fits_wider(
-      whole.weight - split.cut.weight,
-      @quotas[piece] - split.quota,
-      @allowed,
-      @draft.problem.allowed,
-    )
-    proof cut_leaves_two_sides(@draft.problem.value, region, tree, u32(split.cut.top))
-    (taken, left) = region.sides(tree, split.cut)
-    other = @unused.pop() else panic("the quotas add up to the number of parts")
-    prove can_become(@draft.problem.value, taken, split.quota)
-    prove can_become(@draft.problem.value, left, @quotas[piece] - split.quota)
-    @draft.reassign(other, taken, piece, left)
-    @quotas[other] = split.quota
-    @quotas[piece] -= split.quota
-    @pending.extend([(other, Choice.most_even), (piece, Choice.most_even)])
+    split = choose_split(region.cuts(tree), whole, quota, @allowed, choice, edit rng) else continue
+    @apply(piece, region, tree, split)
     return true
   }
 
   false
+}
+
+// Gives the side that a split takes away a number of its own.
+fn Search.apply(edit self, piece: Int, region: Region, tree: Tree, split: Split) {
+  proved require 0 <= piece < @quotas.size and @has_forgotten_none(piece)
+  proved require region.places == @draft.members[piece] and region.lies_in(@draft.problem.value)
+  proved require region.is_spanned_by(tree) and region.is_cut(tree, split.cut)
+  proved require split.suits(totals_in(region), @quotas[piece], @allowed)
+  claim @has_forgotten_none(none) and @budget == old @budget
+
+  spec problem = @draft.problem.value
+  proof fits_wider(split.cut.weight, split.quota, @allowed, problem.allowed)
+  proof fits_wider(
+    region.weights.sum() - split.cut.weight,
+    @quotas[piece] - split.quota,
+    @allowed,
+    problem.allowed,
+  )
+  proof cut_leaves_two_sides(problem, region, tree, u32(split.cut.top))
+  (taken, left) = region.sides(tree, split.cut)
+  other = @unused.pop() else panic("the quotas add up to the number of parts")
+  prove can_become(problem, taken, split.quota)
+  prove can_become(problem, left, @quotas[piece] - split.quota)
+  @draft.reassign(other, taken, piece, left)
+  @quotas[other] = split.quota
+  @quotas[piece] -= split.quota
+  @pending.extend([(other, Choice.most_even), (piece, Choice.most_even)])
+}
+
+fn totals_in(region: Region) -> Totals {
+  Totals {
+    weight: region.weights.sum(),
+    place_count: region.places.size,
+    home_count: region.homes.size,
+  }
 }
 
 // Undoes a little of the work around a piece that's stuck. Starting over would seldom get hundreds
@@ -437,56 +436,6 @@ fn Search.merge_with_neighbor(edit self, piece: Int, edit rng: Rng) {
   @quotas[other] = 0
   @unused.push(other)
   @pending.push((piece, :at_random))
-}
-
-// A cut, the quota of the side that it takes away, and the gap between the two sides' loads.
-data Split { cut: Cut, quota: Int, unevenness: F64 }
-
-// The most even split is best, except that among those that are even enough, each side should have
-// a quarter of the places. Otherwise places of equal weight would be peeled off a part at a time,
-// at the cost of a whole tree for each.
-fn Split.cost(self, whole: Totals, quota: Int, allowed: WeightRange) -> (F64, Int, F64) {
-  // A small gap isn't enough, since the tolerance may leave no room for one place too many.
-  excess = F64(@cut.weight) - whole.load(quota) * F64(@quota)
-  is_even_enough = excess.abs() <= F64(whole.weight) / F64(whole.place_count) / 2.0
-    and @unevenness <= F64(allowed.heaviest - allowed.lightest) * negligible_gap
-
-  smaller_side = min(@cut.place_count, whole.place_count - @cut.place_count)
-  lopsidedness = max(whole.place_count / 4 - smaller_side, 0)
-  (if is_even_enough { 0.0 } else { @unevenness }, lopsidedness, @unevenness)
-}
-
-spec fn Split.suits(self, whole: Totals, quota: Int, allowed: WeightRange) -> Bool {
-  fits(@cut.weight, @quota, allowed)
-    and fits(whole.weight - @cut.weight, quota - @quota, allowed)
-    and @cut.home_count <= @quota
-    and whole.home_count - @cut.home_count <= quota - @quota
-}
-
-// Divides a quota between a cut's sides by their weights, or returns none if no way suits both.
-fn split_at(cut: Cut, whole: Totals, quota: Int, allowed: WeightRange) -> Split? {
-  claim if result is some(split) { split.cut == cut and split.suits(whole, quota, allowed) }
-
-  taken = Totals { weight: cut.weight, place_count: cut.place_count, home_count: cut.home_count }
-  left = Totals {
-    weight: whole.weight - cut.weight,
-    place_count: whole.place_count - cut.place_count,
-    home_count: whole.home_count - cut.home_count,
-  }
-
-  (taken_range, left_range) = (taken.possible_quotas(allowed), left.possible_quotas(allowed))
-  fewest = max(taken_range.fewest, quota - left_range.most)
-  most = min(taken_range.most, quota - left_range.fewest)
-  if fewest > most { return none }
-
-  // A piece with no weight has no proportion to follow, and any quota that fits will do.
-  taken_quota =
-    (quota.mul_div(taken.weight, whole.weight, :half_even) else fewest).clamp(fewest, most)
-  Split {
-    cut,
-    quota: taken_quota,
-    unevenness: (taken.load(taken_quota) - left.load(quota - taken_quota)).abs(),
-  }
 }
 
 proof fn fits_wider(weight: Int, quota: Int, inner: WeightRange, outer: WeightRange) {
