@@ -11,6 +11,7 @@ import random { Rng }
 import ./balance { WeightRange }
 import ./division { Division }
 import ./draft { Draft, are_home_flags, home_flags, members_of }
+import ./effort { Effort }
 import ./islands { Islands }
 import ./pieces {
   connected_part_hangs_together, division_is_its_parts, has_one_home_at_most, homes_are_counted,
@@ -25,14 +26,6 @@ import ./splits { Choice, Split, choose_split }
 import ./trading
 import ./tree { Tree }
 
-// An attempt's effort multiplies all of these, except the trees of a piece with several homes.
-const trees_per_piece = 4    // The most trees to try on a piece, before merging it with a neighbor.
-const visits_per_place = 25  // How often the attempt may visit each place, on average.
-
-// How often a tentative search may visit the places of any one island. Otherwise an islet that
-// can't take its quota would spend the whole mainland's budget.
-const tentative_visits_per_place = 200
-
 // The search gave up. This says nothing about whether a division exists.
 pub data StartNotFound { attempts: Size }
 
@@ -43,8 +36,6 @@ StartNotFound is Shown {
   }
 }
 
-// Each attempt searches for longer than the last, so doubling the attempts takes up to eight times
-// as long.
 pub fn find(problem: Problem, seed: Int, attempts: Size) -> Division fails StartNotFound {
   claim if succeeds { identical(result.problem.value, problem) }
   claim Division.new never failed _
@@ -58,13 +49,13 @@ pub fn find(problem: Problem, seed: Int, attempts: Size) -> Division fails Start
   for attempt in 1..=attempts {
     allotment: Allotment = if attempt == 1 { :most_even } else { :at_random }
     quotas = allot(totals, problem.part_count, allowed, allotment, edit rng) else continue
-    var search = Search.new(frozen, islands, quotas, attempt, is_tentative: false) else continue
+    var search = Search.new(frozen, islands, quotas, Effort.full(attempt)) else continue
 
     // The walk keeps each island's number of parts, so the seed has to vary those. The quotas that
     // it picks may not suit the islands' shapes, so they only get a brief try, ahead of the others.
     if search.rounded_quotas(totals, edit rng) is some(rounded)
         and rounded != quotas
-        and Search.new(frozen, islands, rounded, attempt, is_tentative: true) is some(tentative)
+        and Search.new(frozen, islands, rounded, Effort.brief(attempt)) is some(tentative)
         and tentative.finish(edit rng) is some(start) {
       return start
     }
@@ -79,13 +70,13 @@ pub fn find(problem: Problem, seed: Int, attempts: Size) -> Division fails Start
 type Search {
   draft: Draft,
   allowed: WeightRange,  // The problem's range, without the ends that no part can reach.
-  attempt: Int,
-  is_tentative: Bool,  // Whether other quotas are waiting to be tried if these fail.
-  effort: Int,
-  budget: Int,                   // How many more places the trees and corridors may visit.
-  quotas: List<Int>,             // This is 0 for a number that no piece has.
-  unused: List<Int>,             // Those numbers.
-  pending: List<(Int, Choice)>,  // Pieces that may need cutting, and how to choose each one's cut.
+  effort: Effort,
+  budget: Int,        // How many more places the trees and corridors may visit.
+  quotas: List<Int>,  // This is 0 for a number that no piece has.
+  unused: List<Int>,  // Those numbers.
+  // The pieces of the current island that may need cutting, and how to choose each one's cut.
+  pending: List<(Int, Choice)> = [],
+  waiting: Size,  // The pieces with lower numbers than this are yet to be begun.
 }
   claim is_within(@allowed, @draft.problem.allowed)
   claim @quotas.size == @draft.members.size and @quotas.sum() == @quotas.size
@@ -104,10 +95,11 @@ spec fn can_become(problem: Problem, places: [Int], quota: Int) -> Bool {
     and homes_in(problem, places) <= quota
 }
 
-// Whether each piece that still has to be cut is pending, apart from the one that's in hand.
+// Whether each piece that still has to be cut is waiting or pending, apart from the one that's in
+// hand.
 spec fn Search.has_forgotten_none(self, in_hand: Int?) -> Bool {
   every piece, quota in @quotas {
-    quota <= 1 or in_hand == piece or any entry in @pending { entry.0 == piece }
+    quota <= 1 or piece < @waiting or in_hand == piece or any entry in @pending { entry.0 == piece }
   }
 }
 
@@ -121,8 +113,7 @@ fn Search.new(
   problem: Frozen<Problem>,
   islands: Islands,
   island_quotas: [Int],
-  attempt: Int,
-  is_tentative: Bool,
+  effort: Effort,
 ) -> Search? {
   proved require islands.divide(problem.value)
   claim if result is some(search) {
@@ -154,17 +145,14 @@ fn Search.new(
 
   prove every piece, places in draft.members { can_become(problem.value, places, quotas[piece]) }
 
-  effort = if is_tentative { attempt } else { attempt * attempt }
   Search {
     draft,
     allowed,
-    attempt,
-    is_tentative,
     effort,
-    budget: effort * visits_per_place * problem.place_count(),
+    budget: effort.budget(problem.place_count()),
     quotas,
     unused: List.filled_by(problem.part_count - islands.count, at => islands.count + at),
-    pending: List.filled_by(islands.count, piece => (Int(piece), Choice.most_even)),
+    waiting: islands.count,
   }
 }
 
@@ -241,8 +229,8 @@ fn Search.likely_quotas(
   by_totals = whole.possible_quotas(allowed)
   var room = 1, visits = 0
   while room < min(quota + 1, by_totals.most)
-      and visits < @attempt * trees_per_piece * whole.place_count {
-    drawn = Recipe.for_sizing_up(island, @attempt).draw(island, edit rng)
+      and visits < Effort.brief(@effort.attempt).sizing_budget(whole.place_count) {
+    drawn = Recipe.for_sizing_up(island, @effort.attempt).draw(island, edit rng)
     visits += drawn.visits
 
     // Every cut between two parts leaves at least a part's weight on each side.
@@ -295,7 +283,7 @@ fn Search.with_islands_divided(take self, edit rng: Rng) -> Search {
 
   pieces = Islands.within(@draft.problem.value, zones)
   piece_quotas = members_of(pieces.numbers, pieces.count).map(places => quotas[places[0]])
-  Search.new(@draft.problem, pieces, piece_quotas, @attempt, @is_tentative)
+  Search.new(@draft.problem, pieces, piece_quotas, @effort)
     else panic("an island's proposed parts broke a rule")
 }
 
@@ -303,39 +291,49 @@ fn Search.propose_parts(self, island: Region, quota: Int, edit rng: Rng) -> List
   if Road.of(island, @allowed) is some(road) { return road.divide(quota, edit rng) }
 
   // If trees alone can do it at the first attempt, they're usually quicker than trading.
-  if @attempt == 1 or island.homes.size < 2 { return none }
+  if @effort.attempt == 1 or island.homes.size < 2 { return none }
 
   // Trading has a budget of its own, so the trees lose nothing if it gives up.
-  budget = @effort * visits_per_place * island.places.size
+  budget = @effort.budget(island.places.size)
   trading.divide(island, quota, @allowed, budget, edit rng)
 }
 
-// Returns false if the budget runs out.
+// Cuts up one island after another. Returns false if the budget runs out.
 fn Search.run(edit self, edit rng: Rng) -> Bool {
-  proved require @has_forgotten_none(none)
+  proved require @has_forgotten_none(none) and @pending.is_empty()
   claim if result { @draft.is_finished() }
 
-  var waiting_islands = @pending.size, reserve = 0
-  while @pending.pop() is some((piece, choice)) {
-    // So once nothing is pending, no quota is above 1.
-    invariant @has_forgotten_none(none)
+  while @waiting > 0 {
+    // So once nothing is waiting, no quota is above 1.
+    invariant @has_forgotten_none(none) and @pending.is_empty()
 
-    // The islands are at the bottom of the stack, so each is finished before the next is begun.
-    if @is_tentative and @pending.size < waiting_islands {
-      waiting_islands = @pending.size
-      allowance = @effort * tentative_visits_per_place * @draft.members[piece].size
-      reserve = max(@budget - allowance, 0)
-    }
-
-    if @quotas[piece] <= 1 { continue }
-    if @budget <= reserve { return false }
-    if not @cut(piece, choice, edit rng) { @merge_with_neighbor(piece, edit rng) }
+    if not @cut_up_next_island(edit rng) { return false }
   }
 
   proof all_are_one(@quotas)
   prove every places in @draft.members { is_part(@draft.problem.value, places) }
   prove every places in @draft.members { has_one_home_at_most(@draft.problem.value, places) } by {
     homes_are_counted(@draft.problem.value, places)
+  }
+
+  true
+}
+
+// Cuts and merges until the island is in parts. Returns false if its budget runs out.
+fn Search.cut_up_next_island(edit self, edit rng: Rng) -> Bool {
+  proved require @has_forgotten_none(none) and @waiting > 0
+  claim if result { @has_forgotten_none(none) and @pending.is_empty() }
+
+  @waiting -= 1
+  @pending.push((@waiting, :most_even))
+  allowance = @effort.island_budget(@draft.members[@waiting].size) else @budget
+  reserve = max(@budget - allowance, 0)
+  while @pending.pop() is some((piece, choice)) {
+    invariant @has_forgotten_none(none)
+
+    if @quotas[piece] <= 1 { continue }
+    if @budget <= reserve { return false }
+    if not @cut(piece, choice, edit rng) { @merge_with_neighbor(piece, edit rng) }
   }
 
   true
@@ -358,16 +356,9 @@ fn Search.cut(edit self, piece: Int, choice: Choice, edit rng: Rng) -> Bool {
   prove @draft.places_of([piece]) == @draft.members[piece]
   region = @draft.region([piece])
   (whole, quota) = (totals_in(region), @quotas[piece])
-
-  // An earlier cut has often left a home with no room to grow. No tree can mend that, so a piece
-  // with several homes is merged sooner, and the effort goes on other pieces.
-  has_homes_to_part = whole.home_count >= 2
-  tree_count = if has_homes_to_part { trees_per_piece } else { @effort * trees_per_piece }
-
-  // Parts of a few places have few shapes, so more trees would only repeat them.
-  for _ in 0..min(tree_count, whole.place_count / quota) {
+  for _ in 0..@effort.tree_count(whole, quota) {
     if @budget <= 0 { return false }
-    recipe = Recipe.for_cutting(region, whole.weight / quota, @attempt, edit rng)
+    recipe = Recipe.for_cutting(region, whole.weight / quota, @effort.attempt, edit rng)
     DrawnTree { tree, visits } = recipe.draw(region, edit rng)
     @budget -= visits
     split = choose_split(region.cuts(tree), whole, quota, @allowed, choice, edit rng) else continue
