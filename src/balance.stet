@@ -38,3 +38,22 @@ pub fn allowed_weights(total: Int, part_count: Size, tolerance: Tolerance) -> We
     heaviest: Int(min((whole + slack) / count, whole)),
   }
 }
+
+// If every place weighs a multiple of 100, so does every part. A search that counted on a part of
+// 950 would make cuts that it couldn't finish.
+pub fn reachable_weights(weights: [Int], allowed: WeightRange) -> WeightRange {
+  claim is_within(result, allowed)
+
+  var unit = 0
+  for weight in weights { unit = unit.gcd(weight) }
+  if unit == 0 { return allowed }
+
+  WeightRange {
+    lightest: allowed.lightest.round_up(unit),
+    heaviest: allowed.heaviest.round_down(unit),
+  }
+}
+
+pub spec fn is_within(inner: WeightRange, outer: WeightRange) -> Bool {
+  outer.lightest <= inner.lightest and inner.heaviest <= outer.heaviest
+}

@@ -8,11 +8,11 @@
 
 import graph
 import random { Rng }
-import ./balance { WeightRange }
+import ./balance { WeightRange, is_within, reachable_weights }
 import ./division { Division }
-import ./draft { Draft, are_home_flags, home_flags, members_of }
+import ./draft { Draft }
 import ./effort { Effort }
-import ./islands { Islands }
+import ./layout { Layout }
 import ./pieces {
   connected_part_hangs_together, division_is_its_parts, has_one_home_at_most, homes_are_counted,
   homes_in, is_part, is_piece, touching_pieces_merge, weight_in,
@@ -42,25 +42,23 @@ pub fn find(problem: Problem, seed: Int, attempts: Size) -> Division fails Start
 
   // A stream of its own keeps the start independent of a walk that's given the same seed.
   var rng = random.stream(seed, 1)
-  frozen = Frozen.of(problem)
-  islands = Islands.of(problem)
-  totals = totals_of(problem, islands)
-  allowed = reachable_weights(problem.weights, problem.allowed)
+  islands = Layout.of_islands(problem)
   for attempt in 1..=attempts {
     allotment: Allotment = if attempt == 1 { :most_even } else { :at_random }
-    quotas = allot(totals, problem.part_count, allowed, allotment, edit rng) else continue
-    var search = Search.new(frozen, islands, quotas, Effort.full(attempt)) else continue
+    quotas =
+      allot(islands.totals, problem.part_count, islands.allowed, allotment, edit rng) else continue
+    var search = Search.new(islands, quotas, Effort.full(attempt)) else continue
 
     // The walk keeps each island's number of parts, so the seed has to vary those. The quotas that
     // it picks may not suit the islands' shapes, so they only get a brief try, ahead of the others.
-    if search.rounded_quotas(totals, edit rng) is some(rounded)
+    if search.rounded_quotas(islands.totals, edit rng) is some(rounded)
         and rounded != quotas
-        and Search.new(frozen, islands, rounded, Effort.brief(attempt)) is some(tentative)
-        and tentative.finish(edit rng) is some(start) {
+        and Search.new(islands, rounded, Effort.brief(attempt)) is some(tentative)
+        and tentative.finish(islands, edit rng) is some(start) {
       return start
     }
 
-    if search.finish(edit rng) is some(start) { return start }
+    if search.finish(islands, edit rng) is some(start) { return start }
   }
 
   fail StartNotFound { attempts }
@@ -108,89 +106,34 @@ spec fn Search.has_first_pieces(self, count: Int) -> Bool {
   count <= @quotas.size and every piece in 0..count { @quotas[piece] > 0 }
 }
 
-// Makes each island a piece. Returns none if that breaks a group, or the quotas don't fit.
-fn Search.new(
-  problem: Frozen<Problem>,
-  islands: Islands,
-  island_quotas: [Int],
-  effort: Effort,
-) -> Search? {
-  proved require islands.divide(problem.value)
+// Begins from a layout's pieces. Returns none if they separate a group, or the quotas don't fit.
+fn Search.new(layout: Layout, piece_quotas: [Int], effort: Effort) -> Search? {
   claim if result is some(search) {
-    identical(search.draft.problem, problem)
+    identical(search.draft.problem, layout.problem)
       and search.has_forgotten_none(none)
-      and search.has_first_pieces(islands.count)
+      and search.has_first_pieces(layout.totals.size)
   }
 
-  totals = totals_of(problem.value, islands)
-  allowed = reachable_weights(problem.weights, problem.allowed)
-  if not can_take(totals, island_quotas, problem.part_count, allowed) { return none }
+  (piece_count, part_count) = (layout.piece_count(), layout.problem.part_count)
+  if not can_take(layout.totals, piece_quotas, part_count, layout.allowed) { return none }
+  draft = try layout.draft()
 
-  var quotas = copy island_quotas
-  quotas.grow_to(problem.part_count, 0)
-  prove quotas.sum() == problem.part_count by { zeros_add_nothing(quotas, island_quotas) }
-
-  draft = Draft.new(problem, islands.numbers)
-  if draft.separates_a_group() { return none }
-
-  prove every piece in 0..islands.count {
-    draft.members[piece].size > 0
-      and totals[piece].weight == weight_in(problem.value, draft.members[piece])
-      and totals[piece].home_count == homes_in(problem.value, draft.members[piece])
+  var quotas = copy piece_quotas
+  quotas.grow_to(part_count, 0)
+  prove quotas.sum() == part_count by { zeros_add_nothing(quotas, piece_quotas) }
+  prove every piece, places in draft.members {
+    can_become(layout.problem.value, places, quotas[piece])
   }
-
-  prove every piece, places in draft.members { is_piece(problem.value, places) } by {
-    connected_part_hangs_together(problem.value, draft.parts, draft.members, piece)
-  }
-
-  prove every piece, places in draft.members { can_become(problem.value, places, quotas[piece]) }
 
   Search {
     draft,
-    allowed,
+    allowed: layout.allowed,
     effort,
-    budget: effort.budget(problem.place_count()),
+    budget: effort.budget(layout.problem.place_count()),
     quotas,
-    unused: List.filled_by(problem.part_count - islands.count, at => islands.count + at),
-    waiting: islands.count,
+    unused: List.filled_by(part_count - piece_count, at => piece_count + at),
+    waiting: piece_count,
   }
-}
-
-fn totals_of(problem: Problem, islands: Islands) -> List<Totals> {
-  claim result.size == islands.count
-
-  is_home = home_flags(problem)
-  members_of(islands.numbers, islands.count).map(places => Totals {
-    weight: places.sum(place => problem.weights[place]),
-    place_count: places.size,
-    home_count: count_homes(problem, is_home, places),
-  })
-}
-
-fn count_homes(problem: Problem, is_home: [Bool], places: [Int]) -> Int {
-  proved require are_home_flags(problem, is_home)
-  claim result == homes_in(problem, places)
-
-  places.count(place => is_home[place])
-}
-
-// If every place weighs a multiple of 100, so does every part. A search that counted on a part of
-// 950 would make cuts that it couldn't finish.
-fn reachable_weights(weights: [Int], allowed: WeightRange) -> WeightRange {
-  claim is_within(result, allowed)
-
-  var unit = 0
-  for weight in weights { unit = unit.gcd(weight) }
-  if unit == 0 { return allowed }
-
-  WeightRange {
-    lightest: allowed.lightest.round_up(unit),
-    heaviest: allowed.heaviest.round_down(unit),
-  }
-}
-
-spec fn is_within(inner: WeightRange, outer: WeightRange) -> Bool {
-  outer.lightest <= inner.lightest and inner.heaviest <= outer.heaviest
 }
 
 // The seed's quotas for the islands, which must still be the pieces. Returns none
@@ -243,7 +186,7 @@ fn Search.likely_quotas(
 }
 
 // Returns none if the budget runs out.
-fn Search.finish(take self, edit rng: Rng) -> Division? {
+fn Search.finish(take self, islands: Layout, edit rng: Rng) -> Division? {
   proved require @has_forgotten_none(none)
   claim if result is some(start) {
     identical(start.problem.value, (old self).draft.problem.value)
@@ -251,7 +194,7 @@ fn Search.finish(take self, edit rng: Rng) -> Division? {
 
   claim Division.new never failed _
 
-  var search = @with_islands_divided(edit rng)
+  var search = @with_islands_divided(islands, edit rng)
   if not search.run(edit rng) { return none }
 
   var draft = take search.draft
@@ -263,7 +206,7 @@ fn Search.finish(take self, edit rng: Rng) -> Division? {
 }
 
 // Replaces each island with its parts, if those can be found without trees.
-fn Search.with_islands_divided(take self, edit rng: Rng) -> Search {
+fn Search.with_islands_divided(take self, islands: Layout, edit rng: Rng) -> Search {
   proved require @has_forgotten_none(none)
   claim result.has_forgotten_none(none) and identical(result.draft.problem, old @draft.problem)
 
@@ -281,10 +224,11 @@ fn Search.with_islands_divided(take self, edit rng: Rng) -> Search {
 
   if zones.all(zone => zone == 0) { return self }
 
-  pieces = Islands.within(@draft.problem.value, zones)
-  piece_quotas = members_of(pieces.numbers, pieces.count).map(places => quotas[places[0]])
-  Search.new(@draft.problem, pieces, piece_quotas, @effort)
-    else panic("an island's proposed parts broke a rule")
+  pieces = islands.with_zones(zones)
+  var piece_quotas = List.filled(pieces.piece_count(), 0)
+  for place, piece in pieces.numbers { piece_quotas[piece] = quotas[place] }
+
+  Search.new(pieces, piece_quotas, @effort) else panic("an island's proposed parts broke a rule")
 }
 
 fn Search.propose_parts(self, island: Region, quota: Int, edit rng: Rng) -> List<Int>? {

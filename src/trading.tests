@@ -2,7 +2,7 @@ import ./helpers {
   county_problem, grid, hub_problem, obeys_rules, planted_problem, small_problem_with_homes,
   whole_region, with_homes, with_homes_from,
 }
-import ./islands { Islands }
+import ./layout { Layout }
 import ./problem { Problem }
 
 // The map must be one island. The parts are renumbered to suit their homes.
@@ -70,7 +70,7 @@ test "on a map of any shape, whatever trading finds obeys the rules" {
       else => with_any_homes(hub_problem(seed), seed)
     }
 
-    if problem.homes.size < 2 or Islands.of(problem).count > 1 { continue }
+    if problem.homes.size < 2 or Layout.of_islands(problem).piece_count() > 1 { continue }
     parts = traded(problem, seed, budget: 10_000) else continue
     expect obeys_rules(problem, parts)
     found_count += 1
