@@ -5,7 +5,7 @@ import ./balance { WeightRange, is_within, reachable_weights }
 import ./draft { Draft, are_home_flags, home_flags, members_of, places_in }
 import ./pieces { connected_part_hangs_together, homes_in, is_piece, weight_in }
 import ./problem { Problem }
-import ./quotas { Totals }
+import ./quotas { Totals, are_quotas }
 import ./rules { is_connected, no_border_joins_sides, no_part_is_split }
 
 // `numbers[place]` is the piece that a place is in. Pieces are numbered by their lowest places.
@@ -69,6 +69,11 @@ fn Layout.new(problem: Frozen<Problem>, allowed: WeightRange, zones: [Int]) -> L
 }
 
 pub fn Layout.piece_count(self) -> Size { @totals.size }
+
+// Whether these quotas make up the problem's parts, and each piece's totals allow its own.
+pub spec fn Layout.can_have(self, quotas: [Int]) -> Bool {
+  are_quotas(@totals, quotas, @problem.part_count, @allowed)
+}
 
 // Returns a draft whose first parts are the pieces, or none if they separate a group.
 pub fn Layout.draft(self) -> Draft? {

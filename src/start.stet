@@ -8,22 +8,22 @@
 
 import graph
 import random { Rng }
-import ./balance { WeightRange, is_within, reachable_weights }
+import ./balance { WeightRange, is_within }
 import ./division { Division }
 import ./draft { Draft }
 import ./effort { Effort }
 import ./layout { Layout }
 import ./pieces {
-  connected_part_hangs_together, division_is_its_parts, has_one_home_at_most, homes_are_counted,
-  homes_in, is_part, is_piece, touching_pieces_merge, weight_in,
+  division_is_its_parts, has_one_home_at_most, homes_are_counted, homes_in, is_part, is_piece,
+  touching_pieces_merge, weight_in,
 }
 import ./problem { Problem }
-import ./quotas { Totals, QuotaRange, Allotment, can_take, fits, allot }
+import ./quotas { Allotment, Totals, allot, can_take, fits }
 import ./recipes { DrawnTree, Recipe }
 import ./region { Region, cut_leaves_two_sides }
-import ./roads { Road }
+import ./seed_quotas
+import ./shortcuts
 import ./splits { Choice, Split, choose_split }
-import ./trading
 import ./tree { Tree }
 
 // The search gave up. This says nothing about whether a division exists.
@@ -44,24 +44,54 @@ pub fn find(problem: Problem, seed: Int, attempts: Size) -> Division fails Start
   var rng = random.stream(seed, 1)
   islands = Layout.of_islands(problem)
   for attempt in 1..=attempts {
-    allotment: Allotment = if attempt == 1 { :most_even } else { :at_random }
-    quotas =
-      allot(islands.totals, problem.part_count, islands.allowed, allotment, edit rng) else continue
-    var search = Search.new(islands, quotas, Effort.full(attempt)) else continue
-
-    // The walk keeps each island's number of parts, so the seed has to vary those. The quotas that
-    // it picks may not suit the islands' shapes, so they only get a brief try, ahead of the others.
-    if search.rounded_quotas(islands.totals, edit rng) is some(rounded)
-        and rounded != quotas
-        and Search.new(islands, rounded, Effort.brief(attempt)) is some(tentative)
-        and tentative.finish(islands, edit rng) is some(start) {
-      return start
-    }
-
-    if search.finish(islands, edit rng) is some(start) { return start }
+    if make_attempt(islands, attempt, edit rng) is some(start) { return start }
   }
 
   fail StartNotFound { attempts }
+}
+
+fn make_attempt(islands: Layout, attempt: Int, edit rng: Rng) -> Division? {
+  claim if result is some(start) { identical(start.problem.value, islands.problem.value) }
+
+  // 1. Give each island a quota. That can't help if a group spans two of them.
+  allotment: Allotment = if attempt == 1 { :most_even } else { :at_random }
+  quotas =
+    try allot(islands.totals, islands.problem.part_count, islands.allowed, allotment, edit rng)
+  var draft = try islands.draft()
+
+  // 2. Try the seed's quotas ahead of those. They may not suit the islands' shapes, so be brief.
+  brief = Effort.brief(attempt)
+  if seed_quotas.draw(islands, edit draft, quotas, brief, edit rng) is some(seeded)
+      and seeded != quotas
+      and try_quotas(islands, copy draft, seeded, brief, edit rng) is some(start) {
+    return start
+  }
+
+  // 3. Try the first quotas in full.
+  try_quotas(islands, draft, quotas, Effort.full(attempt), edit rng)
+}
+
+// Returns none if the effort runs out.
+fn try_quotas(
+  islands: Layout,
+  take draft: Draft,
+  quotas: [Int],
+  effort: Effort,
+  edit rng: Rng,
+) -> Division? {
+  proved require islands.is_drafted_in(draft) and islands.can_have(quotas)
+  claim if result is some(start) { identical(start.problem.value, islands.problem.value) }
+
+  // First the roads are divided exactly, and islands with several homes may be divided by trading.
+  var search = match shortcuts.propose(islands, edit draft, quotas, effort, edit rng) {
+    some(proposal) => Search.checked(proposal.layout, proposal.quotas, effort)
+      else panic("an island's proposed parts broke a rule")
+    none => Search.new(islands, draft, quotas, effort)
+  }
+
+  // Then trees cut up the other islands, and the parts take their homes' numbers.
+  if not search.run(edit rng) { return none }
+  search.into_division()
 }
 
 // The draft's parts are the pieces.
@@ -101,23 +131,16 @@ spec fn Search.has_forgotten_none(self, in_hand: Int?) -> Bool {
   }
 }
 
-// Whether each of the lowest numbers has a piece.
-spec fn Search.has_first_pieces(self, count: Int) -> Bool {
-  count <= @quotas.size and every piece in 0..count { @quotas[piece] > 0 }
+spec fn Search.is_between_islands(self) -> Bool {
+  @has_forgotten_none(none) and @pending.is_empty()
 }
 
-// Begins from a layout's pieces. Returns none if they separate a group, or the quotas don't fit.
-fn Search.new(layout: Layout, piece_quotas: [Int], effort: Effort) -> Search? {
-  claim if result is some(search) {
-    identical(search.draft.problem, layout.problem)
-      and search.has_forgotten_none(none)
-      and search.has_first_pieces(layout.totals.size)
-  }
+// Begins from a layout's pieces, each with its quota.
+fn Search.new(layout: Layout, take draft: Draft, piece_quotas: [Int], effort: Effort) -> Search {
+  proved require layout.is_drafted_in(draft) and layout.can_have(piece_quotas)
+  claim identical(result.draft.problem, layout.problem) and result.is_between_islands()
 
   (piece_count, part_count) = (layout.piece_count(), layout.problem.part_count)
-  if not can_take(layout.totals, piece_quotas, part_count, layout.allowed) { return none }
-  draft = try layout.draft()
-
   var quotas = copy piece_quotas
   quotas.grow_to(part_count, 0)
   prove quotas.sum() == part_count by { zeros_add_nothing(quotas, piece_quotas) }
@@ -136,120 +159,25 @@ fn Search.new(layout: Layout, piece_quotas: [Int], effort: Effort) -> Search? {
   }
 }
 
-// The seed's quotas for the islands, which must still be the pieces. Returns none
-// if there's nothing to decide.
-fn Search.rounded_quotas(edit self, islands: [Totals], edit rng: Rng) -> List<Int>? {
-  proved require @has_first_pieces(islands.size)
-  claim @quotas == old @quotas and @pending == old @pending
-
-  var likely = islands.map(island => island.possible_quotas(@allowed))
-  if likely.count(range => range.fewest < range.most) < 2 { return none }
-
-  for piece, edit range in likely {
-    if range.fewest == range.most { continue }
-    region = @draft.region([piece])
-    range = @likely_quotas(region, islands[piece], @quotas[piece], edit rng)
+// The same, for pieces that nothing vouches for. Returns none if they separate a group, or the
+// quotas don't fit.
+fn Search.checked(layout: Layout, quotas: [Int], effort: Effort) -> Search? {
+  claim if result is some(search) {
+    identical(search.draft.problem, layout.problem) and search.is_between_islands()
   }
 
-  allot(islands, @quotas.size, @allowed, :rounded(likely), edit rng)
-}
-
-// The numbers of parts that an island's groups and shape seem to allow. A wide tolerance allows its
-// totals nearly any number, even if it can't be cut at all. This takes a few trees, or just one if
-// that shows room for more than `quota`.
-fn Search.likely_quotas(
-  self,
-  island: Region,
-  whole: Totals,
-  quota: Int,
-  edit rng: Rng,
-) -> QuotaRange {
-  proved require island.is_sound()
-
-  if Road.of(island, @allowed) is some(road) { return road.quotas() }
-
-  allowed = reachable_weights(island.weights, @allowed)
-  by_totals = whole.possible_quotas(allowed)
-  var room = 1, visits = 0
-  while room < min(quota + 1, by_totals.most)
-      and visits < Effort.brief(@effort.attempt).sizing_budget(whole.place_count) {
-    drawn = Recipe.for_sizing_up(island, @effort.attempt).draw(island, edit rng)
-    visits += drawn.visits
-
-    // Every cut between two parts leaves at least a part's weight on each side.
-    cut_count = island.cuts(drawn.tree)
-      .count(cut => min(cut.weight, whole.weight - cut.weight) >= allowed.lightest)
-    room = max(room, cut_count + 1)
-  }
-
-  QuotaRange { ..by_totals, most: min(by_totals.most, room) }
-}
-
-// Returns none if the budget runs out.
-fn Search.finish(take self, islands: Layout, edit rng: Rng) -> Division? {
-  proved require @has_forgotten_none(none)
-  claim if result is some(start) {
-    identical(start.problem.value, (old self).draft.problem.value)
-  }
-
-  claim Division.new never failed _
-
-  var search = @with_islands_divided(islands, edit rng)
-  if not search.run(edit rng) { return none }
-
-  var draft = take search.draft
-  draft.number_by_homes()
-  proof division_is_its_parts(draft.problem.value, draft.parts, draft.members)
-  Division.new(draft.problem.value, draft.parts) catch flaw {
-    panic("the search broke a rule: {flaw}")
-  }
-}
-
-// Replaces each island with its parts, if those can be found without trees.
-fn Search.with_islands_divided(take self, islands: Layout, edit rng: Rng) -> Search {
-  proved require @has_forgotten_none(none)
-  claim result.has_forgotten_none(none) and identical(result.draft.problem, old @draft.problem)
-
-  // Each place's part within its island, and the quota of the piece that it will be in.
-  var zones = List.filled(@draft.parts.size, 0), quotas = @draft.parts.map(piece => @quotas[piece])
-  for piece in 0..@quotas.size {
-    if @quotas[piece] < 2 { continue }
-    region = @draft.region([piece])
-    parts = @propose_parts(region, @quotas[piece], edit rng) else continue
-    for node, place in region.places {
-      zones[place] = parts[node]
-      quotas[place] = 1
-    }
-  }
-
-  if zones.all(zone => zone == 0) { return self }
-
-  pieces = islands.with_zones(zones)
-  var piece_quotas = List.filled(pieces.piece_count(), 0)
-  for place, piece in pieces.numbers { piece_quotas[piece] = quotas[place] }
-
-  Search.new(pieces, piece_quotas, @effort) else panic("an island's proposed parts broke a rule")
-}
-
-fn Search.propose_parts(self, island: Region, quota: Int, edit rng: Rng) -> List<Int>? {
-  if Road.of(island, @allowed) is some(road) { return road.divide(quota, edit rng) }
-
-  // If trees alone can do it at the first attempt, they're usually quicker than trading.
-  if @effort.attempt == 1 or island.homes.size < 2 { return none }
-
-  // Trading has a budget of its own, so the trees lose nothing if it gives up.
-  budget = @effort.budget(island.places.size)
-  trading.divide(island, quota, @allowed, budget, edit rng)
+  if not can_take(layout.totals, quotas, layout.problem.part_count, layout.allowed) { return none }
+  Search.new(layout, try layout.draft(), quotas, effort)
 }
 
 // Cuts up one island after another. Returns false if the budget runs out.
 fn Search.run(edit self, edit rng: Rng) -> Bool {
-  proved require @has_forgotten_none(none) and @pending.is_empty()
+  proved require @is_between_islands()
   claim if result { @draft.is_finished() }
 
   while @waiting > 0 {
     // So once nothing is waiting, no quota is above 1.
-    invariant @has_forgotten_none(none) and @pending.is_empty()
+    invariant @is_between_islands()
 
     if not @cut_up_next_island(edit rng) { return false }
   }
@@ -263,10 +191,24 @@ fn Search.run(edit self, edit rng: Rng) -> Bool {
   true
 }
 
+// Numbers the parts of a finished search by their homes.
+fn Search.into_division(take self) -> Division {
+  proved require @draft.is_finished()
+  claim identical(result.problem.value, (old self).draft.problem.value)
+  claim Division.new never failed _
+
+  var draft = take @draft
+  draft.number_by_homes()
+  proof division_is_its_parts(draft.problem.value, draft.parts, draft.members)
+  Division.new(draft.problem.value, draft.parts) catch flaw {
+    panic("the search broke a rule: {flaw}")
+  }
+}
+
 // Cuts and merges until the island is in parts. Returns false if its budget runs out.
 fn Search.cut_up_next_island(edit self, edit rng: Rng) -> Bool {
   proved require @has_forgotten_none(none) and @waiting > 0
-  claim if result { @has_forgotten_none(none) and @pending.is_empty() }
+  claim if result { @is_between_islands() }
 
   @waiting -= 1
   @pending.push((@waiting, :most_even))

@@ -88,7 +88,7 @@ test "a start is found when every part has many scattered places that must stay 
 fn can_cut_at_first_attempt(road: Problem, seed: Int) -> Bool {
   var rng = random.stream(seed, 1)
   var search =
-    Search.new(Layout.of_islands(road), [road.part_count], Effort.full(1)) else return false
+    Search.checked(Layout.of_islands(road), [road.part_count], Effort.full(1)) else return false
   search.run(edit rng)
 }
 
@@ -365,7 +365,7 @@ fn awkward_ring() -> Problem {
 test "an islet that can't take the seed's quota doesn't spend the mainland's budget" {
   problem = archipelago([grid(66, 66, 1, 0), awkward_ring()], 438, 0.3)
   var rng = random.new(1)
-  var search = Search.new(Layout.of_islands(problem), [435, 3], Effort.brief(1))
+  var search = Search.checked(Layout.of_islands(problem), [435, 3], Effort.brief(1))
     else panic("the quotas fit the islands' totals")
   budget = search.budget
   expect not search.run(edit rng)
