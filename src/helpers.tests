@@ -123,6 +123,12 @@ pub fn wheel_borders(rim_size: Int) -> List<(Int, Int)> {
   borders
 }
 
+// If parts weigh from 7 to 13, its total allows two or three. But three would leave its light
+// places with a part of their own.
+pub fn awkward_ring() -> Problem {
+  Problem.new([8, 1, 1, 1, 13], [(0, 1), (1, 2), (2, 3), (3, 4), (4, 0)], 1, 0)
+}
+
 // The places at the edge of a square grid.
 pub fn rim_of(width: Int) -> List<Int> {
   List

@@ -5,7 +5,7 @@ import ./helpers {
   with_homes_from,
 }
 import ./problem { Problem }
-import ./start as search
+import ./start { find }
 
 fn stripes(problem: Problem) -> Division {
   size = problem.place_count()
@@ -120,7 +120,7 @@ test "whichever hubs are added to a grid, no place is stuck in a hub's part" (se
 
 test "a star is only ever cut at one of its points, and each of those is drawn" {
   star = Problem.new(List.filled(20, 1), List.filled_by(19, at => (0, at + 1)), 2, 0.9)
-  found = search.find(star, 1, 10)
+  found = find(star, 1, 10)
   drawn = Ensemble.draw(found, 1000, 1)
   for division in [found] + drawn.divisions {
     expect division.members().any(places => places.size == 1 and places[0] != 0)

@@ -1,9 +1,9 @@
 import ./balance { Tolerance }
 import ./helpers {
-  Feature, Town, all_assignments, archipelago, county_problem, grid, grid_borders, grid_with_hub,
-  hub_problem, obeys_rules, planted_problem, random_road, rim_of, run_counts, shuffled,
-  small_problem, small_problem_with_homes, spread_homes, square_in, strip, cluster_problem,
-  town_weights, wheel_borders, with_homes, with_homes_from, with_weights,
+  Feature, Town, all_assignments, archipelago, awkward_ring, county_problem, grid, grid_borders,
+  grid_with_hub, hub_problem, obeys_rules, planted_problem, random_road, rim_of, run_counts,
+  shuffled, small_problem, small_problem_with_homes, spread_homes, square_in, strip,
+  cluster_problem, town_weights, wheel_borders, with_homes, with_homes_from, with_weights,
 }
 
 test "on small problems, a start is found whenever trying everything finds one" {
@@ -354,22 +354,6 @@ test "each of many equal islands gets either number of parts, whatever its neigh
   for at in 0..19 {
     expect Set.of(counts.map(each_start => copy each_start[at..at + 2])).size == 4
   }
-}
-
-// If parts weigh from 7 to 13, its total allows two or three. But three would leave its light
-// places with a part of their own.
-fn awkward_ring() -> Problem {
-  Problem.new([8, 1, 1, 1, 13], [(0, 1), (1, 2), (2, 3), (3, 4), (4, 0)], 1, 0)
-}
-
-test "an islet that can't take the seed's quota doesn't spend the mainland's budget" {
-  problem = archipelago([grid(66, 66, 1, 0), awkward_ring()], 438, 0.3)
-  var rng = random.new(1)
-  var search = Search.checked(Layout.of_islands(problem), [435, 3], Effort.brief(1))
-    else panic("the quotas fit the islands' totals")
-  budget = search.budget
-  expect not search.run(edit rng)
-  expect budget - search.budget < problem.place_count()
 }
 
 test "islands whose shapes only allow the most even quotas get those at the first attempt" {
