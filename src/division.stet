@@ -1,5 +1,6 @@
 // One way to divide a problem's places. Only this module can make one, and it checks each.
 
+import ./members { members_of }
 import ./problem { Problem }
 import ./renumbering { MapMismatch, follows_order, numbers_after }
 import ./rules {
@@ -39,16 +40,7 @@ pub fn Division.members(self) -> List<List<Int>> {
     places == range_list(0, @parts.size).filter(place => @parts[place] == part)
   }
 
-  var members = List.filled(@problem.part_count, List<Int>())
-  for place, part in @parts {
-    invariant every each_part, places in members {
-      places == range_list(0, place).filter(earlier => @parts[earlier] == each_part)
-    }
-
-    members[part].push(place)
-  }
-
-  members
+  members_of(@parts, @problem.part_count)
 }
 
 pub fn Division.part_weights(self) -> List<Int> {

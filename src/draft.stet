@@ -3,8 +3,10 @@
 
 part proofs/drafting
 
-import graph { Graph, UnionFind }
+import graph { Graph }
+import ./groups { group_leaders, no_group_is_split }
 import ./hubs { max_ordinary_neighbors }
+import ./members { members_of, places_in }
 import ./pieces {
   are_members, are_on_one_side, groups_go_by_parts, hangs_together, has_one_home_at_most, is_part,
   holds_groups_whole, is_piece, is_shared_out, no_inner_border_joins_sides, touch,
@@ -12,7 +14,7 @@ import ./pieces {
 import ./problem { Problem }
 import ./region { Region, are_home_nodes }
 import ./rules { keeps_groups, keeps_homes }
-import ./tree { Edge, connects, no_edge_joins_sides }
+import ./tree { Edge, connects, no_edge_joins_sides, two_way_graph }
 
 pub type Draft {
   pub readonly problem: Frozen<Problem>,
@@ -31,6 +33,7 @@ pub type Draft {
 
 pub fn Draft.new(problem: Frozen<Problem>, take parts: List<Int>) -> Draft {
   proved require parts.size == problem.weights.size
+  proved require every part in parts { 0 <= part < problem.part_count }
   claim result.parts == old parts and identical(result.problem, problem)
   claim every part, places in result.members {
     places == places_in(result.parts, part, result.parts.size)
@@ -39,40 +42,13 @@ pub fn Draft.new(problem: Frozen<Problem>, take parts: List<Int>) -> Draft {
   members = members_of(parts, problem.part_count)
   Draft {
     problem,
-    neighbors: neighbor_graph(problem.value),
-    leaders: group_leaders(problem.value),
+    neighbors: two_way_graph(problem.place_count(), problem.borders),
+    leaders: group_leaders(problem.together, problem.place_count()),
     is_home: home_flags(problem.value),
     parts,
     members,
     nodes: List.filled(problem.place_count(), u32(0)),
   }
-}
-
-pub fn members_of(parts: [Int], part_count: Size) -> List<List<Int>> {
-  claim result.size == part_count and are_members(parts, result)
-  claim every part, places in result { places == places_in(parts, part, parts.size) }
-
-  var members = List.filled(part_count, List<Int>())
-  for place, part in parts {
-    invariant every each_part, places in members { places == places_in(parts, each_part, place) }
-
-    members[part].push(place)
-  }
-
-  members
-}
-
-// Those of the first `count` places that are in this part.
-pub spec fn places_in(parts: [Int], part: Int, count: Int) -> [Int] {
-  range_list(0, count).filter(place => parts.get(place) == part)
-}
-
-fn neighbor_graph(problem: Problem) -> Graph {
-  claim are_neighbors(problem, result)
-
-  both_ways = problem.borders + problem.borders.map(((a, b)) => (b, a))
-  Graph.from_edges(problem.place_count(), both_ways)
-    else panic("a Graph holds at most 2^30 nodes and edges")
 }
 
 spec fn are_neighbors(problem: Problem, neighbors: Graph) -> Bool {
@@ -82,39 +58,6 @@ spec fn are_neighbors(problem: Problem, neighbors: Graph) -> Bool {
       every b: u32 {
         if neighbors.has_edge(a, b) {
           problem.borders.has((a, Int(b))) or problem.borders.has((Int(b), a))
-        }
-      }
-    }
-}
-
-// Groups that share a place become one.
-fn group_leaders(problem: Problem) -> List<Size> {
-  claim are_leaders(problem, result)
-
-  var groups = UnionFind.new()
-  for done, group in problem.together {
-    invariant every earlier in problem.together[..done] {
-      every place in earlier {
-        groups.smallest_in_set(place) == groups.smallest_in_set(earlier[0])
-      }
-    }
-
-    for place in group {
-      invariant joins_only_groups(problem, groups)
-
-      _ = groups.union(group[0], place)
-    }
-  }
-
-  groups.labels(problem.place_count())
-}
-
-spec fn joins_only_groups(problem: Problem, groups: UnionFind) -> Bool {
-  (every place in 0..problem.weights.size { 0 <= groups.smallest_in_set(place) <= place })
-    and every places: [Int] {
-      if holds_groups_whole(problem, places) {
-        every place in 0..problem.weights.size {
-          places.has(place) == places.has(groups.smallest_in_set(place))
         }
       }
     }

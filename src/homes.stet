@@ -1,6 +1,6 @@
 // The places that parts are served from, such as depots.
 
-import graph { UnionFind }
+import ./groups { are_tied, group_leaders, no_group_is_split }
 
 // A place that must be in the part with this number.
 pub data Home { part: Int, place: Int }
@@ -9,19 +9,6 @@ pub data Home { part: Int, place: Int }
 pub spec fn are_in_order(homes: [Home]) -> Bool {
   every at, home in homes {
     every earlier in homes[..at] { earlier.part < home.part and earlier.place != home.place }
-  }
-}
-
-// Whether there's no way to put the two places on different sides without separating a group.
-pub spec fn are_tied(together: [List<Int>], a: Int, b: Int) -> Bool {
-  every sides: [Int] {
-    if no_group_is_split(together, sides) { sides.get(a) == sides.get(b) }
-  }
-}
-
-spec fn no_group_is_split(together: [List<Int>], sides: [Int]) -> Bool {
-  every group in together {
-    every place in group { sides.get(place) == sides.get(group[0]) }
   }
 }
 
@@ -46,46 +33,9 @@ pub fn find_tied(homes: [Home], together: [List<Int>], place_count: Size) -> (In
 
   if homes.is_empty() { return none }
 
-  leaders = lowest_tied(together, place_count)
+  leaders = group_leaders(together, place_count)
   (a, b) = try find_clash(homes, home => leaders[home.place])
   (a.place, b.place)
-}
-
-// The lowest place that each place must stay with.
-fn lowest_tied(together: [List<Int>], place_count: Size) -> List<Int> {
-  proved require every group in together {
-    every place in group { 0 <= place < place_count }
-  }
-
-  claim result.size == place_count and no_group_is_split(together, result)
-  claim every sides: [Int] {
-    if no_group_is_split(together, sides) {
-      every place, lowest in result { sides.get(place) == sides.get(lowest) }
-    }
-  }
-
-  var groups = UnionFind.new()
-  for done, group in together {
-    invariant every earlier in together[..done] {
-      every place in earlier {
-        groups.smallest_in_set(place) == groups.smallest_in_set(earlier[0])
-      }
-    }
-
-    for place in group {
-      invariant every sides: [Int] {
-        if no_group_is_split(together, sides) {
-          every other in 0..place_count {
-            sides.get(other) == sides.get(groups.smallest_in_set(other))
-          }
-        }
-      }
-
-      _ = groups.union(group[0], place)
-    }
-  }
-
-  groups.labels(place_count).map(lowest => Int(lowest))
 }
 
 // Returns two different homes that have the same key, if there are any.

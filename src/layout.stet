@@ -2,7 +2,8 @@
 
 import graph { UnionFind }
 import ./balance { WeightRange, is_within, reachable_weights }
-import ./draft { Draft, are_home_flags, home_flags, members_of, places_in }
+import ./draft { Draft, are_home_flags, home_flags }
+import ./members { members_of, places_in }
 import ./pieces { connected_part_hangs_together, homes_in, is_piece, weight_in }
 import ./problem { Problem }
 import ./quotas { Totals, are_quotas }

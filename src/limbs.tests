@@ -1,9 +1,5 @@
 import ./helpers { grid_borders, is_one_piece, planted_problem }
-import ./tree { graph_of }
-
-fn graph_from(node_count: Size, borders: [(Int, Int)]) -> Graph {
-  graph_of(node_count, borders.map(((a, b)) => (u32(a), u32(b))))
-}
+import ./tree { two_way_graph }
 
 // What 30 searches find for a node of a map that's all one part, with its home at node 0.
 fn limbs_of(node: u32, neighbors: Graph) -> Set<List<u32>> {
@@ -21,22 +17,22 @@ fn limbs_of(node: u32, neighbors: Graph) -> Set<List<u32>> {
 }
 
 test "a node leaves alone if there's a short way around it" {
-  expect limbs_of(55, graph_from(100, grid_borders(10, 10))).keys() == [[55]]
+  expect limbs_of(55, two_way_graph(100, grid_borders(10, 10))).keys() == [[55]]
 }
 
 test "a node takes a dead end with it, and never the home" {
-  road = graph_from(5, grid_borders(5, 1))
+  road = two_way_graph(5, grid_borders(5, 1))
   expect limbs_of(2, road).keys() == [[2, 3, 4]]
   expect limbs_of(0, road).is_empty()
 }
 
 test "a search doesn't follow a long road" {
-  expect limbs_of(500, graph_from(1000, grid_borders(1000, 1))).is_empty()
+  expect limbs_of(500, two_way_graph(1000, grid_borders(1000, 1))).is_empty()
 }
 
 test "a limb and the rest of its part are both connected, and the rest has the home" (seed: Int) {
   (problem, parts) = planted_problem(seed)
-  neighbors = graph_from(parts.size, problem.borders)
+  neighbors = two_way_graph(parts.size, problem.borders)
   places = List.filled_by(parts.size, place => Int(place))
   is_home = places.map(place => parts[place] % 2 == 0 and parts.find(parts[place]) == place)
   var finder = LimbFinder.new(neighbors), rng = random.new(seed), visits = 0

@@ -1,7 +1,8 @@
 // What the caller wants divided, and the rules for dividing it.
 
 import ./balance { Tolerance, WeightRange, allowed_weights, is_within_tolerance }
-import ./homes { Home, are_in_order, are_tied, find_clash, find_tied }
+import ./groups { are_tied }
+import ./homes { Home, are_in_order, find_clash, find_tied }
 
 // Places are numbered from 0, in the order of their weights.
 pub type Problem {

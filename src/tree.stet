@@ -26,10 +26,16 @@ pub spec fn no_edge_joins_sides(edges: [Edge], sides: [Int]) -> Bool {
   every (a, b) in edges { sides.get(a) == sides.get(b) }
 }
 
-// A graph in which each of the edges runs both ways.
+// A graph in which each pair of nodes is joined both ways.
+pub fn two_way_graph(node_count: Size, take pairs: List<(Int, Int)>) -> Graph {
+  backward = pairs.map(((a, b)) => (b, a))
+  Graph.from_edges(node_count, pairs + backward)
+    else panic("a Graph holds at most 2^30 nodes and edges")
+}
+
+// The same, for a region's edges.
 pub fn graph_of(node_count: Size, edges: [Edge]) -> Graph {
-  both_ways = edges.map(((a, b)) => (Int(a), Int(b))) + edges.map(((a, b)) => (Int(b), Int(a)))
-  Graph.from_edges(node_count, both_ways) else panic("an edge joins two of the nodes")
+  two_way_graph(node_count, edges.map(((a, b)) => (Int(a), Int(b))))
 }
 
 // A rooted tree on the nodes from 0 up. A node's subtree is the node and all that's below it.
