@@ -7,6 +7,7 @@ import ./src/balance
 import ./src/division
 import ./src/ensemble
 import ./src/homes
+import ./src/mismatch
 import ./src/problem
 import ./src/rank
 import ./src/renumbering
@@ -33,7 +34,7 @@ pub type Step = sampler.Step
 // Many divisions, and where a score stands among theirs.
 pub type Ensemble = ensemble.Ensemble
 pub type Rank = rank.Rank
-pub type Mismatch = problem.Mismatch
+pub type Mismatch = mismatch.Mismatch
 pub type Unrankable = rank.Unrankable
 
 pub type StartNotFound = start.StartNotFound

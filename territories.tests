@@ -120,6 +120,11 @@ test "a grid and a road have their recorded starts, whichever gets the odd part"
     == [4, 4, 0, 0, 4, 4, 0, 0, 4, 4, 0, 0, 1, 1, 1, 1, 2, 2, 2, 2, 3, 3, 3, 3]
 }
 
+test "a caller can compare two problems without a division" {
+  expect strip().mismatch(grid(4, 2, 4, 0)) == Mismatch.part_count
+  expect strip().mismatch(with_homes(strip(), [(0, 0)])) is none
+}
+
 test "by default, the search makes 10 attempts" {
   star = Problem.new([1, 1, 1, 1], [(0, 1), (0, 2), (0, 3)], 2, 0)
   expect find_start(star, 1) fails StartNotFound { attempts: 10 }

@@ -1,9 +1,9 @@
 // Many divisions from one walk, and what they show.
 
 import ./division { Division, is_shape, shape_of, shapes_tell_apart }
-import ./problem { Mismatch }
+import ./mismatch { Mismatch }
 import ./rank { Rank, Unrankable, is_fraction }
-import ./rules { first_without_home, keeps_homes }
+import ./rules { keeps_homes }
 import ./sampler { Sampler }
 
 // A division that was drawn twice is listed twice, since the rates and ranks depend on that.
@@ -142,7 +142,7 @@ pub fn Ensemble.rank(self, given: Division, score: fn(Division) -> F64) -> Rank
   }
 
   claim if not given.problem.is_comparable_to(drawn_problem) {
-    fails Mismatch(mismatch) and given.problem.differs_first_in(drawn_problem, mismatch)
+    fails Mismatch(difference) and given.problem.differs_first_in(drawn_problem, difference)
   } else if not keeps_homes(drawn_problem, given.parts) {
     fails Mismatch(:homes)
   } else if score(given).is_nan() or others.any(other => other.is_nan()) {
@@ -165,10 +165,7 @@ pub fn Ensemble.rank(self, given: Division, score: fn(Division) -> F64) -> Rank
     result.tied >= @divisions.count(drawn => drawn.is_same_as(given))
   }
 
-  if given.problem.mismatch(@divisions[0].problem.value) is some(mismatch) { fail mismatch }
-  if first_without_home(@divisions[0].problem.value, given.parts) is not none {
-    fail Mismatch.homes
-  }
+  mismatch.check(given, @divisions[0].problem.value)
 
   own = score(given)
   scores = @divisions.map(drawn => if is_repeat(drawn, given) { own } else { score(drawn) })

@@ -3,6 +3,7 @@
 import ./balance { Tolerance, WeightRange, allowed_weights, is_within_tolerance }
 import ./groups { are_tied }
 import ./homes { Home, are_in_order, find_clash, find_tied }
+import ./mismatch { Mismatch, first_difference }
 
 // Places are numbered from 0, in the order of their weights.
 pub type Problem {
@@ -110,73 +111,25 @@ pub spec fn Problem.is_home(self, place: Int) -> Bool {
   any home in @homes { home.place == place }
 }
 
-// What differs between two problems, so that a division of one can't be ranked among the other's.
-// The last case is about the division itself, which lacks a home of the other problem.
-pub type Mismatch = place_count | weights | borders | part_count | homes
-
-Mismatch is Shown {
-  fn text(self) -> Text {
-    difference = match self {
-      :place_count => "the number of places differs"
-      :weights => "the weights differ"
-      :borders => "the borders differ"
-      :part_count => "the number of parts differs"
-      :homes => return "a home of the draws' problem isn't in its own part in the division"
-    }
-
-    "{difference} between the division's problem and the draws'"
-  }
-}
-
 // Returns the first thing that keeps the two problems' divisions from being compared, if any does.
+// Importers can call this, so it stays a method, though the work is in src/mismatch.stet.
 pub fn Problem.mismatch(self, other: Problem) -> Mismatch? {
   claim (result is none) == @is_comparable_to(other)
-  claim if result is some(mismatch) { @differs_first_in(other, mismatch) }
+  claim if result is some(difference) { @differs_first_in(other, difference) }
 
-  if @place_count() != other.place_count() { return :place_count }
-  if @weights != other.weights { return :weights }
-
-  // The lists are nearly always in the same order, which saves making the sets.
-  if @borders != other.borders and Set.of(@borders) != Set.of(other.borders) { return :borders }
-  if @part_count != other.part_count { return :part_count }
-  none
+  mismatch.compare(self, other)
 }
 
 // Whether a division of one problem can be compared with those of the other. Their tolerances,
 // groups and homes may differ.
 pub spec fn Problem.is_comparable_to(self, other: Problem) -> Bool {
-  @weights == other.weights and @has_borders_of(other) and @part_count == other.part_count
+  @weights == other.weights
+    and has_same_borders(@borders, other.borders)
+    and @part_count == other.part_count
 }
 
-pub spec fn Problem.differs_first_in(self, other: Problem, mismatch: Mismatch) -> Bool {
-  match mismatch {
-    :place_count => @weights.size != other.weights.size
-    :weights => @weights.size == other.weights.size and @weights != other.weights
-    :borders => @weights == other.weights and not @has_borders_of(other)
-    :part_count =>
-      @weights == other.weights and @has_borders_of(other) and @part_count != other.part_count
-    :homes => false
-  }
-}
-
-// Whether the same pairs of places are neighbors in both.
-spec fn Problem.has_borders_of(self, other: Problem) -> Bool {
-  has_same_borders(@borders, other.borders)
-}
-
-// A problem that's stated again is comparable, whatever the order, direction or repeats of its
-// borders. Problem.new claims the first two conditions of the lists that it's given.
-pub proof fn listing_of_borders_is_ignored(
-  problem: Problem,
-  listed: [(Int, Int)],
-  restated: Problem,
-  relisted: [(Int, Int)],
-) {
-  require has_same_borders(problem.borders, listed), has_same_borders(restated.borders, relisted)
-  require every (a, b) in listed { a == b or relisted.has((a, b)) or relisted.has((b, a)) }
-  require every (a, b) in relisted { a == b or listed.has((a, b)) or listed.has((b, a)) }
-  require problem.weights == restated.weights, problem.part_count == restated.part_count
-  claim problem.is_comparable_to(restated)
+pub spec fn Problem.differs_first_in(self, other: Problem, difference: Mismatch) -> Bool {
+  first_difference(self, other) == difference
 }
 
 // All that's asked of a problem, apart from its homes. It doesn't have to have a division.
@@ -287,7 +240,7 @@ fn distinct_borders(borders: [(Int, Int)]) -> List<(Int, Int)> {
 }
 
 // Whether `kept` joins exactly the pairs of different places that `given` does, lower place first.
-spec fn has_same_borders(kept: [(Int, Int)], given: [(Int, Int)]) -> Bool {
+pub spec fn has_same_borders(kept: [(Int, Int)], given: [(Int, Int)]) -> Bool {
   (every (a, b) in kept { a < b and (given.has((a, b)) or given.has((b, a))) })
     and every (a, b) in given { a == b or kept.has((min(a, b), max(a, b))) }
 }
