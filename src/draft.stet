@@ -39,11 +39,14 @@ pub fn Draft.new(problem: Frozen<Problem>, take parts: List<Int>) -> Draft {
     places == places_in(result.parts, part, result.parts.size)
   }
 
+  leaders = group_leaders(problem.together, problem.place_count())
+  proof leaders_stand_for_groups(problem.value, leaders)
+
   members = members_of(parts, problem.part_count)
   Draft {
     problem,
     neighbors: two_way_graph(problem.place_count(), problem.borders),
-    leaders: group_leaders(problem.together, problem.place_count()),
+    leaders,
     is_home: home_flags(problem.value),
     parts,
     members,

@@ -21,7 +21,7 @@ pub fn group_leaders(together: [List<Int>], place_count: Size) -> List<Size> {
     every place in group { 0 <= place < place_count }
   }
 
-  claim result.size == place_count and (every place, leader in result { leader <= place })
+  claim result.size == place_count and every place, leader in result { leader <= place }
   claim every group in together {
     every place in group { result[place] == result[group[0]] }
   }

@@ -173,7 +173,13 @@ fn Search.cut(edit self, piece: Int, choice: Choice, edit rng: Rng) -> Bool {
 
   prove @draft.places_of([piece]) == @draft.members[piece]
   region = @draft.region([piece])
-  (whole, quota) = (totals_in(region), @quotas[piece])
+  quota = @quotas[piece]
+  whole = Totals {
+    weight: region.weights.sum(),
+    place_count: region.places.size,
+    home_count: region.homes.size,
+  }
+
   for _ in 0..@effort.tree_count(whole, quota) {
     if @budget <= 0 { return false }
     recipe = Recipe.for_cutting(region, whole.weight / quota, @effort.attempt, edit rng)
@@ -192,7 +198,7 @@ fn Search.apply(edit self, piece: Int, region: Region, tree: Tree, split: Split)
   proved require 0 <= piece < @quotas.size and @has_forgotten_none(piece)
   proved require region.places == @draft.members[piece] and region.lies_in(@draft.problem.value)
   proved require region.is_spanned_by(tree) and region.is_cut(tree, split.cut)
-  proved require split.suits(totals_in(region), @quotas[piece], @allowed)
+  proved require split.suits(region.weights.sum(), region.homes.size, @quotas[piece], @allowed)
   claim @has_forgotten_none(none) and @budget == old @budget
 
   spec problem = @draft.problem.value
@@ -212,14 +218,6 @@ fn Search.apply(edit self, piece: Int, region: Region, tree: Tree, split: Split)
   @quotas[other] = split.quota
   @quotas[piece] -= split.quota
   @pending.extend([(other, Choice.most_even), (piece, Choice.most_even)])
-}
-
-fn totals_in(region: Region) -> Totals {
-  Totals {
-    weight: region.weights.sum(),
-    place_count: region.places.size,
-    home_count: region.homes.size,
-  }
 }
 
 // Undoes a little of the work around a piece that's stuck. Starting over would seldom get hundreds

@@ -24,7 +24,9 @@ pub fn choose_split(
   choice: Choice,
   edit rng: Rng,
 ) -> Split? {
-  claim if result is some(split) { cuts.has(split.cut) and split.suits(whole, quota, allowed) }
+  claim if result is some(split) {
+    cuts.has(split.cut) and split.suits(whole.weight, whole.home_count, quota, allowed)
+  }
 
   splits = cuts.filter_map(cut => split_at(cut, whole, quota, allowed))
   match choice {
@@ -47,16 +49,25 @@ fn Split.cost(self, whole: Totals, quota: Int, allowed: WeightRange) -> (F64, In
   (if is_even_enough { 0.0 } else { @unevenness }, lopsidedness, @unevenness)
 }
 
-pub spec fn Split.suits(self, whole: Totals, quota: Int, allowed: WeightRange) -> Bool {
+// Whether both sides of a piece with this weight and these homes can take their quotas.
+pub spec fn Split.suits(
+  self,
+  weight: Int,
+  home_count: Int,
+  quota: Int,
+  allowed: WeightRange,
+) -> Bool {
   fits(@cut.weight, @quota, allowed)
-    and fits(whole.weight - @cut.weight, quota - @quota, allowed)
+    and fits(weight - @cut.weight, quota - @quota, allowed)
     and @cut.home_count <= @quota
-    and whole.home_count - @cut.home_count <= quota - @quota
+    and home_count - @cut.home_count <= quota - @quota
 }
 
 // Divides a quota between a cut's sides by their weights, or returns none if no way suits both.
 fn split_at(cut: Cut, whole: Totals, quota: Int, allowed: WeightRange) -> Split? {
-  claim if result is some(split) { split.cut == cut and split.suits(whole, quota, allowed) }
+  claim if result is some(split) {
+    split.cut == cut and split.suits(whole.weight, whole.home_count, quota, allowed)
+  }
 
   taken = Totals { weight: cut.weight, place_count: cut.place_count, home_count: cut.home_count }
   left = Totals {

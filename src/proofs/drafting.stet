@@ -64,6 +64,30 @@ proof fn borders_connect(problem: Problem, places: [Int], nodes: [u32], edges: [
   }
 }
 
+// The conditions are what group_leaders claims.
+proof fn leaders_stand_for_groups(problem: Problem, leaders: [Size]) {
+  require leaders.size == problem.weights.size, every place, leader in leaders { leader <= place }
+  require every group in problem.together {
+    every place in group { leaders[place] == leaders[group[0]] }
+  }
+
+  require every sides: [Int] {
+    if no_group_is_split(problem.together, sides) {
+      every place, leader in leaders { sides.get(place) == sides.get(leader) }
+    }
+  }
+
+  claim are_leaders(problem, leaders)
+
+  prove every places: [Int] {
+    if holds_groups_whole(problem, places) { follows_leaders(leaders, places) }
+  } by {
+    sides = range_list(0, leaders.size).map(place => Int(places.has(place)))
+    prove no_group_is_split(problem.together, sides)
+    prove every place, leader in leaders { sides.get(place) == sides.get(leader) }
+  }
+}
+
 proof fn ties_hold_groups(problem: Problem, leaders: [Size], region: Region, side: [Int]) {
   require are_leaders(problem, leaders), side.size <= 1 << 48
   require every place in side { region.places.has(place) }
