@@ -1,9 +1,11 @@
 // What a caller relies on for seeds, defaults and depots.
 
-import ./src/helpers {
-  Town, archipelago, diagonal_grid_borders, grid, grid_borders, obeys_rules, shape_of, spread_homes,
-  square_in, strip, town_weights, wheel_borders, with_homes, with_weights,
+import ./src/testing/grids { grid_borders }
+import ./src/testing/maps {
+  Town, archipelago, diagonal_grid_borders, grid, spread_homes, square_in, strip, town_weights,
+  wheel_borders, with_homes, with_weights,
 }
+import ./src/testing/model { obeys_rules, shape_of }
 
 // Long, thin parts, which cut every border between two rows.
 fn stripes() -> Division {

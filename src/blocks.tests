@@ -1,5 +1,5 @@
-import ./helpers { grid, whole_region, with_homes }
 import ./problem { Problem }
+import ./testing/maps { grid, whole_region, with_homes }
 
 fn blocks_of(problem: Problem, seed: Int) -> Blocks? {
   var rng = random.new(seed), visits = 0

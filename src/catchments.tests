@@ -1,8 +1,4 @@
-import ./helpers { grid_borders }
-
-fn grid_edges(width: Int, height: Int) -> List<Edge> {
-  grid_borders(width, height).map(((a, b)) => (u32(a), u32(b)))
-}
+import ./testing/maps { grid_edges }
 
 test "the lightest catchment grows first, so two on a road meet where they balance" (seed: Int) {
   var rng = random.new(seed)

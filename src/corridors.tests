@@ -1,8 +1,4 @@
-import ./helpers { grid, grid_borders, square_in, whole_region }
-
-fn grid_edges(width: Int, height: Int) -> List<Edge> {
-  grid_borders(width, height).map(((a, b)) => (u32(a), u32(b)))
-}
+import ./testing/maps { grid, grid_edges, square_in, whole_region }
 
 test "corridors follow borders, and join each group even if they have to cross" (seed: Int) {
   var rng = random.new(seed), visits = 0, joined = UnionFind.new()

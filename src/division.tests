@@ -1,6 +1,6 @@
-import ./helpers {
-  all_assignments, grid, obeys_rules, small_problem, small_problem_with_homes, strip, with_homes,
-}
+import ./testing/maps { grid, strip, with_homes }
+import ./testing/model { all_assignments, obeys_rules }
+import ./testing/random_maps { small_problem, small_problem_with_homes }
 
 test "a division knows its members, its weights and the borders that it cuts" {
   problem = Problem.new([5, 4, 1, 9], [(0, 1), (1, 2), (2, 3), (3, 0)], 2, 0.1)

@@ -1,4 +1,4 @@
-import ./helpers { grid }
+import ./testing/maps { grid }
 
 // 0 - 1 - 2 - 3
 // |   |   |   |

@@ -1,6 +1,8 @@
 import random
-import ./helpers { grid, grid_borders, strip, with_homes }
 import ./problem { Problem }
+import ./testing/grids { grid_borders }
+import ./testing/maps { grid, strip, with_homes }
+import ./testing/model
 
 // The three ways to cut a row of four, with the middle one drawn twice under different numbers.
 fn by_hand() -> Ensemble {
@@ -100,9 +102,8 @@ test "whatever the score, the draws that are the given division tie with it" (se
   rng.shuffle(edit numbers)
   given = rows().with_parts(rows().parts.map(part => numbers[part]))
   ensemble = Ensemble.draw(rows(), 40, seed, warm_up_rounds: 0)
-  others = ensemble.divisions.filter(
-    drawn => helpers.shape_of(drawn.parts) != helpers.shape_of(given.parts)
-  )
+  others =
+    ensemble.divisions.filter(drawn => model.shape_of(drawn.parts) != model.shape_of(given.parts))
 
   rank = ensemble.rank(given, as_number)
   expect rank.tied == 40 - others.size

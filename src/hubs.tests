@@ -1,6 +1,4 @@
-import ./helpers { diagonal_grid_borders, wheel_borders }
-
-fn edges_of(borders: [(Int, Int)]) -> List<Edge> { borders.map(((a, b)) => (u32(a), u32(b))) }
+import ./testing/maps { diagonal_grid_borders, edges_of, wheel_borders }
 
 test "a hub has more than eight neighbors" {
   expect find(9, edges_of(wheel_borders(8))) is none

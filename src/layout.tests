@@ -1,4 +1,4 @@
-import ./helpers { grid, with_homes }
+import ./testing/maps { grid, with_homes }
 
 test "islands are numbered by their lowest places" {
   islands = Layout.of_islands(Problem.new([1, 1, 1, 1, 1, 1], [(5, 1), (4, 3), (0, 3)], 1, 0))

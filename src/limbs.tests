@@ -1,4 +1,6 @@
-import ./helpers { grid_borders, is_one_piece, planted_problem }
+import ./testing/grids { grid_borders }
+import ./testing/model { is_one_piece }
+import ./testing/random_maps { planted_problem }
 import ./tree { two_way_graph }
 
 // What 30 searches find for a node of a map that's all one part, with its home at node 0.

@@ -1,4 +1,4 @@
-import ./helpers { grid, strip, with_homes }
+import ./testing/maps { grid, strip, with_homes }
 
 test "a problem works out the weights that a part may have" {
   problem = Problem.new([30, 0, 70, 100], [(0, 1), (1, 2), (2, 3)], 2, 0.1)

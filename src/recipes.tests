@@ -1,4 +1,4 @@
-import ./helpers { grid, square_in, whole_region }
+import ./testing/maps { grid, square_in, whole_region }
 
 // If the tree joined a row by some other path, that path's edges couldn't be cut.
 test "when a group's own borders connect it, only those edges of a tree can't be cut" (seed: Int) {

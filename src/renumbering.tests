@@ -2,9 +2,10 @@ import random { Rng }
 import ./division { Division }
 import ./ensemble { Ensemble }
 import ./homes { Home }
-import ./helpers {
-  grid, grid_borders, obeys_rules, planted_problem, strip, with_homes, with_homes_from,
-}
+import ./testing/grids { grid_borders }
+import ./testing/maps { grid, strip, with_homes }
+import ./testing/model { obeys_rules }
+import ./testing/random_maps { planted_problem, with_homes_from }
 
 // A division of a row of places with these weights.
 fn row(weights: [Int], parts: [Int]) -> Division {
@@ -89,9 +90,9 @@ test "the map's homes count for nothing, and don't come with its numbers" {
   expect renumbered.parts == [1, 1, 1, 1, 1, 1, 0, 0] and renumbered.problem.homes.is_empty()
 }
 
-// The rule in the ticket's words, which lists every pair. Parts with these homes are numbered
+// The rule as README.md words it, which lists every pair. Parts with these homes are numbered
 // first.
-fn model(given: Division, map: Division, homes: [Home]) -> List<Int> {
+fn slow_numbers(given: Division, map: Division, homes: [Home]) -> List<Int> {
   count = given.problem.part_count
   var pairs = List<(Int, Int, Int, Int)>()
   for places in given.members() {
@@ -145,10 +146,10 @@ fn division_and_map(seed: Int, home_chance: F64) -> (Division, Division) {
 test "renumbering agrees with the model, and keeps the problem and who shares a part" {
   (given, map) = division_and_map(each(0..500), each(0.0, 0.3, 1.0))
   renumbered = given.renumbered_after(map)
-  expect renumbered.parts == model(given, map, given.problem.homes)
+  expect renumbered.parts == slow_numbers(given, map, given.problem.homes)
   expect renumbered.problem.value == given.problem.value
   expect obeys_rules(given.problem.value, renumbered.parts)
-  expect helpers.shape_of(renumbered.parts) == helpers.shape_of(given.parts)
+  expect model.shape_of(renumbered.parts) == model.shape_of(given.parts)
 }
 
 test "homes make no difference unless the order of the pairs would move one" {
@@ -156,7 +157,7 @@ test "homes make no difference unless the order of the pairs would move one" {
   for seed in 0..500 {
     (given, map) = division_and_map(seed, 0.3)
     homes = given.problem.homes
-    by_order_alone = model(given, map, [])
+    by_order_alone = slow_numbers(given, map, [])
     if not homes.is_empty() and homes.all(home => by_order_alone[home.place] == home.part) {
       expect given.renumbered_after(map).parts == by_order_alone
       kept_count += 1

@@ -1,5 +1,7 @@
-import ./helpers { grid, random_road, run_counts, shuffled, whole_region }
 import ./problem { Problem }
+import ./testing/maps { grid, whole_region }
+import ./testing/model { run_counts }
+import ./testing/random_maps { random_road, shuffled }
 
 fn road_of(problem: Problem) -> Road? { Road.of(whole_region(problem), problem.allowed) }
 

@@ -1,11 +1,12 @@
 import ./ensemble { Ensemble }
-import ./helpers {
-  all_assignments, all_shapes, grid, grid_borders, hub_problem, obeys_rules, planted_problem,
-  shape_of, small_problem, small_problem_with_homes, strip, wheel_borders, with_homes,
-  with_homes_from,
-}
 import ./problem { Problem }
 import ./start { find }
+import ./testing/grids { grid_borders }
+import ./testing/maps { grid, strip, wheel_borders, with_homes }
+import ./testing/model { all_assignments, all_shapes, obeys_rules, shape_of }
+import ./testing/random_maps {
+  hub_problem, planted_problem, small_problem, small_problem_with_homes, with_homes_from,
+}
 
 fn stripes(problem: Problem) -> Division {
   size = problem.place_count()

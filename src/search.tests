@@ -1,4 +1,4 @@
-import ./helpers { archipelago, awkward_ring, grid }
+import ./testing/maps { archipelago, awkward_ring, grid }
 
 test "an islet that can't take the seed's quota doesn't spend the mainland's budget" {
   problem = archipelago([grid(66, 66, 1, 0), awkward_ring()], 438, 0.3)

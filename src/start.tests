@@ -1,9 +1,13 @@
 import ./balance { Tolerance }
-import ./helpers {
-  Feature, Town, all_assignments, archipelago, awkward_ring, county_problem, grid, grid_borders,
-  grid_with_hub, hub_problem, obeys_rules, planted_problem, random_road, rim_of, run_counts,
-  shuffled, small_problem, small_problem_with_homes, spread_homes, square_in, strip,
-  cluster_problem, town_weights, wheel_borders, with_homes, with_homes_from, with_weights,
+import ./testing/grids { grid_borders }
+import ./testing/maps {
+  Town, archipelago, awkward_ring, grid, grid_with_hub, rim_of, spread_homes, square_in, strip,
+  town_weights, wheel_borders, with_homes, with_weights,
+}
+import ./testing/model { all_assignments, obeys_rules, run_counts }
+import ./testing/random_maps {
+  Feature, cluster_problem, county_problem, hub_problem, planted_problem, random_road, shuffled,
+  small_problem, small_problem_with_homes, with_homes_from,
 }
 
 test "on small problems, a start is found whenever trying everything finds one" {

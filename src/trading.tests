@@ -1,9 +1,10 @@
-import ./helpers {
-  county_problem, grid, hub_problem, obeys_rules, planted_problem, small_problem_with_homes,
-  whole_region, with_homes, with_homes_from,
-}
 import ./layout { Layout }
 import ./problem { Problem }
+import ./testing/maps { grid, whole_region, with_homes }
+import ./testing/model { obeys_rules }
+import ./testing/random_maps {
+  county_problem, hub_problem, planted_problem, small_problem_with_homes, with_homes_from,
+}
 
 // The map must be one island. The parts are renumbered to suit their homes.
 fn traded(problem: Problem, seed: Int, budget: Int = 1_000_000) -> List<Int>? {

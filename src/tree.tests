@@ -1,13 +1,13 @@
-import ./helpers { grid_borders, is_one_piece }
-
-fn edges_of(borders: [(Int, Int)]) -> List<Edge> { borders.map(((a, b)) => (u32(a), u32(b))) }
+import ./testing/grids { grid_borders }
+import ./testing/maps { edges_of, grid_edges }
+import ./testing/model { is_one_piece }
 
 fn Tree.edges(self) -> List<Edge> {
   @bottom_up.map(node => (min(node, @parents[node]), max(node, @parents[node]))).sorted()
 }
 
 test "every spanning tree can be drawn, and nothing else can" {
-  edges = edges_of(grid_borders(3, 2))
+  edges = grid_edges(3, 2)
   var rng = random.new(1), drawn = Set<List<Edge>>()
   for _ in 0..500 { drawn.add(Tree.draw(6, [edges], edit rng).edges()) }
 
@@ -18,7 +18,7 @@ test "every spanning tree can be drawn, and nothing else can" {
 test "an earlier tier's edges are used first" (seed: Int) {
   var rng = random.new(seed)
   preferred = edges_of([(1, 4), (4, 5)])
-  tree = Tree.draw(9, [preferred, edges_of(grid_borders(3, 3))], edit rng)
+  tree = Tree.draw(9, [preferred, grid_edges(3, 3)], edit rng)
   expect preferred.all(edge => tree.edges().has(edge))
 }
 
