@@ -1,6 +1,7 @@
 // Drawing should take about as long whichever of a group's places has the lowest number.
 
 import territories { Division, Ensemble, Problem }
+import /src/testing/grids { grid_borders }
 
 const width = 300
 const cluster_corner = 100 * width + 22
@@ -17,10 +18,9 @@ fn time_to_draw(swapped: Int) -> Duration {
   var numbers = List.filled_by(width * width, place => Int(place))
   numbers.swap(0, swapped)
 
-  var borders = List<(Int, Int)>(), group = List<Int>()
+  borders = grid_borders(width, width).map(((a, b)) => (numbers[a], numbers[b]))
+  var group = List<Int>()
   for place, number in numbers {
-    if place % width > 0 { borders.push((numbers[place - 1], number)) }
-    if place >= width { borders.push((numbers[place - width], number)) }
     if is_in_group(place) { group.push(number) }
   }
 

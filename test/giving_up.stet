@@ -3,6 +3,7 @@
 
 import random
 import territories { Home, Problem, find_start }
+import /src/testing/grids { grid_borders }
 
 const width = 30
 const place_count = width * width
@@ -15,14 +16,9 @@ fn star() -> Problem {
 
 // The pairs are spread over a whole square, so the paths between them have to cross.
 fn tangled_pairs() -> Problem {
-  var rng = random.new(1), borders = List<(Int, Int)>()
-  for place in 0..place_count {
-    if place % width > 0 { borders.push((place - 1, place)) }
-    if place >= width { borders.push((place - width, place)) }
-  }
-
+  var rng = random.new(1)
   pairs = List.filled_by(200, _ => List.filled_by(2, _ => rng.below(place_count)))
-  Problem.new(List.filled(place_count, 1), borders, 4, 0.05, together: pairs)
+  Problem.new(List.filled(place_count, 1), grid_borders(width, width), 4, 0.05, together: pairs)
 }
 
 // The homes are the first place and the last.

@@ -3,21 +3,17 @@
 
 import random
 import territories { Ensemble, Home, Problem, find_start }
+import /src/testing/grids { grid_borders }
 
 fn grid(width: Int, height: Int, part_count: Int) -> Problem {
-  var rng = random.new(1), weights = List<Int>(), borders = List<(Int, Int)>()
-  for place in 0..width * height {
-    weights.push(rng.between(1, 30).pow(2))
-    if place % width > 0 { borders.push((place - 1, place)) }
-    if place >= width { borders.push((place - width, place)) }
-  }
-
-  Problem.new(weights, borders, part_count, 0.02)
+  var rng = random.new(1)
+  weights = List.filled_by(width * height, _ => rng.between(1, 30).pow(2))
+  Problem.new(weights, grid_borders(width, height), part_count, 0.02)
 }
 
 // So many cuts are equally even here that the search could peel off one part at a time.
 fn equal_weights(width: Int, weight: Int, part_count: Int) -> Problem {
-  Problem.new(List.filled(width * width, weight), grid(width, width, 1).borders, part_count, 0.05)
+  Problem.new(List.filled(width * width, weight), grid_borders(width, width), part_count, 0.05)
 }
 
 // Each island is a ring of four places, and has to become two parts.
@@ -36,12 +32,12 @@ fn scattered_group() -> Problem {
 // The middle of a square is one group, which is 90% of a part.
 fn large_cluster() -> Problem {
   cluster = List.filled_by(90 * 90, at => (105 + at / 90) * 300 + 105 + at % 90)
-  Problem.new(List.filled(90_000, 1), grid(300, 300, 1).borders, 10, 0.05, together: [cluster])
+  Problem.new(List.filled(90_000, 1), grid_borders(300, 300), 10, 0.05, together: [cluster])
 }
 
 // Each island is a road of twelve places, and can become two parts or three.
 fn roads(count: Int) -> Problem {
-  borders = grid(12 * count, 1, 1).borders.filter(((_, next)) => next % 12 != 0)
+  borders = grid_borders(12 * count, 1).filter(((_, next)) => next % 12 != 0)
   Problem.new(List.filled(12 * count, 1), borders, 5 * count / 2, 0.5)
 }
 
@@ -71,7 +67,7 @@ fn county() -> Problem {
   weights =
     List.filled_by(90_000, place => if place / 300 < 120 and place % 300 < 120 { 4 } else { 1 })
   depots = List.filled_by(25, at => (at / 5 * 60 + 30) * 300 + at % 5 * 60 + 30)
-  with_homes(Problem.new(weights, grid(300, 300, 1).borders, 25, 0.05), depots)
+  with_homes(Problem.new(weights, grid_borders(300, 300), 25, 0.05), depots)
 }
 
 fn run(name: Str, problem: Problem) {

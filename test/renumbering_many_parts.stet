@@ -1,17 +1,12 @@
 // Renumbering should take time about in proportion to the map, however many parts it has.
 
 import territories { Division, Problem }
+import /src/testing/grids { grid_borders }
 
 // A square grid, whose tolerance allows parts of any size.
 fn square(width: Int, part_count: Int, part_of: fn(Int) -> Int) -> Division {
   size = width * width
-  var borders = List<(Int, Int)>()
-  for place in 0..size {
-    if place % width > 0 { borders.push((place - 1, place)) }
-    if place >= width { borders.push((place - width, place)) }
-  }
-
-  problem = Problem.new(List.filled(size, 1), borders, part_count, 1_000_000)
+  problem = Problem.new(List.filled(size, 1), grid_borders(width, width), part_count, 1_000_000)
   Division.new(problem, List.filled_by(size, place => part_of(place)))
 }
 
