@@ -3,7 +3,7 @@
 import ./src/testing/grids { grid_borders }
 import ./src/testing/maps {
   Town, archipelago, diagonal_grid_borders, grid, spread_homes, square_in, strip, town_weights,
-  wheel_borders, with_homes, with_weights,
+  weighted_road, wheel, wheel_borders, with_homes, with_weights,
 }
 import ./src/testing/model { obeys_rules, shape_of }
 
@@ -78,7 +78,7 @@ fn outcome_of(problem: Problem) -> Outcome {
 }
 
 test "a wheel has its recorded start and draw" {
-  expect outcome_of(Problem.new(List.filled(13, 1), wheel_borders(12), 3, 0.25)) == Outcome {
+  expect outcome_of(wheel(12, 3, 0.25)) == Outcome {
     start: [2, 1, 2, 2, 2, 0, 0, 0, 0, 0, 1, 1, 1],
     draw: [2, 2, 2, 0, 0, 0, 0, 0, 1, 1, 1, 1, 2],
     change_count: 78,
@@ -237,7 +237,7 @@ test "a start is found for a county with a part that has no depot" {
 
 test "the search gives up as usual on a county with a place that's too heavy for any part" {
   plain = small_county()
-  problem = Problem.new([100] + plain.weights[1..], plain.borders, 16, 0.05, [], plain.homes)
+  problem = with_weights(plain, [100] + plain.weights[1..])
   expect find_start(problem, 1) fails StartNotFound { attempts: 10 }
 }
 
@@ -271,13 +271,9 @@ test "an island that's slightly heavier than another doesn't always get the odd 
   expect counts.count(count => count == 2) >= 20 and counts.count(count => count == 3) >= 20
 }
 
-fn road(weights: [Int], part_count: Int, tolerance: Tolerance) -> Problem {
-  with_weights(grid(weights.size, 1, part_count, tolerance), weights)
-}
-
 test "a short road gets the one division that it has" {
   seed = each(1..=5)
-  expect shape_of(find_start(road([4, 7, 4, 1, 4, 4, 4, 7], 4, 0.3), seed).parts)
+  expect shape_of(find_start(weighted_road([4, 7, 4, 1, 4, 4, 4, 7], 4, 0.3), seed).parts)
     == shape_of([0, 0, 1, 1, 1, 2, 2, 3])
   expect shape_of(find_start(grid(6, 1, 4, 1, [[0, 1, 2]]), seed).parts)
     == shape_of([0, 0, 0, 1, 2, 3])
@@ -285,7 +281,7 @@ test "a short road gets the one division that it has" {
 
 test "a start is found for a road of uneven weights" {
   weights = [7, 6, 5, 6, 9, 6, 8, 7, 4, 6, 5, 1, 9, 7, 5, 2, 6, 9, 4, 5, 3, 3, 3, 6]
-  expect find_start(road(weights, 6, 0.1), each(1..=5)) succeeds
+  expect find_start(weighted_road(weights, 6, 0.1), each(1..=5)) succeeds
 }
 
 // The second island is one group, whose places each have this weight.

@@ -1,7 +1,6 @@
 import random
 import ./problem { Problem }
-import ./testing/grids { grid_borders }
-import ./testing/maps { grid, strip, with_homes }
+import ./testing/maps { grid, strip, weighted_road, with_homes }
 import ./testing/model
 
 // The three ways to cut a row of four, with the middle one drawn twice under different numbers.
@@ -80,7 +79,7 @@ fn spread(division: Division) -> F64 {
 }
 
 test "the only division there is doesn't look unusual beside itself under other part numbers" {
-  road = Problem.new([98, 101, 102, 104, 100, 103, 100, 103], grid_borders(8, 1), 4, 0.1)
+  road = weighted_road([98, 101, 102, 104, 100, 103, 100, 103], 4, 0.1)
   mine = Division.new(road, [0, 0, 1, 1, 2, 2, 3, 3])
   renumbered = Division.new(road, [1, 1, 2, 2, 3, 3, 0, 0])
   expect spread(mine) < spread(renumbered)

@@ -2,14 +2,13 @@ import random { Rng }
 import ./division { Division }
 import ./ensemble { Ensemble }
 import ./homes { Home }
-import ./testing/grids { grid_borders }
-import ./testing/maps { grid, strip, with_homes }
+import ./testing/maps { grid, strip, weighted_road, with_homes }
 import ./testing/model { obeys_rules }
 import ./testing/random_maps { planted_problem, with_homes_from }
 
 // A division of a row of places with these weights.
 fn row(weights: [Int], parts: [Int]) -> Division {
-  Division.new(Problem.new(weights, grid_borders(weights.size, 1), Set.of(parts).size, 1), parts)
+  Division.new(weighted_road(weights, Set.of(parts).size, 1), parts)
 }
 
 fn even_row(parts: [Int]) -> Division { row(List.filled(parts.size, 1), parts) }

@@ -1,8 +1,7 @@
 import ./ensemble { Ensemble }
 import ./problem { Problem }
 import ./start { find }
-import ./testing/grids { grid_borders }
-import ./testing/maps { grid, strip, wheel_borders, with_homes }
+import ./testing/maps { grid, strip, wheel, with_homes, with_weights }
 import ./testing/model { all_assignments, all_shapes, obeys_rules, shape_of }
 import ./testing/random_maps {
   hub_problem, planted_problem, small_problem, small_problem_with_homes, with_homes_from,
@@ -65,7 +64,7 @@ test "so does every step on a map with hubs" (seed: Int) {
 
 test "so does every step with weights of nothing, or the largest weights" (seed: Int) {
   weights = List.filled(16, each(0, Int.max_value() / 16))
-  check_walk(stripes(Problem.new(weights, grid_borders(4, 4), each(2, 4), 0.25, [[0, 3]])), seed)
+  check_walk(stripes(with_weights(grid(4, 4, each(2, 4), 0.25, [[0, 3]]), weights)), seed)
 }
 
 test "a step with no balanced cut leaves the division unchanged, and isn't tried again" {
@@ -107,8 +106,7 @@ test "groups rule out only the divisions that separate them" {
 }
 
 test "each place on a wheel's rim shares the hub's part about a quarter of the time" {
-  wheel = Problem.new(List.filled(200, 1), wheel_borders(199), 4, 0.05)
-  rates = Ensemble.draw(stripes(wheel), 1000, each(1..=3)).sharing_rates(0)
+  rates = Ensemble.draw(stripes(wheel(199, 4, 0.05)), 1000, each(1..=3)).sharing_rates(0)
   expect rates[1..].count(rate => 0.1 < rate < 0.5) == 199
 }
 
@@ -133,8 +131,7 @@ test "a star is only ever cut at one of its points, and each of those is drawn" 
 // The other two parts are arcs of four places. Of the 22 ways to lay those on the rim, 11 leave the
 // hub's three places in two arcs, which only the hub connects.
 test "the walk reaches the divisions in which a hub is all that connects its part" {
-  wheel = Problem.new(List.filled(12, 1), wheel_borders(11), 3, 0)
-  expect shapes_reached(stripes(wheel), 5000).size == 22
+  expect shapes_reached(stripes(wheel(11, 3, 0)), 5000).size == 22
 }
 
 test "each balanced edge of a tree is as likely to be cut" {

@@ -2,7 +2,7 @@ import ./balance { Tolerance }
 import ./testing/grids { grid_borders }
 import ./testing/maps {
   Town, archipelago, awkward_ring, grid, grid_with_hub, rim_of, spread_homes, square_in, strip,
-  town_weights, wheel_borders, with_homes, with_weights,
+  town_weights, weighted_road, wheel, with_homes, with_weights,
 }
 import ./testing/model { all_assignments, obeys_rules, run_counts }
 import ./testing/random_maps {
@@ -54,12 +54,8 @@ test "hundreds of parts are found with no tolerance at all" {
 
 test "uneven weights are balanced within a narrow tolerance" {
   var rng = random.new(each(0..5))
-  problem = Problem.new(
-    List.filled_by(400, _ => rng.between(1, 30).pow(2)),
-    grid_borders(20, 20),
-    20,
-    0.005,
-  )
+  problem =
+    with_weights(grid(20, 20, 20, 0.005), List.filled_by(400, _ => rng.between(1, 30).pow(2)))
   expect obeys_rules(problem, find(problem, 1, 10).parts)
 }
 
@@ -71,7 +67,7 @@ test "an island that can't take its fair number of parts is given another" {
 
 test "weights of nothing, and the largest weights, can be divided" {
   weight = each(0, Int.max_value() / 4)
-  problem = Problem.new(List.filled(4, weight), grid_borders(2, 2), each(1, 2, 4), 0)
+  problem = with_weights(grid(2, 2, each(1, 2, 4), 0), List.filled(4, weight))
   expect find(problem, 1, 10).part_weights().all(total => total == 4 / problem.part_count * weight)
 }
 
@@ -104,7 +100,7 @@ test "a road of 10,000 equal places can be divided into pairs" {
 
 // The tolerance allows a weight of 3 or 5, but no part can have one.
 test "a cut doesn't spend slack that the places are too heavy to use" {
-  road = Problem.new(List.filled(334, 2), grid_borders(334, 1), 167, 0.3)
+  road = weighted_road(List.filled(334, 2), 167, 0.3)
   expect find(road, 435, 1).part_weights().all(weight => weight == 4)
   expect can_cut_at_first_attempt(road, 435)
 }
@@ -116,12 +112,8 @@ test "any road of equal places is divided at the first attempt, if its total all
   size = part_count * rng.between(1, 5) + each(0, 1, rng.below(part_count))
   weight = each(0, 1, 2, 100)
   tolerances: List<Tolerance> = [0, 0.05, 0.3, 0.6, 5]
-  road = Problem.new(
-    List.filled(size, weight),
-    grid_borders(size, 1),
-    part_count,
-    tolerances[rng.below(tolerances.size)],
-  )
+  tolerance = tolerances[rng.below(tolerances.size)]
+  road = weighted_road(List.filled(size, weight), part_count, tolerance)
 
   shortest = size / part_count
   longest = size.ceil_div(part_count)
@@ -139,14 +131,7 @@ fn start_parts(problem: Problem, seed: Int) -> List<Int>? {
 // The factor is a power of 2, so that the loads round in the same way.
 test "weighing the places in a smaller unit doesn't change the start" (seed: Int) {
   (problem, _) = planted_problem(seed)
-  scaled = Problem.new(
-    problem.weights.map(weight => weight * 64),
-    problem.borders,
-    problem.part_count,
-    problem.tolerance,
-    problem.together,
-  )
-
+  scaled = with_weights(problem, problem.weights.map(weight => weight * 64))
   expect start_parts(scaled, seed) == start_parts(problem, seed)
 }
 
@@ -155,8 +140,8 @@ test "weighing the places in a smaller unit doesn't change the start" (seed: Int
 test "a start is found when a hub's borders are all that connects its part" {
   heavy_count = each(10, 30, 100)
   weights = [0] + List.filled_by(2 * heavy_count, at => if at % 2 == 0 { heavy_count } else { 1 })
-  wheel = Problem.new(weights, wheel_borders(2 * heavy_count), heavy_count + 1, 0)
-  expect obeys_rules(wheel, find(wheel, each(1..=3), 10).parts)
+  problem = with_weights(wheel(2 * heavy_count, heavy_count + 1, 0), weights)
+  expect obeys_rules(problem, find(problem, each(1..=3), 10).parts)
 }
 
 test "a start is found for a grid with a sea around it" {
@@ -169,8 +154,8 @@ test "a start is found for a grid with a depot that borders every place" {
 }
 
 test "a start is found for a wheel" {
-  wheel = Problem.new(List.filled(200, 1), wheel_borders(199), 4, 0.05)
-  expect obeys_rules(wheel, find(wheel, each(1..=5), 10).parts)
+  problem = wheel(199, 4, 0.05)
+  expect obeys_rules(problem, find(problem, each(1..=5), 10).parts)
 }
 
 test "a start is found whichever hubs are added to a grid" (seed: Int) {
@@ -222,8 +207,7 @@ test "a start is found for homes that lie anywhere in the parts of another start
 }
 
 test "a start is found for a wheel whose hub is a home" {
-  wheel = Problem.new(List.filled(200, 1), wheel_borders(199), 4, 0.05)
-  problem = with_homes(wheel, [(0, 0), (1, 75), (2, 125), (3, 175)])
+  problem = with_homes(wheel(199, 4, 0.05), [(0, 0), (1, 75), (2, 125), (3, 175)])
   expect obeys_rules(problem, find(problem, each(1..=5), 10).parts)
 }
 
@@ -254,8 +238,7 @@ test "a start is found for ten homes in a row from a corner" {
 }
 
 test "a start is found for a wheel with two homes side by side on its rim" {
-  wheel = Problem.new(List.filled(200, 1), wheel_borders(199), 4, 0.05)
-  problem = with_homes(wheel, [(0, 0), (1, 75), (2, 76)])
+  problem = with_homes(wheel(199, 4, 0.05), [(0, 0), (1, 75), (2, 76)])
   expect obeys_rules(problem, find(problem, each(1..=10), 10).parts)
 }
 
@@ -369,7 +352,7 @@ test "islands whose shapes only allow the most even quotas get those at the firs
 test "a long road of uneven weights gets a start whenever it has a division" {
   seed = each(0..1000)
   var rng = random.new(seed)
-  road = with_weights(grid(100, 1, 10, 0.05), List.filled_by(100, _ => rng.between(1, 9)))
+  road = weighted_road(List.filled_by(100, _ => rng.between(1, 9)), 10, 0.05)
   if run_counts(road, road.allowed).has(10) { expect obeys_rules(road, find(road, seed, 10).parts) }
 }
 

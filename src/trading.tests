@@ -1,6 +1,6 @@
 import ./layout { Layout }
 import ./problem { Problem }
-import ./testing/maps { grid, whole_region, with_homes }
+import ./testing/maps { grid, whole_region, with_homes, with_weights }
 import ./testing/model { obeys_rules }
 import ./testing/random_maps {
   county_problem, hub_problem, planted_problem, small_problem_with_homes, with_homes_from,
@@ -52,8 +52,7 @@ test "trading gives up if the groups leave too few blocks for the parts" {
 
 test "weights of nothing, and the largest weights, can be traded" (seed: Int) {
   plain = with_homes(grid(4, 4, 4, 0), [(0, 5), (1, 6), (2, 9), (3, 10)])
-  weights = List.filled(16, each(0, Int.max_value() / 16))
-  problem = Problem.new(weights, plain.borders, 4, 0, [], plain.homes)
+  problem = with_weights(plain, List.filled(16, each(0, Int.max_value() / 16)))
   expect traded(problem, seed) is some(parts) and obeys_rules(problem, parts)
 }
 

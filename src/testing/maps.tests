@@ -25,6 +25,11 @@ pub fn grid(
   )
 }
 
+// A grid of one row.
+pub fn weighted_road(take weights: List<Int>, part_count: Int, tolerance: Tolerance) -> Problem {
+  with_weights(grid(weights.size, 1, part_count, tolerance), weights)
+}
+
 // 0 - 1 - 2 - 3    Part 0's home is place 3, and part 1's is place 0.
 // |   |   |   |
 // 4 - 5 - 6 - 7
@@ -50,6 +55,11 @@ pub fn wheel_borders(rim_size: Int) -> List<(Int, Int)> {
   for place in 1..=rim_size { borders.extend([(0, place), (place, place % rim_size + 1)]) }
 
   borders
+}
+
+// A wheel whose places each weigh 1.
+pub fn wheel(rim_size: Int, part_count: Int, tolerance: Tolerance) -> Problem {
+  Problem.new(List.filled(rim_size + 1, 1), wheel_borders(rim_size), part_count, tolerance)
 }
 
 // If parts weigh from 7 to 13, its total allows two or three. But three would leave its light
