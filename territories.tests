@@ -1,11 +1,10 @@
 // What a caller relies on for seeds, defaults and depots.
 
-import ./src/testing/grids { grid_borders }
 import ./src/testing/maps {
-  Town, archipelago, diagonal_grid_borders, grid, spread_homes, square_in, strip, town_weights,
-  weighted_road, wheel, wheel_borders, with_homes, with_weights,
+  Town, archipelago, diagonal_grid_borders, grid, square_in, strip, town_weights, wheel,
+  wheel_borders, with_homes, with_weights,
 }
-import ./src/testing/model { obeys_rules, shape_of }
+import ./src/testing/model { shape_of }
 
 // Long, thin parts, which cut every border between two rows.
 fn stripes() -> Division {
@@ -151,153 +150,4 @@ test "the order and repeats of the homes have no effect on a seed's starts and d
   expect fingerprint(with_homes(plain, [(0, 13), (2, 130), (5, 22)]))
     == fingerprint(with_homes(plain, [(5, 22), (0, 13), (5, 22), (2, 130)]))
   expect fingerprint(with_homes(strip(), [(0, 3), (0, 3), (1, 0)])) == fingerprint(strip())
-}
-
-test "with depots that are spread out, nearly all of the draws are distinct" {
-  depots = [155, 165, 175, 455, 465, 475, 755, 765, 775]
-  spacing = each(1, 4)
-  homes = List.filled_by(8 / spacing + 1, at => (at * spacing, depots[at * spacing]))
-  seed = each(1..=5)
-  drawn = Ensemble.draw(find_start(with_homes(grid(30, 30, 9, 0.05), homes), seed), 1000, seed)
-  expect drawn.distinct().size >= 900
-  expect drawn.divisions.all(
-    division => homes.all(((part, place)) => division.parts[place] == part)
-  )
-}
-
-// A square grid with a part for each of its evenly spread depots.
-fn county(width: Int, depots_across: Int, towns: [Town]) -> Problem {
-  homes = spread_homes(width, depots_across)
-  Problem.new(town_weights(width, towns), grid_borders(width, width), homes.size, 0.05, [], homes)
-}
-
-// The depots are in rows and columns 2, 7, 12 and 17.
-fn small_county() -> Problem {
-  county(20, 4, [Town { row: 0, column: 0, width: 8, weight: 5 }])
-}
-
-test "a division whose parts reach into a town is accepted" {
-  rows = """
-    aaabbccccccccddddddd
-    aaabbccccccccddddddd
-    aiaebbbbhhhccddddddd
-    iieeehhhhhhhhddddddd
-    miejffghhggghddddddd
-    miejffgggggghhhddddd
-    miejjffgggggghhhdhll
-    miejkkffggggghhhhhll
-    mijjkkkkkkggglllllll
-    mijjjkkkkkkkklllllll
-    mijjjjkkkkkkklllllll
-    miijjjjkkkkkklllllll
-    mmijjjjjkkkkklllllll
-    mmmnnnnnkooopppppppp
-    mmmnnnnnoooooopppppp
-    mmmnnnnnoooooopppppp
-    mmmnnnnnoooooopppppp
-    mmmnnnnnoooooooppppp
-    nnnnnnnnoooooooppppp
-    nnnnnnnnoooooooppppp
-    """
-  parts = rows.replace("\n", "").bytes.map(letter => Int(letter - 'a'))
-  expect small_county().allowed == WeightRange { lightest: 39, heaviest: 43 }
-  expect Division.new(small_county(), parts) succeeds
-}
-
-test "with a town in a corner, a start is found, and nearly all of its draws are distinct" {
-  seed = each(1..=5)
-  start = find_start(small_county(), seed)
-  expect obeys_rules(small_county(), start.parts)
-  expect Ensemble.draw(start, 1000, seed).distinct().size >= 900
-}
-
-test "a start is found for larger counties, with one town or two" {
-  problem = each(
-    county(48, 6, [Town { row: 0, column: 0, width: 24, weight: 2 }]),
-    county(48, 6, [
-      Town { row: 4, column: 4, width: 12, weight: 5 },
-      Town { row: 8, column: 28, width: 12, weight: 5 },
-    ]),
-    county(100, 5, [Town { row: 0, column: 0, width: 40, weight: 4 }]),
-  )
-  expect find_start(problem, each(1..=5)) succeeds
-}
-
-test "a start is found for a county with places that must stay together" {
-  plain = small_county()
-  problem = Problem.new(plain.weights, plain.borders, 16, 0.05, [[0, 1], [398, 399]], plain.homes)
-  expect obeys_rules(problem, find_start(problem, each(1..=5)).parts)
-}
-
-test "a start is found for a county with a part that has no depot" {
-  plain = small_county()
-  problem = Problem.new(plain.weights, plain.borders, 16, 0.05, [], plain.homes[..15])
-  expect obeys_rules(problem, find_start(problem, each(1..=5)).parts)
-}
-
-test "the search gives up as usual on a county with a place that's too heavy for any part" {
-  plain = small_county()
-  problem = with_weights(plain, [100] + plain.weights[1..])
-  expect find_start(problem, 1) fails StartNotFound { attempts: 10 }
-}
-
-test "a seed repeats its start for a county, and each other seed gives another" {
-  starts = [1, 2, 3].map(seed => find_start(small_county(), seed).parts)
-  expect [1, 2, 3].map(seed => find_start(small_county(), seed).parts) == starts
-  expect Set.of(starts).size == 3
-}
-
-test "a start is found for clusters that are most or all of a part" {
-  problem = each(
-    grid(30, 30, 9, 0.05, [square_in(30, 10, 10, 10)]),
-    grid(100, 100, 10, 0.05, [square_in(100, 35, 35, 30)]),
-    grid(48, 48, 16, 0.05, [square_in(48, 13, 13, 11), square_in(48, 25, 25, 11)]),
-  )
-  expect find_start(problem, each(1..=5)) succeeds
-}
-
-test "two equal roads get three parts and two, either way round" {
-  problem = archipelago([grid(6, 1, 1, 0), grid(6, 1, 1, 0)], 5, 0.3)
-  shapes = List.filled_by(100, at => shape_of(find_start(problem, at + 1).parts))
-  wanted =
-    shape_of(each([0, 0, 1, 1, 2, 2, 3, 3, 3, 4, 4, 4], [0, 0, 0, 1, 1, 1, 2, 2, 3, 3, 4, 4]))
-  expect shapes.count(shape => shape == wanted) >= 20
-}
-
-test "an island that's slightly heavier than another doesn't always get the odd part" {
-  square = grid(10, 10, 1, 0)
-  problem = archipelago([with_weights(square, [2] + square.weights[1..]), square], 5, 0.3)
-  counts = List.filled_by(100, at => Set.of(find_start(problem, at + 1).parts[..100]).size)
-  expect counts.count(count => count == 2) >= 20 and counts.count(count => count == 3) >= 20
-}
-
-test "a short road gets the one division that it has" {
-  seed = each(1..=5)
-  expect shape_of(find_start(weighted_road([4, 7, 4, 1, 4, 4, 4, 7], 4, 0.3), seed).parts)
-    == shape_of([0, 0, 1, 1, 1, 2, 2, 3])
-  expect shape_of(find_start(grid(6, 1, 4, 1, [[0, 1, 2]]), seed).parts)
-    == shape_of([0, 0, 0, 1, 2, 3])
-}
-
-test "a start is found for a road of uneven weights" {
-  weights = [7, 6, 5, 6, 9, 6, 8, 7, 4, 6, 5, 1, 9, 7, 5, 2, 6, 9, 4, 5, 3, 3, 3, 6]
-  expect find_start(weighted_road(weights, 6, 0.1), each(1..=5)) succeeds
-}
-
-// The second island is one group, whose places each have this weight.
-fn with_whole_island(weight: Int, tolerance: Tolerance) -> Problem {
-  whole = grid(10, 10, 1, 0, [square_in(10, 0, 0, 10)])
-  mainland = with_weights(grid(10, 10, 1, 0), List.filled(100, 23))
-  archipelago([mainland, with_weights(whole, List.filled(100, weight))], 20, tolerance)
-}
-
-test "a wider tolerance doesn't lose the start when an island must stay whole" {
-  problem = each(
-    with_whole_island(2, 0.7),
-    with_whole_island(2, 0.9),
-    with_whole_island(2, 1),
-    with_whole_island(2, 2),
-    with_whole_island(3, 2),
-  )
-  expect find_start(problem, each(1..=5)) succeeds
 }

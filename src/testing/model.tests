@@ -76,3 +76,9 @@ pub fn run_counts(road: Problem, allowed: WeightRange) -> Set<Int> {
 
   counts[road.place_count()]
 }
+
+// Whether one number from each list can add up to the total.
+pub fn can_add_up(choices: [Set<Int>], total: Int) -> Bool {
+  first = choices.first() else return total == 0
+  first.any(number => can_add_up(choices[1..], total - number))
+}
