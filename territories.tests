@@ -1,4 +1,4 @@
-// What a caller relies on for seeds, defaults and depots.
+// What a caller relies on: that seeds repeat, what they give, and the defaults.
 
 import ./src/testing/maps {
   Town, archipelago, diagonal_grid_borders, grid, square_in, strip, town_weights, wheel,
@@ -40,8 +40,16 @@ fn fingerprint(problem: Problem, given_start: Division? = none) -> Int {
   number
 }
 
-// Users keep their seeds, so these numbers mustn't change.
-test "where no place has more than eight neighbors, a seed gives what it always has" {
+test "the order and repeats of the homes have no effect on a seed's starts and draws" {
+  plain = grid(12, 12, 6, 0.1)
+  expect fingerprint(with_homes(plain, [(0, 13), (2, 130), (5, 22)]))
+    == fingerprint(with_homes(plain, [(5, 22), (0, 13), (5, 22), (2, 130)]))
+  expect fingerprint(with_homes(strip(), [(0, 3), (0, 3), (1, 0)])) == fingerprint(strip())
+}
+
+// Users keep their seeds, so a change to any recorded answer in this file is one that they'd
+// notice.
+test "maps with no hub have their recorded starts and draws" {
   // Eight is far above the mean here, since a long road leads away from the wheel.
   road = List.filled_by(40, at => (8 + at, 9 + at))
   problems: List<Problem> = [
@@ -55,7 +63,7 @@ test "where no place has more than eight neighbors, a seed gives what it always 
     == [637927158, 453791005, 279835288, 159725896]
 }
 
-test "from a given start, so do the draws of a map with clusters" {
+test "a map with clusters has its recorded draws from a given start" {
   clusters = [square_in(12, 1, 1, 3), square_in(12, 8, 4, 4), [60, 61]]
   problem = grid(12, 12, 3, 0.1, clusters)
   expect fingerprint(problem, Division.new(copy problem, List.filled_by(144, place => place / 48)))
@@ -121,11 +129,6 @@ test "a grid and a road have their recorded starts, whichever gets the odd part"
     == [4, 4, 0, 0, 4, 4, 0, 0, 4, 4, 0, 0, 1, 1, 1, 1, 2, 2, 2, 2, 3, 3, 3, 3]
 }
 
-test "a caller can compare two problems without a division" {
-  expect strip().mismatch(grid(4, 2, 4, 0)) == Mismatch.part_count
-  expect strip().mismatch(with_homes(strip(), [(0, 0)])) is none
-}
-
 test "by default, the search makes 10 attempts" {
   star = Problem.new([1, 1, 1, 1], [(0, 1), (0, 2), (0, 3)], 2, 0)
   expect find_start(star, 1) fails StartNotFound { attempts: 10 }
@@ -145,9 +148,7 @@ test "by default, even the first draw has nothing left of an odd start" {
   expect stripes().cut_border_count() == 132 and first.cut_border_count() < 105
 }
 
-test "the order and repeats of the homes have no effect on a seed's starts and draws" {
-  plain = grid(12, 12, 6, 0.1)
-  expect fingerprint(with_homes(plain, [(0, 13), (2, 130), (5, 22)]))
-    == fingerprint(with_homes(plain, [(5, 22), (0, 13), (5, 22), (2, 130)]))
-  expect fingerprint(with_homes(strip(), [(0, 3), (0, 3), (1, 0)])) == fingerprint(strip())
+test "a caller can compare two problems without a division" {
+  expect strip().mismatch(grid(4, 2, 4, 0)) == Mismatch.part_count
+  expect strip().mismatch(with_homes(strip(), [(0, 0)])) is none
 }

@@ -52,19 +52,31 @@ test "every step obeys the rules, touches at most two parts, and says whether it
   check_walk(Division.new(problem, parts), seed)
 }
 
-test "so does every step on a larger problem" (seed: Int) {
+test "every step obeys the rules on a larger problem" (seed: Int) {
   (problem, parts) = planted_problem(seed)
   check_walk(Division.new(problem, parts), seed)
 }
 
-test "so does every step on a map with hubs" (seed: Int) {
+test "every step obeys the rules on a map with hubs" (seed: Int) {
   (problem, parts) = hub_problem(seed)
   check_walk(Division.new(problem, parts), seed)
 }
 
-test "so does every step with weights of nothing, or the largest weights" (seed: Int) {
+test "every step obeys the rules with weights of nothing, or the largest weights" (seed: Int) {
   weights = List.filled(16, each(0, Int.max_value() / 16))
   check_walk(stripes(with_weights(grid(4, 4, each(2, 4), 0.25, [[0, 3]]), weights)), seed)
+}
+
+test "every step keeps each home in its own part, along with the other rules" {
+  seed = each(0..300)
+  problem = small_problem_with_homes(seed)
+  parts = all_assignments(problem).first_where(parts => obeys_rules(problem, parts)) else return
+  check_walk(Division.new(problem, parts), seed)
+}
+
+test "every step obeys the rules on a larger problem with homes, which may have hubs" (seed: Int) {
+  (problem, parts) = if each(false, true) { hub_problem(seed) } else { planted_problem(seed) }
+  check_walk(Division.new(with_homes_from(problem, parts, each(0.5, 1.0), seed), parts), seed)
 }
 
 test "a step with no balanced cut leaves the division unchanged, and isn't tried again" {
@@ -78,6 +90,26 @@ test "a step with no balanced cut leaves the division unchanged, and isn't tried
   }
 
   expect 50 < refusals < 150
+}
+
+test "each balanced edge of a tree is as likely to be cut" {
+  var sampler = Sampler.new(stripes(grid(6, 1, 2, 0.4)), 1), counts = Map<List<Int>, Int>()
+  for _ in 0..3000 {
+    expect sampler.step() is not :no_balanced_cut
+    counts.increment(shape_of(sampler.division().parts))
+  }
+
+  expect counts.size == 3 and counts.all((_, count) => 900 < count < 1100)
+}
+
+test "a seed repeats its walk, and another seed doesn't" {
+  ends = [7, 7, 8].map(seed => {
+    var sampler = Sampler.new(stripes(grid(6, 6, 3, 0.1)), seed)
+    _ = sampler.advance(50)
+    sampler.division().parts
+  })
+
+  expect ends[0] == ends[1] and ends[0] != ends[2]
 }
 
 // The rarest tilings come up about once in 3,400 steps, so a short walk would miss some.
@@ -134,16 +166,6 @@ test "the walk reaches the divisions in which a hub is all that connects its par
   expect shapes_reached(stripes(wheel(11, 3, 0)), 5000).size == 22
 }
 
-test "each balanced edge of a tree is as likely to be cut" {
-  var sampler = Sampler.new(stripes(grid(6, 1, 2, 0.4)), 1), counts = Map<List<Int>, Int>()
-  for _ in 0..3000 {
-    expect sampler.step() is not :no_balanced_cut
-    counts.increment(shape_of(sampler.division().parts))
-  }
-
-  expect counts.size == 3 and counts.all((_, count) => 900 < count < 1100)
-}
-
 test "parts that have no neighbors stay as they are" {
   islands = Problem.new([1, 1, 1, 1], [(0, 1), (2, 3)], 2, 1)
   var sampler = Sampler.new(stripes(each(islands, grid(2, 2, 1, 0), grid(1, 1, 1, 0))), 1)
@@ -175,28 +197,6 @@ test "parts that have no neighbors have no effect on the walk of the rest" (seed
   for _ in 0..30 { expect padded.step() == plain.step() }
 
   expect padded.division().parts[..parts.size] == plain.division().parts
-}
-
-test "a seed repeats its walk, and another seed doesn't" {
-  ends = [7, 7, 8].map(seed => {
-    var sampler = Sampler.new(stripes(grid(6, 6, 3, 0.1)), seed)
-    _ = sampler.advance(50)
-    sampler.division().parts
-  })
-
-  expect ends[0] == ends[1] and ends[0] != ends[2]
-}
-
-test "every step keeps each home in its own part, along with the other rules" {
-  seed = each(0..300)
-  problem = small_problem_with_homes(seed)
-  parts = all_assignments(problem).first_where(parts => obeys_rules(problem, parts)) else return
-  check_walk(Division.new(problem, parts), seed)
-}
-
-test "so does every step on a larger problem with homes, which may have hubs" (seed: Int) {
-  (problem, parts) = if each(false, true) { hub_problem(seed) } else { planted_problem(seed) }
-  check_walk(Division.new(with_homes_from(problem, parts, each(0.5, 1.0), seed), parts), seed)
 }
 
 fn parts_drawn(problem: Problem, take start: List<Int>) -> List<List<Int>> {
