@@ -39,22 +39,22 @@ pub fn find(problem: Problem, seed: Int, attempts: Size) -> Division fails Start
 fn make_attempt(islands: Layout, attempt: Int, edit rng: Rng) -> Division? {
   claim if result is some(start) { identical(start.problem.value, islands.problem.value) }
 
-  // 1. Give each island a quota. That can't help if a group spans two of them.
+  // 1. Give each island its usual quota. Stop if none fit, or if a group spans two islands.
   allotment: Allotment = if attempt == 1 { :most_even } else { :at_random }
-  quotas =
+  usual =
     try allot(islands.totals, islands.problem.part_count, islands.allowed, allotment, edit rng)
   var draft = try islands.draft()
 
-  // 2. Try the seed's quotas ahead of those. They may not suit the islands' shapes, so be brief.
+  // 2. Try the seed's quotas first. They may not suit the islands' shapes, so the try is brief.
   brief = Effort.brief(attempt)
-  if seed_quotas.draw(islands, edit draft, quotas, brief, edit rng) is some(seeded)
-      and seeded != quotas
+  if seed_quotas.draw(islands, edit draft, usual, brief, edit rng) is some(seeded)
+      and seeded != usual
       and try_quotas(islands, copy draft, seeded, brief, edit rng) is some(start) {
     return start
   }
 
-  // 3. Try the first quotas in full.
-  try_quotas(islands, draft, quotas, Effort.full(attempt), edit rng)
+  // 3. Try the usual quotas in full.
+  try_quotas(islands, draft, usual, Effort.full(attempt), edit rng)
 }
 
 // Returns none if the effort runs out.
