@@ -23,7 +23,7 @@ Rules 1 to 5 hold of every division that's found, drawn, accepted or renumbered,
 **Trees**
 - A tree is made by trying the borders in a random order, so spanning trees needn't be equally likely.
 - Half of the trees link a group's scattered places by short paths, so the draws favor parts that join those places directly. A tree that leaves out a hub's borders doesn't use them for those paths either.
-- Where a piece of the map has several homes, half of the search's trees are first grown outward from them. Where it has a cluster, which is a group of neighboring places, three in four span the other places first. The walk's trees do neither.
+- Where a piece of the map has several homes, half of the search's trees are first grown outward from them. Where it has a cluster, three in four span the other places first. The walk's trees do neither.
 
 **The search**
 - An island's quota is its number of parts, which is at least its number of homes. Its worth is its weight over the mean part's.

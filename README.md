@@ -1,10 +1,18 @@
 # territories
-A Stet package that draws many ways to divide a weighted graph into connected, balanced parts, such as sales areas, delivery zones or game provinces. It tells you how often two places share a part, and whether your own division's score is unusual among those that it drew.
+This Stet package divides a map into connected parts of about equal weight, such as sales areas, delivery zones or game provinces. It draws many such divisions at random. They show how often two places share a part, and whether your own division's score is unusual.
 
-Each step merges two neighboring parts, draws a random spanning tree over them, and cuts it at a balanced edge. The method is known as recombination, or ReCom.
+A search first finds one division to start from. A walk then moves on from it. Each step merges two neighboring parts, draws a random spanning tree over them, and cuts it at a balanced edge. The method is known as recombination, or ReCom.
 
-## Using it
-In your program's folder, run `stet add PATH/TO/THIS/FOLDER local/territories`.
+## A first program
+Make a program, and add the package to it:
+
+```sh
+stet new example tool empty
+cd example
+stet add PATH/TO/THIS/FOLDER local/territories
+```
+
+Put this in src/main.stet, and run it with `stet run`. Places and parts are numbered from 0.
 
 ```stet
 import local/territories { Division, Ensemble, Problem, find_start }
@@ -31,41 +39,35 @@ fn main() {
 }
 ```
 
-demo/main.stet is a longer example, which prints maps. Run it with `stet run demo/main.stet`.
+It prints:
 
+```text
+[[2, 3, 6, 7], [0, 1, 4, 5]]
+[[4, 5, 6, 7], [0, 1, 2, 3]]
+[[3, 5, 6, 7], [0, 1, 2, 4]]
+Places 0 and 4 share a part at a rate of 0.894.
+0.212 of the draws cut at least as many borders as mine.
+```
+
+The walk found three ways to divide this map. About a fifth of the draws cut as many borders as mine or more, so mine isn't unusual. For a longer example that prints maps, run `stet run demo/main.stet` in this package's folder.
+
+## The calls
 | Call | What it does |
 |-|-|
-| `Problem.new(weights, borders, part_count, tolerance, together, homes)` | States the problem, or fails with `InvalidProblem`. The graph may have islands, and places that stay together needn't be neighbors. You can leave out `together` and `homes`. |
-| `Division.new(problem, parts)` | Checks a division of your own, or fails with its `Flaw`. A division has `parts`, `members()`, `part_weights()` and `cut_border_count()`. |
-| `division.renumbered_after(map)` | Returns the division with its parts numbered after those of another, or fails with a `MapMismatch`. See [Comparing with your own map](#comparing-with-your-own-map). |
+| `Problem.new(weights, borders, part_count, tolerance, together, homes)` | States the problem, or fails with `InvalidProblem`. You can leave out `together` and `homes`. |
 | `find_start(problem, seed, attempts = 10)` | Searches for a division. `StartNotFound` means only that it gave up, and one may still exist. |
+| `Division.new(problem, parts)` | Checks a division of your own, or fails with its `Flaw`. A division has `parts`, `members()`, `part_weights()` and `cut_border_count()`. |
 | `Ensemble.draw(start, count, seed, warm_up_rounds = 100, rounds_between = 3)` | Walks from any division, and keeps `count` of them in `divisions`. A round is one step for each part. |
 | `ensemble.distinct()` | Returns the divisions without repeats. |
 | `ensemble.sharing_rate(a, b)`, `sharing_count(a, b)`, `sharing_rates(a)` | Say how often places share a part. |
-| `ensemble.rank(given, score)` | Counts the draws that score `below`, `tied` and `above`. If `fraction_as_low()` or `fraction_as_high()` is near 0, the score is unusual. It fails with a `Mismatch` if `given` is of the wrong problem, and otherwise with `Unrankable` if a score isn't a number. |
-| `Sampler.new(start, seed)` | Gives you the walk itself, with `step()`, `advance(steps)` and `division()`, for when you don't want to keep every division. |
+| `ensemble.rank(given, score)` | Counts the draws that score `below`, `tied` and `above`. If `fraction_as_low()` or `fraction_as_high()` is near 0, the score is unusual. |
+| `division.renumbered_after(map)` | Numbers a division's parts after those of your own map. |
+| `Sampler.new(start, seed)` | Gives you the walk itself, with `step()`, `advance(steps)` and `division()`. |
 | `Rank.among(score, scores)` | Ranks any number, such as the score of a map that breaks the rules. |
 
-## Reading the results
-A rank compares your division with those that the sampler reached, and isn't a p-value. The walk favors compact parts, each draw depends on the one before, and some divisions may be out of its reach, most of all with a narrow tolerance or many groups. Before you trust a rank, see that `ensemble.change_count` is a fair share of `step_count`, and that another start and seed give a similar answer.
+Weights are whole numbers, and the tolerance is a fraction of the mean part's weight. A repeated or reversed border counts once, and one from a place to itself is ignored. The map may have islands. Each list in `together` is a *group* of places that must share a part, and they needn't be neighbors. The same input and seed always give the same results.
 
-**A walk keeps its start's number of parts on each island,** so its rates and ranks leave out every division that shares the parts in another way. If an island's weight is worth between two whole numbers of parts, and there are divisions with either, the seed of `find_start` decides which it gets. The chances needn't be equal. A number that's much harder to divide into comes up less often. If the shapes of many islands each rule out one of their two numbers, every seed may fall back on the most even shares. Other ways to share the parts may never come up. So on a map with islands:
-- Find starts with several seeds, count each island's parts, and draw from one start for each way that they share them. Another seed for `Ensemble.draw` alone changes nothing here.
-- Read those ensembles separately, since how often a seed gives each way says nothing about how many divisions it has.
-- To choose the numbers yourself, draw from a division of your own. Starting from the one that you rank compares it with those that share the parts as it does.
-
-The division that you rank must be of the draws' map, in as many parts. Otherwise the `Mismatch` names the first of these that differs: `:place_count`, `:weights`, `:borders` or `:part_count`. After those comes `:homes`, if a home of the draws' problem isn't in its own part in your division. You can state the problem again, and list its borders in any order or direction, or with repeats. Its tolerance, groups and homes may differ, so you can rank a division that has drifted out of balance.
-
-The walk numbers the parts that have no home arbitrarily, so a score shouldn't depend on their numbers. Scores are compared exactly, and floats that are added in another order can differ in their last digit. If different divisions should often tie, work the score out in whole numbers, or round it.
-
-## Where the search gives up
-It copes with compact towns that must stay together, up to a whole part's weight, where there's open country around them, and with islands that must stay whole. If every island is a single road, with no fork or loop, it finds a start whenever there is one.
-
-It may still give up on these kinds of map, and on those listed under [Homes](#homes) and [Maps with a hub](#maps-with-a-hub). Then try more attempts or another seed, or start from a division of your own.
-- Roads that fork or loop, and other sparse networks, if the weights are uneven and the tolerance is narrow. On about 100 places in 10 parts with a 5% tolerance, it gave up on about one in ten rings, and nearly as many roads with one side turning.
-- A group whose places are far apart, such as two opposite corners of a grid in 10 parts, or one that has to surround much of another part.
-- Many islands, or a few with very uneven weights, whose shapes rule out numbers of parts that their totals allow.
-- Hundreds of parts, if the places weigh nearly the same, but not exactly, and the tolerance is less than one place's weight.
+The division that you rank must be of the draws' map, in as many parts. Otherwise `rank` fails with a `Mismatch` that names the first difference: `:place_count`, `:weights`, `:borders` or `:part_count`. After those comes `:homes`, if your division has a home of the draws' problem in the wrong part. Your problem's tolerance, groups and homes may differ, so you can rank a division that has drifted out of balance. A score that isn't a number fails with `Unrankable`.
 
 ## Homes
 Any part can have a home, such as its depot. That's one place which must be in the part with that number, so a score can use the number.
@@ -100,21 +102,18 @@ fn main() {
 }
 ```
 
-Have a score take its homes from the draws' problem, as this one does, and not from `division.problem`. The division that you rank may be of a problem with other homes, or none.
+It prints:
 
-`problem.homes` lists each home once, in the order of the parts. `Problem.new` refuses a home whose part or place doesn't exist, a part with two homes, a place that's the home of two parts, and two homes that must stay together. It accepts any others, even if no division fits them. `Division.new` never renumbers your parts, and fails with `:part_lacks_home` for the lowest one whose home is elsewhere.
+```text
+My travel is 10, and 845 of the draws need less.
+```
 
-**Where the search gives up with homes.** It copes with homes that are spread out, even if the parts near a town have to reach into it for their share. It also copes with homes that lie anywhere in the parts of an ordinary division, or are next door to each other. If trees alone don't find a start at once, it grows a part around each home, and has neighboring parts trade places until they balance. If it gives up, try more attempts, or start from a division of your own. It may do so if:
-- so many parts have to reach a town that they only fit as strips about one place wide. It was tried on county-like maps of 400 to 3,600 places, with 16 to 36 depots, three towns and a 5% tolerance. It divided all 100 whose towns were up to about 10 times as heavy as the countryside, and 45 of 50 at up to 20 times. With hundreds of depots, a lighter town can be too much: it gave up on 400 depots and 90,000 places, where one town held 64 of the depots and the work of 145. Some of those maps may have no division.
-- the land between towns weighs nothing, most of all if a part has to reach two of them.
-- there's a town, and the tolerance leaves a part only one possible weight.
-- dozens of homes are crowded where they have little room, such as 40 in a row from a corner of an 80 by 80 grid. A home that others surround has no division at all, unless it's heavy enough to be a part by itself.
-- there are thousands of homes, and hardly any slack. On 90,000 places, it placed 2,000 random homes in under a second, but gave up on 9,000 whose parts each had to have exactly ten places.
+Have a score take its homes from the draws' problem, as this one does, since the division that you rank may have other homes or none. `problem.homes` lists each home once, in the order of the parts, so the order that you gave has no effect.
 
-**Where the walk is slow.** A step can only cut its tree on the path between the two homes, and if they're close, that path seldom has a balanced edge. On a square grid in 4 parts with a 5% tolerance, over half of the steps change the division, whether there are no homes or they're spread out. With the four homes side by side, 7% do on 400 places, and 1% on 10,000. So if homes are close, compare `change_count` with `step_count`, and raise `warm_up_rounds` and `rounds_between` to match. Those counts are for the whole map, so the boundary between two close homes can be slow while they look healthy. Check that another start gives similar sharing rates there. The same goes for the long, thin parts that reach into a town, where a fifth to a third of the steps changed the division on the maps that were tried.
+`Problem.new` refuses a home whose part or place doesn't exist, a part with two homes, a place that's the home of two parts, and two homes that must stay together. It accepts any others, even if no division fits them. `Division.new` never renumbers your parts, and fails with `:part_lacks_home` for the lowest one whose home is elsewhere.
 
 ## Comparing with your own map
-A draw's numbers have nothing to do with yours. To see which work would really move, renumber it after your map first.
+A draw's part numbers have nothing to do with yours. To see which work would really move, renumber the draw after your map first.
 
 ```stet
 import local/territories { Division, Ensemble, Problem, find_start }
@@ -149,84 +148,90 @@ fn main() {
 }
 ```
 
-The result is a new division of the first one's problem, which you can rank or draw from. The same places share a part as before, and both originals stay as they were.
+It prints:
 
-**The rule.** A part and one of your numbers share those of the part's places that have that number on your map. Their shared weight is those places' total, by the weights of the division that's being renumbered. All such pairs are put in order, even those that share nothing:
+```text
+[1, 1, 0, 0, 1, 1, 0, 0] moves 0 of the work.
+[1, 1, 1, 1, 0, 0, 0, 0] moves 39 of the work.
+[1, 1, 1, 0, 1, 0, 0, 0] moves 18 of the work.
+[1, 0, 0, 0, 1, 1, 1, 0] moves 22 of the work.
+```
+
+The result is a new division of the draw's problem, in which the same places share a part. A part with a home keeps its number. To renumber those too, first pass the draw's `parts` to `Division.new` with a problem that has no homes.
+
+Every other part is paired with every free number. A pair shares those of the part's places that have that number on your map, and the draw's problem gives their weights. The pairs are put in order, even those that share nothing:
 1. the most shared weight first,
 2. then the most shared places,
 3. then your lower number,
 4. then the part that has the lowest place.
 
-Going down that list, the part gets the number whenever both are still free. Another matching may share more in total. The old numbers of the parts that have no home have no effect, so renumbering again after the same map changes nothing.
+Going down that list, the part gets the number whenever both are still free.
 
-**A part with a home keeps its number,** since the home has to stay in its own part. That part and that number are taken before the list is read, so if every part has a home, nothing changes. Only the homes of the division's problem count, and not your map's. To renumber every part, first pass the division's `parts` to `Division.new` with a problem that has no homes.
+Only your map's numbers are read, so it may be last year's, with other weights, borders, tolerance, groups and homes. Its homes reserve nothing. It's refused only if its number of places or of parts differs, with a `MapMismatch` of `:place_count` or `:part_count`.
 
-Your map may be last year's, with other weights, borders, tolerance, groups and homes. It's refused only if its number of places or of parts differs, and the `MapMismatch` names the first that does: `:place_count` or `:part_count`.
+## Limits
+A *road* is a line of places with no fork or loop. A *town* is an area of heavy places, and a *cluster* is a group whose places are neighbors. A *hub* is a place, such as a depot or a sea, with more than eight neighbors and more than twice the mean number among the places that a tree spans.
 
-## Maps with a hub
-A hub is a place such as a depot or a sea. Among the places that a tree spans, it has more than eight neighbors, and more than twice the mean number. A random tree would hang most places from it, and leave no balanced cut. So three trees in four of the walk use only as many of a hub's borders as they need to connect the places, picked at random, and the fourth may use any. The search's attempts take turns to draw all, half and none of their trees in the first way.
+### The draws aren't a fair sample
+A rank compares your division with those that the walk reached, and isn't a p-value. The walk favors compact parts, and each draw depends on the one before. Some divisions may be out of its reach, most of all with a narrow tolerance or many groups. Before you trust a rank, see that `ensemble.change_count` is a fair fraction of `step_count`, and that another start and seed give a similar answer. If the walk is slow, raise `warm_up_rounds` and `rounds_between`.
 
-**The draws favor divisions in which a hub's part would be connected without the hub.** On a wheel, that's the hub and one arc of the rim. A part that only its hub holds together is still allowed, and can be found and drawn. But where the map offers both kinds, it's seldom drawn, so a division of yours that has one may look unusual for that reason alone.
+- **A short boundary is seldom redrawn,** even while `change_count` looks healthy, because a step picks its two parts by a random border between parts. Comparing seeds shows it.
+- **One scattered group of four places can nearly stop the walk.** On a 9 by 9 grid in two parts, one such group let at most 2 of 6,200 steps change the division.
+- **Homes that are close together slow the walk.** On a grid in four parts, over half of the steps usually change the division. With the four homes side by side, 7% do on 400 places, and 1% on 10,000. The counts are for the whole map, so check that another start gives similar sharing rates near those homes. Do the same for long, thin parts that reach into a town, where a fifth to a third of the steps changed the division.
+- **A part that only its hub holds together is seldom drawn,** if the map offers other kinds, so a division of yours that has one may look unusual for that reason alone. That's because three of the walk's trees in four use only as many of a hub's borders as they need, picked at random.
+- **A hub can take most of the steps.** If it has most of the borders between parts, the rest of the map changes slowly, most of all with many parts.
+- **A walk never changes how many parts an island has,** so its rates and ranks leave out every division that gives the islands other numbers.
 
-These limits remain:
-- The search may still give up, most of all if a hub has to hold several pieces of its part together, or if so many places have many neighbors that none counts as a hub.
-- A step picks its two parts by a random cut border. If a hub has most of those, most steps redraw its part, and the rest of the map changes more slowly. With many parts, raise `warm_up_rounds` and `rounds_between`.
+If an island's weight is worth between two numbers of parts, and there are divisions with either, the seed of `find_start` decides which it gets. The chances needn't be equal, a number that's hard to divide into comes up less often, and other numbers may never come up. If the shapes of many islands each rule out one of their two numbers, every seed may give the most even ones. So find starts with several seeds, and draw from one start for each set of numbers, since another seed for `Ensemble.draw` alone won't change them. Read those ensembles separately, since how often a seed gives each set says nothing about how many divisions it has. To choose the numbers yourself, draw from a division of your own, such as the one that you rank.
 
-## Speed
-These times are for square grids with a 2% tolerance, on one core. An ensemble takes 8 bytes for each place of each division.
+### The search can give up
+If every island is a road, the search finds a start whenever there is one. It also copes with most hubs and homes, with islands that must stay whole, and with compact clusters of up to a whole part's weight that have other places around them. If it gives up, try more attempts or another seed, or start from a division of your own. It may give up on these kinds of map:
+
+- The map is a ring, a forked road or another sparse network, with uneven weights and a narrow tolerance. With 100 places, 10 parts and a 5% tolerance, it gave up on about one such ring in ten, and nearly as many forked roads.
+- There are hundreds of parts, the places weigh nearly but not exactly the same, and the tolerance is less than one place's weight.
+- A group's places are far apart, such as opposite corners of a grid in 10 parts, or a group has to surround much of another part. Hundreds of scattered groups may need more than 10 attempts.
+- There are many islands, or a few with very uneven weights, whose shapes rule out numbers of parts that their totals allow.
+- A hub has to hold several pieces of its part together, or so many places have many neighbors that none counts as a hub. The attempts take turns to leave out a hub's spare borders in all, half and none of their trees.
+- So many homes' parts have to reach a town that they only fit as strips about one place wide. With up to 36 homes, it coped with towns up to 10 times as heavy as the countryside, and gave up on one map in ten at up to 20 times. With hundreds of homes, a lighter town can be too much.
+- There are homes and towns, and either the tolerance leaves a part only one possible weight, or the land between the towns weighs nothing. The latter is worst if a part has to reach two towns.
+- Dozens of homes are crowded together, such as 40 in a row from a corner of an 80 by 80 grid. A home that others surround has no division at all, unless it's heavy enough to be a part by itself.
+- There are thousands of homes and hardly any slack. On 90,000 places it placed 2,000 homes, but gave up on 9,000 whose parts each needed exactly ten places.
+
+**One place that's too heavy for any part costs the whole search,** and the failure doesn't name it. To catch a mistyped weight, compare the largest with `problem.allowed.heaviest` first.
+
+### Scores and renumbering
+- A part with no home is numbered arbitrarily, so a score shouldn't depend on its number.
+- Scores are compared exactly, and floats that are added in another order can differ in their last digit. If different divisions should often tie, work the score out in whole numbers, or round it.
+- A score can't fail, so one that calls `renumbered_after` needs its own `catch`.
+- Renumbering takes the best pair first, so another matching may share more weight in total. If every part has a home, it changes nothing.
+
+### Time and size
+These times are for square grids with a 2% tolerance, on one core.
 
 | Places | Parts | Finding a start | Drawing |
 |-|-|-|-|
 | 10,000 | 10 or 50 | 0.01 s | 5 s for 1,000 divisions |
-| 1,000,000 | 100 | 1 s | 40 s for 30 divisions |
+| 1,000,000 | 100 | 1 s, or 5 to 8 s with homes | 40 s for 30 divisions |
 
-With a home at a random place in each part, a start for the larger map took about 5 s. One for 25 evenly spread depots and a town took 0.03 s on 10,000 places, and 8 s on a million.
+A search that finds nothing can take 5 to 15 s for every 10,000 places, a little more with islands, and up to twice that with homes. With `attempts: 3` it gives up about 25 times sooner. Each group whose places aren't neighbors can cost a step a few more passes over its two parts. Renumbering takes time in proportion to the map, which is about 0.3 s for a million places.
 
-Renumbering takes time about in proportion to the map, however many parts it has. It took 0.01 s for 40,000 places in as many parts, and 0.3 s for a million places in 1,000 parts.
+An ensemble takes 8 bytes for each place of each division. The search and the walk panic on a map of more than 2^30 places or 2^29 borders.
 
-A search that finds nothing can take 5 to 15 s for every 10,000 places, a little more with islands, and up to twice that with homes. With `attempts: 3` it gives up about 25 times sooner.
+## What's proved, and what's only tested
+These things are proved:
+- **Every division obeys the rules,** whether it's found, drawn, accepted or renumbered. Each place is in exactly one part. Each part is nonempty, connected and within the tolerance, no group is separated, and each home is in its own part. A division that's found or drawn is of the problem that you gave. Its `members()`, `part_weights()` and `cut_border_count()` are exact.
+- **Only bad input is refused.** `Division.new` accepts exactly the divisions that obey the rules, and blames a home only if nothing else is wrong. `Problem.new` refuses a problem exactly when its part count isn't from 1 to the number of places, a weight or the tolerance is negative, the total weight doesn't fit in an Int, it names a place that doesn't exist, or its homes have one of the four faults under [Homes](#homes). Otherwise it keeps what you gave it, with each border and home once.
+- **A step does what the method says.** If any two parts are neighbors, it draws one spanning tree over two such parts, and moves no other place. It cuts a balanced edge if that tree has one, and otherwise leaves the division as it was. It reports `changed` exactly when some place's part has changed.
+- **The counts are exact.** An ensemble has as many divisions as you asked for, its `step_count` and `change_count` are those of its walk, and `distinct()` has one of each division. Sharing rates and ranks count every draw, including repeats, and their fractions are right apart from rounding. A tie counts in both of a rank's fractions, and a draw with the same parts as yours always ties, however they're numbered.
+- **A rank compares like with like.** It fails with a `Mismatch` in just the cases under [The calls](#the-calls), and names the first. Otherwise it fails only if a score isn't a number, or `Rank.among` is given no scores.
+- **Renumbering follows [its rule](#comparing-with-your-own-map),** and refuses just the maps that are described there. It never changes which places share a part. The old numbers of parts with no home have no effect, so renumbering again changes nothing.
 
-A group whose places aren't neighbors has to be linked by a path, which can take a few passes over the two parts for each such group in a step, however its places are numbered. The search counts that work against its attempts, so with hundreds of scattered groups it may need more than 10.
+The proofs cover calls that return, and assume the claims of Stet's own libraries. Indexes, arithmetic and a few conditions inside the search and the linking of groups are checked at run time. The search has shortcuts for roads and for homes that aren't proved. What they propose is checked on every call, so a fault in them could cause a panic or a missed start, but never a bad one. `ensemble.rank` is proved for the scores that this package's own programs pass it, and not for yours, though `Rank.among`, which does its counting, is proved for any.
 
-## What's proved, and what isn't
-**Proved:**
-- Every `Division` obeys the rules. Each place is in exactly one part, each part is nonempty, connected and within the tolerance, places that must stay together do, and each home is in its own part.
-- `Division.new` accepts exactly the divisions that obey those rules. It blames a home only if nothing else is wrong, and then names the lowest part that lacks its own.
-- Every step keeps the rules, and whatever the search finds obeys them. A division that's found or drawn is of the problem that you gave.
-- If any two parts are neighbors, a step draws one spanning tree over two such parts, and moves no other place. If cutting one of the tree's edges would leave two parts that obey the rules, with at most one home each, it cuts such an edge. It reports no balanced cut only if that tree has none.
-- A step reports `changed` exactly when some place's part has changed, so one with no balanced cut leaves the division as it was.
-- `Problem.new` refuses a problem exactly when its part count isn't from 1 to the number of places, a weight or the tolerance is negative, the total weight doesn't fit in an Int, it names a place that doesn't exist, or its homes have one of the four faults listed under [Homes](#homes). A `Problem` keeps what you gave it, with each border and home once, and no border from a place to itself.
-- `members()`, `part_weights()` and `cut_border_count()` are exact.
-- `renumbered_after` returns a division of the same problem, in which the same places share a part. Its numbers follow [the rule](#comparing-with-your-own-map), so a part with a home keeps its number. The other parts' old numbers have no effect, and renumbering again after the same map changes nothing.
-- `renumbered_after` refuses a map exactly when its number of places or of parts differs, and names the first that does.
-- An ensemble has as many divisions as you asked for, and its `step_count` and `change_count` are those of its walk. Which of the walk's divisions it keeps is only tested.
-- `distinct()` has exactly one of each drawn division, however its parts are numbered.
-- A sharing count and a rank count every draw, so a division that was drawn twice counts twice.
-- A rank has your division's score, and the exact numbers of draws that score lower, the same and higher. A draw with the same parts as yours always counts as a tie, even if it numbers them differently and your score would tell them apart.
-- `ensemble.rank` fails with a `Mismatch` exactly when your division's problem differs from the draws' in its places, weights, borders or number of parts, or your division has one of the draws' homes in the wrong part. It names the first of those that applies. How the borders were listed makes no difference. Otherwise a rank fails only if a score isn't a number, or `Rank.among` is given no scores.
-- Sharing rates and a rank's fractions are those counts over the total, apart from rounding. A tie counts in both fractions, so neither is 0 if there is one. `fraction_as_low()` is exactly 1 if no score is higher, and `fraction_as_high()` is if none is lower.
-
-**Where the proofs stop:**
-- They cover calls that return. They don't show that a call ends, or that it never panics. Indexes and arithmetic are checked at run time, as are a few conditions inside the search and the code that links a group's places. The search and the sampler panic on a map of more than 2^30 places or 2^29 borders.
-- The trading of places between homes' parts isn't proved, and nor is the dividing of a road. What they propose is checked on every call, by the proved part of the search, so a fault in them could cause a panic or a missed start, but never a bad one.
-- They say nothing about chance: which parts, tree or balanced cut a step picks, or how a seed shares the parts among islands. So rates and ranks are exact for the draws, but the draws aren't proved to be a fair sample, and may leave out whole kinds of division. For one, the walk never changes how many parts an island has.
-- They don't show that the search finds anything. It can give up on a problem that has a division, even a small one.
-- `ensemble.rank` is proved for the score functions that this package's own demo and test script pass it, and not for yours. `Rank.among`, which does its counting, is proved for any scores.
-- They assume the claims of Stet's own libraries.
-
-**Only tested:**
-- Calls end without a panic. The sampler and the search are run against a slow model on hundreds of problems, of up to 228 places and 20 parts, and a script runs maps of up to 100,000 places.
-- The walk reaches every division of some small grids, and visits a 4 by 4 grid's at the rates that an exact calculation gives. A tree uses a group's own borders first.
-- The search finds starts on wheels, on grids with up to three hubs, and where a hub is all that connects its part. The walk redraws a hub's part, and reaches every division of a star and of a small wheel.
-- The search finds starts for homes that are spread out, anywhere in a division's parts, side by side, on islands or at a hub. On small grids the walk reaches just the divisions that keep the homes, and on a road it's as likely to cut each balanced edge between two. The order in which homes are listed has no effect.
-- The search finds starts for about a hundred counties with towns and evenly spread depots, which may also have groups, parts with no home, dead ends, a sea, a second island or a narrow tolerance. Whatever trading proposes obeys the rules.
-- The search finds a start for each problem that the tests generate for the slow model, if it has one. That doesn't hold for every small problem. The search's only failure is `StartNotFound`, whose text never says that none exists.
-- The search finds starts for square and round towns that weigh up to a whole part, with or without homes, and for islands that groups or their shape keep whole, at tolerances up to 500%.
-- A map of roads gets a start just when a slow model finds a division, whatever its weights, groups, homes and numbering.
-- On maps of up to four islands, an island that's worth between two numbers of parts gets each from some seed, if a slow model finds divisions with both. So does each of twenty equal islands.
-- A town and its outskirts are linked in a few passes over the map, and a script times the walk under two numberings of one.
-- Trees divide a road of equal places at the first attempt, and scaling every weight by 64 doesn't change a start. Scattered groups and homes don't hold up a search that finds nothing, and parts with no neighbors don't slow a step. Any cut border can be picked for the next step.
-- Renumbering ends without a panic, and agrees with a slow model on hundreds of divisions, with and without homes. A script times it on maps of up to a million places, and up to 125,001 parts.
-- A seed repeats its start and its draws, and another seed gives others. On some maps where no place has more than eight neighbors, they're compared with recorded ones. The draws come after the warm-up and at even intervals, and the defaults are those in the table above.
-- The reasons that failures give, other than which `Mismatch` or `MapMismatch` it is and which part lacks its home.
-- A new program can add the package, and prove and release the first example above, and run the other two. All print what was recorded.
+These things are only tested:
+- **Calls end without a panic.** The search, the walk and renumbering are checked against slow models on hundreds of generated problems. Scripts run and time maps of up to 100,000 places, or a million for renumbering.
+- **The search finds starts.** It's tested on plain grids and on maps with groups, hubs, homes, towns, islands and roads, but it can give up even on a small problem that has a division.
+- **The random choices are as described.** That covers which parts, tree and cut a step picks, and how many parts a seed gives each island. On some small maps, the walk reaches every division, and on one it visits them at the rates that an exact calculation gives.
+- **A seed repeats its start and its draws,** which are compared with recorded ones. The draws come after the warm-up and at even intervals, and the defaults are those in the table.
+- **Failures give the right reasons and words.** Only the case of a `Mismatch` or a `MapMismatch`, and which part lacks its home, are proved.
+- **The three examples on this page print what's shown,** in a new program that adds the package.
