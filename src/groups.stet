@@ -41,7 +41,6 @@ pub fn group_leaders(together: [List<Int>], place_count: Size) -> List<Size> {
     }
 
     for place in group {
-      invariant every other in 0..place_count { 0 <= groups.smallest_in_set(other) <= other }
       invariant every sides: [Int] {
         if no_group_is_split(together, sides) {
           every other in 0..place_count {

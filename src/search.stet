@@ -75,7 +75,6 @@ pub fn Search.new(
   (piece_count, part_count) = (layout.piece_count(), layout.problem.part_count)
   var quotas = copy piece_quotas
   quotas.grow_to(part_count, 0)
-  prove quotas.sum() == part_count by { zeros_add_nothing(quotas, piece_quotas) }
   prove every piece, places in draft.members {
     can_become(layout.problem.value, places, quotas[piece])
   }
@@ -147,6 +146,7 @@ fn Search.cut_up_next_island(edit self, edit rng: Rng) -> Bool {
   allowance = @effort.island_budget(@draft.members[@waiting].size) else @budget
   reserve = max(@budget - allowance, 0)
   while @pending.pop() is some((piece, choice)) {
+    // So once nothing is pending, only the waiting islands can have a quota above 1.
     invariant @has_forgotten_none(none)
 
     if @quotas[piece] <= 1 { continue }
@@ -171,7 +171,6 @@ fn Search.cut(edit self, piece: Int, choice: Choice, edit rng: Rng) -> Bool {
   claim graph.Search.next.calls.size <= old @budget - @budget
   claim before Recipe.draw(_) { graph.Search.next.calls.size < old @budget }
 
-  prove @draft.places_of([piece]) == @draft.members[piece]
   region = @draft.region([piece])
   quota = @quotas[piece]
   whole = Totals {
@@ -203,6 +202,8 @@ fn Search.apply(edit self, piece: Int, region: Region, tree: Tree, split: Split)
 
   spec problem = @draft.problem.value
   proof fits_wider(split.cut.weight, split.quota, @allowed, problem.allowed)
+
+  // The same holds of the side that's left.
   proof fits_wider(
     region.weights.sum() - split.cut.weight,
     @quotas[piece] - split.quota,
@@ -212,8 +213,6 @@ fn Search.apply(edit self, piece: Int, region: Region, tree: Tree, split: Split)
   proof cut_leaves_two_sides(problem, region, tree, u32(split.cut.top))
   (taken, left) = region.sides(tree, split.cut)
   other = @unused.pop() else panic("the quotas add up to the number of parts")
-  prove can_become(problem, taken, split.quota)
-  prove can_become(problem, left, @quotas[piece] - split.quota)
   @draft.reassign(other, taken, piece, left)
   @quotas[other] = split.quota
   @quotas[piece] -= split.quota
@@ -231,7 +230,6 @@ fn Search.merge_with_neighbor(edit self, piece: Int, edit rng: Rng) {
     return
   }
 
-  prove @draft.are_beside(piece, other) and @quotas[other] > 0
   proof touching_pieces_merge(@draft.problem.value, @draft.members[piece], @draft.members[other])
   prove can_become(
     @draft.problem.value,
@@ -248,11 +246,6 @@ fn Search.merge_with_neighbor(edit self, piece: Int, edit rng: Rng) {
 proof fn fits_wider(weight: Int, quota: Int, inner: WeightRange, outer: WeightRange) {
   require fits(weight, quota, inner), is_within(inner, outer)
   claim fits(weight, quota, outer)
-}
-
-proof fn zeros_add_nothing(padded: [Int], numbers: [Int]) {
-  require numbers.is_prefix_of(padded), every at in numbers.size..padded.size { padded[at] == 0 }
-  claim padded.sum() == numbers.sum()
 }
 
 proof fn all_are_one(quotas: [Int]) {

@@ -84,7 +84,6 @@ proof fn leaders_stand_for_groups(problem: Problem, leaders: [Size]) {
   } by {
     sides = range_list(0, leaders.size).map(place => Int(places.has(place)))
     prove no_group_is_split(problem.together, sides)
-    prove every place, leader in leaders { sides.get(place) == sides.get(leader) }
   }
 }
 
